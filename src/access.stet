@@ -5,7 +5,9 @@ import json { Json }
 import keys
 import sql { Row }
 import server/auth
+import server/db { Tx }
 import server/http { Staff }
+import server/row
 import server/row_ids { Id }
 import server/tables
 
@@ -57,3 +59,31 @@ pub Accounts is row_ids.Table {
 pub fn accounts(manager: Manager) -> sql.Writable<Accounts, sql.Everyone> {
   Accounts.whole().for_staff(manager)
 }
+
+// ## Taking turns
+// Apart from accounts, a table can only be written through a Turn. So across all copies of the
+// server, what a handler reads after it has taken its turn stays true until it commits.
+
+type Yard {}
+Yard is tables.Shared { name = "yard" }
+
+pub check Turn {}
+
+// Waits for every other change to end. Call this before reading anything.
+pub fn take_turn(edit tx: Tx) -> Turn {
+  _ = row.required(tx.one<Int>("select id from {Yard.rows()} for update"))
+  Turn {}
+}
+
+// ## Seasons
+
+pub type Seasons {}
+Seasons is tables.Shared { name = "season" }
+
+pub Seasons is row_ids.Table {
+  Key = Int
+  fn column() -> row_ids.Column { Seasons.whole().ids_in("id") }
+}
+
+pub fn seasons() -> sql.Rows<Seasons> { Seasons.rows().read_only() }
+pub fn Turn.seasons(self) -> sql.Writable<Seasons, sql.Everyone> { Seasons.rows() }

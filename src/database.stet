@@ -21,5 +21,23 @@ pub Migrations is db.Schema {
         insert into account (name, role) values ('admin', 'manager')
         """,
     ),
+    db.step(
+      "create_yard",
+      """
+        create table yard (id bigint primary key check (id = 1));
+        insert into yard values (1)
+        """,
+    ),
+    db.step(
+      "create_season",
+      """
+        create table season (
+          id bigserial primary key,
+          name text not null,
+          status text not null default 'closed' check (status in ('closed', 'open', 'final')));
+        create unique index season_name on season (lower(name));
+        create unique index one_open_season on season (status) where status = 'open'
+        """,
+    ),
   ]
 }

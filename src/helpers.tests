@@ -29,3 +29,7 @@ pub fn add_person(name: Str, role: Str) -> Person {
   id = admin().post("/accounts", body).int_at("id")
   Person { id, client: with_token(name, admin().post("/accounts/{id}/token", "").text_at("token")) }
 }
+
+pub fn new_season(name: Str) -> Int {
+  admin().post("/seasons", json.object().put("name", name).finish()).int_at("id")
+}

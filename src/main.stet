@@ -11,9 +11,11 @@ import server/http
 import ./access { Role }
 import ./accounts
 import ./database
+import ./seasons
 
 fn add_routes(edit router: http.Router<Text>) {
   accounts.add_routes(edit router)
+  seasons.add_routes(edit router)
   router.health("/healthz", () => true)
 }
 
@@ -32,9 +34,9 @@ pub fn main() {
   // Check the settings first, since a migration can't be undone.
   http_config.validate(host)
 
-  // Transactions behave as if they ran one at a time, across all copies of the server. So what a
-  // handler has checked is still true when it commits.
-  var opened = db.open_from_settings(db.all_serializable())
+  // Changes wait for one lock, in access.take_turn. If they were serializable instead, a busy scale
+  // could make a pay run start over again and again.
+  var opened = db.open_from_settings(db.all_read_committed())
   opened.migrate<database.Migrations>()
 
   cores.each(config.core_count(port), _ => {
