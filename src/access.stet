@@ -75,7 +75,7 @@ pub fn take_turn(edit tx: Tx) -> Turn {
   Turn {}
 }
 
-// ## Seasons
+// ## Seasons and their groups
 
 pub type Seasons {}
 Seasons is tables.Shared { name = "season" }
@@ -87,3 +87,14 @@ pub Seasons is row_ids.Table {
 
 pub fn seasons() -> sql.Rows<Seasons> { Seasons.rows().read_only() }
 pub fn Turn.seasons(self) -> sql.Writable<Seasons, sql.Everyone> { Seasons.rows() }
+
+pub type Groups {}
+Groups is tables.Shared { name = "wood_group" }
+
+pub Groups is row_ids.Table {
+  Key = Int
+  fn column() -> row_ids.Column { Groups.whole().ids_in("id") }
+}
+
+pub fn groups() -> sql.Rows<Groups> { Groups.rows().read_only() }
+pub fn Turn.groups(self) -> sql.Writable<Groups, sql.Everyone> { Groups.rows() }

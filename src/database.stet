@@ -39,5 +39,20 @@ pub Migrations is db.Schema {
         create unique index one_open_season on season (status) where status = 'open'
         """,
     ),
+    db.step(
+      "create_wood_group",
+      """
+        create table wood_group (
+          id bigserial primary key,
+          season_id bigint not null references season,
+          species text not null,
+          cutting_area text not null,
+          fallback_m3_per_tonne numeric(8, 6) not null check (fallback_m3_per_tonne > 0),
+          min_samples bigint not null check (min_samples >= 1),
+          dollars_per_m3 numeric(7, 2) not null check (dollars_per_m3 >= 0),
+          sample_one_in bigint not null check (sample_one_in >= 1));
+        create unique index group_name on wood_group (season_id, lower(species), lower(cutting_area))
+        """,
+    ),
   ]
 }

@@ -33,3 +33,15 @@ pub fn add_person(name: Str, role: Str) -> Person {
 pub fn new_season(name: Str) -> Int {
   admin().post("/seasons", json.object().put("name", name).finish()).int_at("id")
 }
+
+// Until it has 2 samples, a tonne is 1.2 m³ at $20 each. Its loads are next to never selected.
+pub fn group_body(season_id: Int, species: Str) -> Text {
+  `{"season_id":SEASON,"species":"SPECIES","cutting_area":"CP-7","fallback_m3_per_tonne":1.2,`
+      .replace("SEASON", "{season_id}")
+      .replace("SPECIES", species)
+    + `"min_samples":2,"dollars_per_m3":20,"sample_one_in":1000000}`
+}
+
+pub fn new_group(season_id: Int, species: Str) -> Int {
+  admin().post("/groups", group_body(season_id, species)).int_at("id")
+}
