@@ -10,6 +10,7 @@ import server/http { Staff }
 import server/row
 import server/row_ids { Id }
 import server/tables
+import server/verbs
 
 // ## Callers
 
@@ -20,6 +21,10 @@ pub Role is Json
 pub Role is Row
 
 pub type Manager = Staff<Text>
+pub type Operator = verbs.HasRole<Text, 2>  // or a manager
+pub type Employee = verbs.HasRole<Text, 1>  // anyone but a hauler
+
+expect Int(Role.operator) == 2 and Int(Role.scaler) == 1
 
 // The first migration adds this account, which is a manager.
 const admin_id: Str = "1"
@@ -98,3 +103,16 @@ pub Groups is row_ids.Table {
 
 pub fn groups() -> sql.Rows<Groups> { Groups.rows().read_only() }
 pub fn Turn.groups(self) -> sql.Writable<Groups, sql.Everyone> { Groups.rows() }
+
+// ## The yard
+
+pub type Piles {}
+Piles is tables.Shared { name = "pile" }
+
+pub Piles is row_ids.Table {
+  Key = Int
+  fn column() -> row_ids.Column { Piles.whole().ids_in("id") }
+}
+
+pub fn piles() -> sql.Rows<Piles> { Piles.rows().read_only() }
+pub fn Turn.piles(self) -> sql.Writable<Piles, sql.Everyone> { Piles.rows() }

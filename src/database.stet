@@ -54,5 +54,12 @@ pub Migrations is db.Schema {
         create unique index group_name on wood_group (season_id, lower(species), lower(cutting_area))
         """,
     ),
+    db.step(
+      "create_pile",
+      """
+        create table pile (id bigserial primary key, name text not null);
+        create unique index pile_name on pile (lower(name))
+        """,
+    ),
   ]
 }
