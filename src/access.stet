@@ -6,7 +6,7 @@ import keys
 import sql { Row }
 import server/auth
 import server/db { Tx }
-import server/http { Staff }
+import server/http { SignedIn, Staff }
 import server/row
 import server/row_ids { Id }
 import server/tables
@@ -47,6 +47,12 @@ pub fn sign_in(request: http.SignInRequest, admin_token: keys.Key) -> auth.SignI
   })
 }
 
+pub fn account_id(user: SignedIn<Text>) -> Int {
+  user.id.to_int() else panic("sign_in gives each caller their account's id")
+}
+
+fn is_hauler(user: SignedIn<Text>) -> Bool { user.role == Int(Role.hauler) }
+
 // ## Accounts
 
 pub type Accounts {}
@@ -63,6 +69,10 @@ pub Accounts is row_ids.Table {
 
 pub fn accounts(manager: Manager) -> sql.Writable<Accounts, sql.Everyone> {
   Accounts.whole().for_staff(manager)
+}
+
+pub fn haulers() -> sql.Rows<Accounts> {
+  Accounts.whole().shared().where("role = 'hauler'").read_only()
 }
 
 // ## Taking turns
@@ -116,3 +126,18 @@ pub Piles is row_ids.Table {
 
 pub fn piles() -> sql.Rows<Piles> { Piles.rows().read_only() }
 pub fn Turn.piles(self) -> sql.Writable<Piles, sql.Everyone> { Piles.rows() }
+
+pub type Loads {}
+Loads is tables.Shared { name = "load" }
+
+pub Loads is row_ids.Table {
+  Key = Int
+  fn column() -> row_ids.Column { Loads.whole().ids_in("id") }
+}
+
+pub fn loads_seen_by(user: SignedIn<Text>) -> sql.Rows<Loads> {
+  rows = Loads.rows().read_only()
+  if is_hauler(user) { rows.where("hauler_id = {account_id(user)}") } else { rows }
+}
+
+pub fn Turn.loads(self) -> sql.Writable<Loads, sql.Everyone> { Loads.rows() }

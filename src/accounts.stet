@@ -8,11 +8,12 @@ import server/owned
 import server/row
 import server/row_ids { Id }
 import server/verbs { Verbs }
-import ./access { Accounts, Manager, Role }
+import ./access { Accounts, Employee, Manager, Role }
 import ./label { Label }
 
 pub fn add_routes(edit router: http.Router<Text>) {
   router.read("GET /accounts", list_accounts)
+  router.read("GET /haulers", list_haulers)
   router.change("POST /accounts", add_account)
 
   // A token is never stored, so a retry can't be sent the same one. It gets a new one.
@@ -24,6 +25,10 @@ data Account is Json, Row { id: Id<Accounts>, name: Text, role: Role }
 
 fn list_accounts(manager: Manager, paging: owned.Wanted<100>) -> Page<Account> {
   db.page<Account>(access.accounts(manager), "id", paging.page())
+}
+
+fn list_haulers(_: Employee, paging: owned.Wanted<100>) -> Page<Account> {
+  db.page<Account>(access.haulers(), "id", paging.page())
 }
 
 data NewAccount is Json { name: Label, role: Role }

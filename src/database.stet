@@ -61,5 +61,26 @@ pub Migrations is db.Schema {
         create unique index pile_name on pile (lower(name))
         """,
     ),
+    db.step(
+      "create_load",
+      """
+        alter table wood_group add unique (season_id, id);
+        create table load (
+          id bigserial primary key,
+          ticket text not null,
+          season_id bigint not null,
+          group_id bigint not null,
+          hauler_id bigint not null references account,
+          pile_id bigint not null references pile,
+          recorded_at timestamptz not null default now(),
+          recorded_by bigint not null references account,
+          foreign key (season_id, group_id) references wood_group (season_id, id));
+        create unique index load_ticket on load (lower(ticket), season_id);
+        create index load_by_season on load (season_id, id);
+        create index load_by_group on load (group_id, id);
+        create index load_by_hauler on load (hauler_id, id);
+        create index load_by_pile on load (pile_id, id)
+        """,
+    ),
   ]
 }

@@ -2,7 +2,7 @@
 import json
 import keys { FakeKeys }
 import server/db { Schema }
-import server/scenarios { TestClient, as_user }
+import server/scenarios { Reply, TestClient, as_user }
 import server/test_db
 import ./database
 import ./main
@@ -44,4 +44,40 @@ pub fn group_body(season_id: Int, species: Str) -> Text {
 
 pub fn new_group(season_id: Int, species: Str) -> Int {
   admin().post("/groups", group_body(season_id, species)).int_at("id")
+}
+
+pub fn new_pile(name: Str) -> Int {
+  admin().post("/piles", json.object().put("name", name).finish()).int_at("id")
+}
+
+// An open season with a group of spruce, a pile, and a person in each role.
+pub data Yard { season: Int, spruce: Int, pile: Int, operator: Person, scaler: Person, ann: Person }
+
+pub fn open_yard() -> Yard {
+  season = new_season("Winter")
+  expect admin().post("/seasons/{season}/open", "").status() == 200
+  Yard {
+    season,
+    spruce: new_group(season, "spruce"),
+    pile: new_pile("North"),
+    operator: add_person("olga", "operator"),
+    scaler: add_person("sam", "scaler"),
+    ann: add_person("ann", "hauler"),
+  }
+}
+
+pub fn Yard.record(
+  self,
+  ticket: Str,
+  hauler: Person,
+  species: Str = "spruce",
+  pile: Int? = none,
+) -> Reply {
+  body = json.object()
+    .put("ticket", ticket)
+    .put("species", species)
+    .put("cutting_area", "CP-7")
+    .put("hauler_id", hauler.id)
+    .put("pile_id", pile else @pile)
+  @operator.client.post("/loads", body.finish())
 }

@@ -11,6 +11,7 @@ import server/http
 import ./access { Role }
 import ./accounts
 import ./database
+import ./loads
 import ./piles
 import ./groups
 import ./seasons
@@ -20,6 +21,7 @@ fn add_routes(edit router: http.Router<Text>) {
   seasons.add_routes(edit router)
   groups.add_routes(edit router)
   piles.add_routes(edit router)
+  loads.add_routes(edit router)
   router.health("/healthz", () => true)
 }
 
