@@ -1,5 +1,6 @@
 // The tables, and the rules that the database keeps for them.
 import server/db
+import server/db_rules
 import server/idempotency_sql
 
 pub type Migrations {}
@@ -80,6 +81,31 @@ pub Migrations is db.Schema {
         create index load_by_group on load (group_id, id);
         create index load_by_hauler on load (hauler_id, id);
         create index load_by_pile on load (pile_id, id)
+        """,
+    ),
+    db.step(
+      "weigh_loads",
+      """
+        alter table load
+          add weighed_at timestamptz,
+          add weighed_by bigint references account,
+          add gross_kg bigint,
+          add tare_kg bigint,
+          add net_kg bigint generated always as (gross_kg - tare_kg) stored,
+          add sample text,
+          add constraint has_net_weight check (0 < tare_kg and tare_kg < gross_kg),
+          add constraint selected_when_weighed
+            check (num_nulls(weighed_at, weighed_by, gross_kg, tare_kg, sample) in (0, 5));
+        create index load_by_sample on load (sample, id)
+        """,
+    ),
+    db_rules.on_update(
+      "weighing_is_final",
+      "load",
+      """
+        old.weighed_at is null or (
+          new.gross_kg = old.gross_kg and new.tare_kg = old.tare_kg and new.group_id = old.group_id
+          and (new.sample = 'not_selected') = (old.sample = 'not_selected'))
         """,
     ),
   ]

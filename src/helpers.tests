@@ -1,6 +1,7 @@
 // Steps that the scenes share. A scene runs the real server beside an empty database.
 import json
 import keys { FakeKeys }
+import sql
 import server/db { Schema }
 import server/scenarios { Reply, TestClient, as_user }
 import server/test_db
@@ -34,16 +35,16 @@ pub fn new_season(name: Str) -> Int {
   admin().post("/seasons", json.object().put("name", name).finish()).int_at("id")
 }
 
-// Until it has 2 samples, a tonne is 1.2 m³ at $20 each. Its loads are next to never selected.
-pub fn group_body(season_id: Int, species: Str) -> Text {
+// Until it has 2 samples, a tonne is 1.2 m³ at $20 each. By default, next to none are selected.
+pub fn group_body(season_id: Int, species: Str, one_in: Int = 1_000_000) -> Text {
   `{"season_id":SEASON,"species":"SPECIES","cutting_area":"CP-7","fallback_m3_per_tonne":1.2,`
       .replace("SEASON", "{season_id}")
       .replace("SPECIES", species)
-    + `"min_samples":2,"dollars_per_m3":20,"sample_one_in":1000000}`
+    + `"min_samples":2,"dollars_per_m3":20,"sample_one_in":ONE_IN}`.replace("ONE_IN", "{one_in}")
 }
 
-pub fn new_group(season_id: Int, species: Str) -> Int {
-  admin().post("/groups", group_body(season_id, species)).int_at("id")
+pub fn new_group(season_id: Int, species: Str, one_in: Int = 1_000_000) -> Int {
+  admin().post("/groups", group_body(season_id, species, one_in)).int_at("id")
 }
 
 pub fn new_pile(name: Str) -> Int {
@@ -80,4 +81,32 @@ pub fn Yard.record(
     .put("hauler_id", hauler.id)
     .put("pile_id", pile else @pile)
   @operator.client.post("/loads", body.finish())
+}
+
+pub fn Yard.weigh(self, load: Int, net_kg: Int) -> Reply {
+  body = json.object().put("gross_kg", net_kg + 18_000).put("tare_kg", 18_000).finish()
+  @operator.client.post("/loads/{load}/weight", body)
+}
+
+// Records and weighs a load, and returns its id.
+pub fn Yard.deliver(
+  self,
+  ticket: Str,
+  hauler: Person,
+  net_kg: Int,
+  species: Str = "spruce",
+  pile: Int? = none,
+) -> Int {
+  id = @record(ticket, hauler, species, pile).int_at("id")
+  expect @weigh(id, net_kg).status() == 200
+  id
+}
+
+// Whether the database itself refuses a write, as it should whichever route were to send it.
+pub fn is_refused(statement: sql.Statement) -> Bool {
+  with db.Pool = db.new_pool(), db.Db = test_db.of_scene() {
+    _ = db.execute(statement) catch _ { return true }
+  }
+
+  false
 }

@@ -1,21 +1,29 @@
-// Truck loads, as a scale operator records them.
+// Truck loads, as a scale operator records and weighs them.
 import error
 import json { Json }
 import sql { Row }
 import server/db { Page, Tx }
 import server/http { Created, SignedIn }
 import server/owned
+import server/row
 import server/row_ids { Id }
 import server/verbs { Verbs }
-import ./access { Loads, Operator }
+import ./access { Loads, Operator, Turn }
+import ./groups { OneIn }
 import ./label { Label }
 import ./piles { Pile }
+import ./seasons
 
 pub fn add_routes(edit router: http.Router<Text>) {
   router.read("GET /loads", list_loads)
   router.read("GET /loads/:id", show_load)
   router.change("POST /loads", record_load)
+  router.change("POST /loads/:id/weight", weigh_load)
 }
+
+pub type Sample = not_selected | awaiting
+pub Sample is Json
+pub Sample is Row
 
 pub data Load {
   id: Id<Loads>,
@@ -26,10 +34,25 @@ pub data Load {
   pile_id: Int,
   recorded_at: Moment,
   recorded_by: Int,
+
+  // These are none until the load is weighed.
+  weighed_at: Moment?,
+  weighed_by: Int?,
+  gross_kg: Int?,
+  tare_kg: Int?,
+  net_kg: Int?,
+  sample: Sample?,
 }
 
 pub Load is Json
 pub Load is Row
+
+// Fails unless the load's season can still change.
+pub fn find_changeable(edit tx: Tx, turn: Turn, id: Int) -> Load {
+  load = error.found(tx.find<Load>(turn.loads(), id))
+  _ = seasons.find_changeable(edit tx, turn, load.season_id)
+  load
+}
 
 data Filter is http.Query {
   season_id: Int? = none,
@@ -37,6 +60,7 @@ data Filter is http.Query {
   hauler_id: Int? = none,
   pile_id: Int? = none,
   ticket: Label? = none,
+  sample: Sample? = none,
 }
 
 fn list_loads(user: SignedIn<Text>, filter: Filter, paging: owned.Wanted<100>) -> Page<Load> {
@@ -46,6 +70,7 @@ fn list_loads(user: SignedIn<Text>, filter: Filter, paging: owned.Wanted<100>) -
   if filter.hauler_id is some(id) { rows = rows.where("hauler_id = {id}") }
   if filter.pile_id is some(id) { rows = rows.where("pile_id = {id}") }
   if filter.ticket is some(ticket) { rows = rows.where("lower(ticket) = lower({ticket})") }
+  if filter.sample is some(sample) { rows = rows.where("sample = {sample}") }
   db.page<Load>(rows, "id", paging.page())
 }
 
@@ -89,4 +114,35 @@ fn record_load(operator: Operator, edit tx: Tx, new: NewLoad) -> Created<Load> {
       """)
       else fail error.conflict("This season has a load with that ticket.", code: "ticket_taken")
   )
+}
+
+// The heaviest off-highway trucks weigh under half of this.
+pub type TruckKg = Int where 1 <= it <= 500_000
+
+data Weight is Json { gross_kg: TruckKg, tare_kg: TruckKg }
+
+// The selection is drawn here, and saved by the statement that saves the weight. Before that it
+// doesn't exist, so no route can leak it. Each draw is independent: with a fixed interval or a
+// quota for each block of loads, a driver who counted trucks could tell that theirs was next.
+fn weigh_load(operator: Operator, edit tx: Tx, id: Int, weight: Weight) -> Load {
+  if weight.tare_kg >= weight.gross_kg {
+    fail error.bad_request("The tare has to be less than the gross weight.", code: "no_net_weight")
+  }
+
+  turn = access.take_turn(edit tx)
+  load = find_changeable(edit tx, turn, id)
+  if load.weighed_at is not none {
+    fail error.conflict("That load has been weighed.", code: "already_weighed")
+  }
+
+  one_in = row.required(
+    tx.one<OneIn>("select sample_one_in from {access.groups()} where id = {load.group_id}")
+  )
+  sample: Sample = if Random.below(one_in) == 0 { :awaiting } else { :not_selected }
+  row.required(tx.execute_one<Load>("""
+    update {turn.loads()}
+    set weighed_at = now(), weighed_by = {access.account_id(operator.caller)},
+      gross_kg = {weight.gross_kg}, tare_kg = {weight.tare_kg}, sample = {sample}
+    where id = {id} returning *
+    """))
 }

@@ -1,7 +1,9 @@
 import keys
 import tasks
 import server/scenarios
-import ./helpers { add_person, admin, new_group, new_season, open_yard, test_keys, with_server }
+import ./helpers {
+  add_person, admin, is_refused, new_group, new_season, open_yard, test_keys, with_server,
+}
 
 with scenarios
 with Keys, keys.KeyChecks = test_keys()
@@ -44,5 +46,70 @@ test "a hauler sees only their own loads" {
     expect bo.client.get("/loads?hauler_id={yard.ann.id}").int_at("items.size") == 0
     expect bo.client.get("/haulers").status() == 403
     expect yard.operator.client.get("/haulers").int_at("items.size") == 2
+  })
+}
+
+test "nothing shows a load's selection until it has been weighed" {
+  with_server(() => {
+    yard = open_yard()
+    _ = new_group(yard.season, "pine", one_in: 1)
+    recorded = yard.record("T-1", yard.ann, "pine")
+    id = recorded.int_at("id")
+    expect not recorded.contains("sample")
+    for viewer in [admin(), yard.operator.client, yard.scaler.client, yard.ann.client] {
+      expect not viewer.get("/loads/{id}").contains("sample")
+      expect viewer.get("/loads?sample=awaiting").int_at("items.size") == 0
+      expect viewer.get("/loads?sample=not_selected").int_at("items.size") == 0
+    }
+
+    refused = yard.weigh(id, 0)
+    expect refused.text_at("code") == "no_net_weight" and not refused.contains("awaiting")
+    expect is_refused("update load set sample = 'awaiting'")
+
+    weighed = yard.weigh(id, 40_000)
+    expect weighed.text_at("sample") == "awaiting" and weighed.int_at("net_kg") == 40_000
+    expect yard.scaler.client.get("/loads?sample=awaiting").int_at("items.0.id") == id
+  })
+}
+
+test "a load can't be weighed again for another draw" {
+  with_server(() => {
+    yard = open_yard()
+    id = yard.record("T-1", yard.ann).int_at("id")
+    statuses = tasks.map_index(3, i => yard.weigh(id, 40_000 + i).status())
+    expect statuses.sorted() == [200, 409, 409]
+    expect is_refused("update load set gross_kg = gross_kg + 1")
+    expect is_refused("update load set sample = 'awaiting'")
+    expect not is_refused("update load set ticket = 'T-2'")
+  })
+}
+
+test "a retry gets the same selection, even if a reply is lost" {
+  with_server(() => {
+    yard = open_yard()
+    _ = new_group(yard.season, "pine", one_in: 2)
+    id = yard.record("T-1", yard.ann, "pine").int_at("id")
+    scale = yard.operator.client.with_header("idempotency-key", "k")
+    (path, body) = ("/loads/{id}/weight", `{"gross_kg":58000,"tare_kg":18000}`)
+    first = simulate(only: [:lost_reply], () => scale.post(path, body))
+    retry = scale.post(path, body)
+    expect retry.status() == 200 and retry.body == admin().get("/loads/{id}").body
+    if first.end is :status(200) { expect retry.body == first.body }
+  })
+}
+
+test "about one load in N is selected, at no fixed interval" {
+  set_time_limit(120s)
+  with_server(() => {
+    yard = open_yard()
+    _ = new_group(yard.season, "pine", one_in: 3)
+    for n in 0..150 { _ = yard.deliver("T-{n}", yard.ann, 40_000, "pine") }
+    listed = admin().get("/loads?sample=awaiting")
+    count = listed.int_at("items.size")
+    expect 25 <= count <= 75  // That's over four standard deviations each way.
+
+    ids = List.filled_by(count, i => listed.int_at("items.{i}.id"))
+    gaps = List.filled_by(count - 1, i => ids[i + 1] - ids[i])
+    expect gaps.has(1) and gaps.any(gap => gap > 5)
   })
 }
