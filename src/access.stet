@@ -1,6 +1,7 @@
 // Who is calling, and which rows they may reach. A statement takes each table from one of these
 // functions.
 
+import error
 import json { Json }
 import keys
 import sql { Row }
@@ -25,6 +26,17 @@ pub type Operator = verbs.HasRole<Text, 2>  // or a manager
 pub type Employee = verbs.HasRole<Text, 1>  // anyone but a hauler
 
 expect Int(Role.operator) == 2 and Int(Role.scaler) == 1
+
+// A scaler or a manager. An operator sets a sample's weight, so they don't set its volume too.
+pub check Scaler { pub id: Int }
+
+pub Scaler is verbs.Caller<Text> {
+  checks = ["hauler", "operator"]
+  fn admit(take by: SignedIn<Text>, _given: (), edit _tx: verbs.NoDatabase) -> Scaler {
+    if not (has_role(by, :scaler) or has_role(by, :manager)) { fail error.forbidden() }
+    Scaler { id: account_id(by) }
+  }
+}
 
 // The first migration adds this account, which is a manager.
 const admin_id: Str = "1"
@@ -51,7 +63,7 @@ pub fn account_id(user: SignedIn<Text>) -> Int {
   user.id.to_int() else panic("sign_in gives each caller their account's id")
 }
 
-fn is_hauler(user: SignedIn<Text>) -> Bool { user.role == Int(Role.hauler) }
+fn has_role(user: SignedIn<Text>, role: Role) -> Bool { user.role == Int(role) }
 
 // ## Accounts
 
@@ -137,7 +149,10 @@ pub Loads is row_ids.Table {
 
 pub fn loads_seen_by(user: SignedIn<Text>) -> sql.Rows<Loads> {
   rows = Loads.rows().read_only()
-  if is_hauler(user) { rows.where("hauler_id = {account_id(user)}") } else { rows }
+  if has_role(user, :hauler) { rows.where("hauler_id = {account_id(user)}") } else { rows }
 }
+
+// The weighed loads of all haulers. Ratios, stock and pay are all added up from these.
+pub fn counted_loads() -> sql.Rows<Loads> { Loads.rows().where("net_kg is not null").read_only() }
 
 pub fn Turn.loads(self) -> sql.Writable<Loads, sql.Everyone> { Loads.rows() }

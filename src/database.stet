@@ -108,5 +108,17 @@ pub Migrations is db.Schema {
           and (new.sample = 'not_selected') = (old.sample = 'not_selected'))
         """,
     ),
+    db.step(
+      "measure_loads",
+      """
+        alter table load
+          add measured_m3 numeric(7, 3),
+          add measured_by bigint references account,
+          add constraint has_possible_volume check (0 < measured_m3 and measured_m3 * 100 <= net_kg),
+          add constraint measured_has_volume
+            check ((sample is not distinct from 'measured') = (measured_m3 is not null));
+        create index group_samples on load (group_id) where sample = 'measured'
+        """,
+    ),
   ]
 }

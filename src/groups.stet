@@ -1,5 +1,6 @@
 // A group is one species from one cutting area in one season. It has its own ratio and pay rate.
 import error
+import format { Flat }
 import json { Json }
 import sql { Row }
 import server/db { Page, Tx }
@@ -8,7 +9,7 @@ import server/owned
 import server/row_ids { Id }
 import server/verbs { Verbs }
 import ./access { Groups, Manager }
-import ./conversion { MinSamples, Ratio }
+import ./conversion { Conversion, MinSamples, Ratio, Samples }
 import ./label { Label }
 import ./pay { Rate }
 import ./seasons
@@ -36,16 +37,41 @@ pub data Group {
 pub Group is Json
 pub Group is Row
 
-data Filter is http.Query { season_id: Int? = none }
+pub data SampledGroup { group: Group, samples: Samples }
+pub SampledGroup is Row
 
-fn list_groups(_: SignedIn<Text>, filter: Filter, paging: owned.Wanted<100>) -> Page<Group> {
-  var rows = access.groups()
-  if filter.season_id is some(season_id) { rows = rows.where("season_id = {season_id}") }
-  db.page<Group>(rows, "id", paging.page())
+// Ratios aren't stored. Everything that needs one works it out from here, so none can be stale.
+pub fn sampled() -> sql.Rows<SampledGroup> {
+  """
+    select g.*, totals.* from {access.groups()} g cross join lateral (
+      select count(*) as sample_count,
+        coalesce(sum(l.net_kg), 0)::bigint as sample_kg,
+        coalesce(sum(l.measured_m3), 0) as sample_m3
+      from {access.counted_loads()} l where l.group_id = g.id and l.sample = 'measured') totals
+    """
 }
 
-fn show_group(_: SignedIn<Text>, id: Int) -> Group {
-  error.found(db.find<Group>(access.groups(), id))
+pub fn SampledGroup.ratio(self) -> Conversion {
+  conversion.choose(@samples, @group.min_samples, @group.fallback_m3_per_tonne)
+}
+
+data GroupView is Json { group: Flat<Group>, samples: Samples, ratio: Conversion }
+
+fn SampledGroup.view(self) -> GroupView {
+  GroupView { group: Flat(copy @group), samples: @samples, ratio: @ratio() }
+}
+
+data Filter is http.Query { season_id: Int? = none }
+
+fn list_groups(_: SignedIn<Text>, filter: Filter, paging: owned.Wanted<100>) -> Page<GroupView> {
+  var rows = sampled()
+  if filter.season_id is some(season_id) { rows = rows.where("season_id = {season_id}") }
+  page = db.page<SampledGroup>(rows, "id", paging.page())
+  Page { items: page.items.map(item => item.view()), next: page.next }
+}
+
+fn show_group(_: SignedIn<Text>, id: Int) -> GroupView {
+  error.found(db.find<SampledGroup>(sampled(), id)).view()
 }
 
 data NewGroup is Json {

@@ -5,6 +5,7 @@ import sql
 import server/db { Schema }
 import server/scenarios { Reply, TestClient, as_user }
 import server/test_db
+import ./conversion { CubicMetres }
 import ./database
 import ./main
 
@@ -100,6 +101,10 @@ pub fn Yard.deliver(
   id = @record(ticket, hauler, species, pile).int_at("id")
   expect @weigh(id, net_kg).status() == 200
   id
+}
+
+pub fn Yard.measure(self, load: Int, m3: CubicMetres) -> Reply {
+  @scaler.client.post("/loads/{load}/measurement", "\{\"m3\":{m3}}")
 }
 
 // Whether the database itself refuses a write, as it should whichever route were to send it.

@@ -9,6 +9,7 @@ import server/row
 import server/row_ids { Id }
 import server/verbs { Verbs }
 import ./access { Loads, Operator, Turn }
+import ./conversion { CubicMetres }
 import ./groups { OneIn }
 import ./label { Label }
 import ./piles { Pile }
@@ -21,7 +22,7 @@ pub fn add_routes(edit router: http.Router<Text>) {
   router.change("POST /loads/:id/weight", weigh_load)
 }
 
-pub type Sample = not_selected | awaiting
+pub type Sample = not_selected | awaiting | measured
 pub Sample is Json
 pub Sample is Row
 
@@ -40,8 +41,11 @@ pub data Load {
   weighed_by: Int?,
   gross_kg: Int?,
   tare_kg: Int?,
-  net_kg: Int?,
+  net_kg: TruckKg?,
   sample: Sample?,
+
+  measured_m3: CubicMetres?,
+  measured_by: Int?,
 }
 
 pub Load is Json

@@ -11,6 +11,7 @@ import server/http
 import ./access { Role }
 import ./accounts
 import ./database
+import ./samples
 import ./loads
 import ./piles
 import ./groups
@@ -22,6 +23,7 @@ fn add_routes(edit router: http.Router<Text>) {
   groups.add_routes(edit router)
   piles.add_routes(edit router)
   loads.add_routes(edit router)
+  samples.add_routes(edit router)
   router.health("/healthz", () => true)
 }
 
