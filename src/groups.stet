@@ -41,7 +41,7 @@ pub data SampledGroup { group: Group, samples: Samples }
 pub SampledGroup is Row
 
 // Ratios aren't stored. Everything that needs one works it out from here, so none can be stale.
-pub fn sampled() -> sql.Rows<SampledGroup> {
+fn sampled() -> sql.Rows<SampledGroup> {
   """
     select g.*, totals.* from {access.groups()} g cross join lateral (
       select count(*) as sample_count,
@@ -49,6 +49,11 @@ pub fn sampled() -> sql.Rows<SampledGroup> {
         coalesce(sum(l.measured_m3), 0) as sample_m3
       from {access.counted_loads()} l where l.group_id = g.id and l.sample = 'measured') totals
     """
+}
+
+pub fn find_all(edit tx: Tx, ids: [Int]) -> Map<Int, SampledGroup> {
+  found = tx.all<SampledGroup>("select * from {sampled()} g where id = any({Set.of(ids).keys()})")
+  Map.of(found, item => (item.group.id.value, copy item))
 }
 
 pub fn SampledGroup.ratio(self) -> Conversion {

@@ -11,6 +11,7 @@ import server/http
 import ./access { Role }
 import ./accounts
 import ./database
+import ./stock
 import ./samples
 import ./loads
 import ./piles
@@ -24,6 +25,7 @@ fn add_routes(edit router: http.Router<Text>) {
   piles.add_routes(edit router)
   loads.add_routes(edit router)
   samples.add_routes(edit router)
+  stock.add_routes(edit router)
   router.health("/healthz", () => true)
 }
 

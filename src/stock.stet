@@ -1,0 +1,100 @@
+// The wood in the yard. Only weights are kept, so each sample revises the volume of every pile.
+import error
+import json { Json }
+import sql { Row }
+import server/db { Tx }
+import server/http
+import server/verbs { Verbs }
+import ./access { Employee }
+import ./conversion { Conversion, CubicMetres, TotalKg }
+import ./groups
+import ./piles { Pile }
+
+pub fn add_routes(edit router: http.Router<Text>) {
+  router.query("GET /stock", show_yard)
+  router.query("GET /piles/:id", show_pile)
+}
+
+// One group's wood on one pile.
+data LotWeight is Row { pile_id: Int, group_id: Int, kg: TotalKg }
+
+fn lot_weights() -> sql.Rows<LotWeight> {
+  """
+    select pile_id, group_id, coalesce(sum(net_kg), 0)::bigint as kg
+    from {access.counted_loads()} group by pile_id, group_id
+    """
+}
+
+data Lot is Json {
+  group_id: Int,
+  season_id: Int,
+  species: Text,
+  cutting_area: Text,
+  kg: Int,
+  ratio: Conversion,
+  m3: CubicMetres,
+}
+
+// Returns each pile's lots, by its id.
+fn find_lots(edit tx: Tx, rows: sql.Rows<LotWeight>) -> Map<Int, List<Lot>> {
+  weights = tx.all<LotWeight>("select * from {rows} lot where kg <> 0 order by pile_id, group_id")
+  by_id = groups.find_all(edit tx, weights.map(weight => weight.group_id))
+  var lots = Map<Int, List<Lot>>()
+  for weight in weights {
+    sampled = by_id.get(weight.group_id) else panic("a foreign key keeps a lot's group")
+    ratio = sampled.ratio()
+    lots.get_or_insert(weight.pile_id, []).push(Lot {
+      group_id: weight.group_id,
+      season_id: sampled.group.season_id,
+      species: sampled.group.species,
+      cutting_area: sampled.group.cutting_area,
+      kg: weight.kg,
+      ratio,
+      m3: conversion.volume(weight.kg, ratio.m3_per_tonne),
+    })
+  }
+
+  lots
+}
+
+data PileStock is Json {
+  id: Int,
+  name: Text,
+  kg: Int,
+  m3: CubicMetres,
+  provisional: Bool,
+  lots: List<Lot>,
+}
+
+fn PileStock.new(pile: Pile, take lots: List<Lot>) -> PileStock {
+  PileStock {
+    id: pile.id.value,
+    name: pile.name,
+    kg: lots.sum(lot => lot.kg),
+    m3: lots.sum(lot => lot.m3),
+    provisional: lots.any(lot => lot.ratio.provisional),
+    lots,
+  }
+}
+
+fn show_pile(_: Employee, edit tx: Tx, id: Int) -> PileStock {
+  pile = error.found(tx.find<Pile>(access.piles(), id))
+  var lots = find_lots(edit tx, lot_weights().where("pile_id = {id}"))
+  PileStock(pile, lots.swap_remove(id) else [])
+}
+
+data YardStock is Json { kg: Int, m3: CubicMetres, provisional: Bool, piles: List<PileStock> }
+
+// Empty piles are left out.
+fn show_yard(_: Employee, edit tx: Tx) -> YardStock {
+  var lots = find_lots(edit tx, lot_weights())
+  stocked = tx.all<Pile>("select * from {access.piles()} where id = any({lots.keys()}) order by id")
+  stocks =
+    stocked.map(pile => PileStock(pile, lots.swap_remove(pile.id.value) else panic("it has lots")))
+  YardStock {
+    kg: stocks.sum(pile => pile.kg),
+    m3: stocks.sum(pile => pile.m3),
+    provisional: stocks.any(pile => pile.provisional),
+    piles: stocks,
+  }
+}
