@@ -156,3 +156,9 @@ pub fn loads_seen_by(user: SignedIn<Text>) -> sql.Rows<Loads> {
 pub fn counted_loads() -> sql.Rows<Loads> { Loads.rows().where("net_kg is not null").read_only() }
 
 pub fn Turn.loads(self) -> sql.Writable<Loads, sql.Everyone> { Loads.rows() }
+
+pub type Withdrawals {}
+Withdrawals is tables.Shared { name = "withdrawal" }
+
+pub fn withdrawals() -> sql.Rows<Withdrawals> { Withdrawals.rows().read_only() }
+pub fn Turn.withdrawals(self) -> sql.Writable<Withdrawals, sql.Everyone> { Withdrawals.rows() }

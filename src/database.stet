@@ -120,5 +120,19 @@ pub Migrations is db.Schema {
         create index group_samples on load (group_id) where sample = 'measured'
         """,
     ),
+    db.step(
+      "create_withdrawal",
+      """
+        create table withdrawal (
+          id bigserial primary key,
+          pile_id bigint not null references pile,
+          group_id bigint not null references wood_group,
+          kg bigint not null check (kg > 0),
+          recorded_at timestamptz not null default now(),
+          recorded_by bigint not null references account,
+          voided_at timestamptz);
+        create index withdrawal_by_pile on withdrawal (pile_id, id)
+        """,
+    ),
   ]
 }

@@ -107,6 +107,11 @@ pub fn Yard.measure(self, load: Int, m3: CubicMetres) -> Reply {
   @scaler.client.post("/loads/{load}/measurement", "\{\"m3\":{m3}}")
 }
 
+pub fn Yard.withdraw(self, group: Int, kg: Int, pile: Int? = none) -> Reply {
+  body = json.object().put("pile_id", pile else @pile).put("group_id", group).put("kg", kg)
+  @operator.client.post("/withdrawals", body.finish())
+}
+
 // Whether the database itself refuses a write, as it should whichever route were to send it.
 pub fn is_refused(statement: sql.Statement) -> Bool {
   with db.Pool = db.new_pool(), db.Db = test_db.of_scene() {

@@ -11,6 +11,7 @@ import server/http
 import ./access { Role }
 import ./accounts
 import ./database
+import ./withdrawals
 import ./stock
 import ./samples
 import ./loads
@@ -26,6 +27,7 @@ fn add_routes(edit router: http.Router<Text>) {
   loads.add_routes(edit router)
   samples.add_routes(edit router)
   stock.add_routes(edit router)
+  withdrawals.add_routes(edit router)
   router.health("/healthz", () => true)
 }
 

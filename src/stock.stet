@@ -5,7 +5,7 @@ import sql { Row }
 import server/db { Tx }
 import server/http
 import server/verbs { Verbs }
-import ./access { Employee }
+import ./access { Employee, Turn }
 import ./conversion { Conversion, CubicMetres, TotalKg }
 import ./groups
 import ./piles { Pile }
@@ -20,9 +20,22 @@ data LotWeight is Row { pile_id: Int, group_id: Int, kg: TotalKg }
 
 fn lot_weights() -> sql.Rows<LotWeight> {
   """
-    select pile_id, group_id, coalesce(sum(net_kg), 0)::bigint as kg
-    from {access.counted_loads()} group by pile_id, group_id
+    select pile_id, group_id, coalesce(sum(kg), 0)::bigint as kg from (
+      select pile_id, group_id, net_kg as kg from {access.counted_loads()}
+      union all
+      select pile_id, group_id, -kg from {access.withdrawals()} where voided_at is null) moves
+    group by pile_id, group_id
     """
+}
+
+// Call this before taking weight off a pile.
+pub fn check_holds(edit tx: Tx, _: Turn, pile_id: Int, group_id: Int, kg: Int) {
+  held = tx.one<Int>(
+    "select kg from {lot_weights()} lot where pile_id = {pile_id} and group_id = {group_id}"
+  ) else 0
+  if kg > held {
+    fail error.conflict("The pile has only {held} kg of that group.", code: "not_in_pile")
+  }
 }
 
 data Lot is Json {
