@@ -63,7 +63,7 @@ pub fn account_id(user: SignedIn<Text>) -> Int {
   user.id.to_int() else panic("sign_in gives each caller their account's id")
 }
 
-fn has_role(user: SignedIn<Text>, role: Role) -> Bool { user.role == Int(role) }
+pub fn has_role(user: SignedIn<Text>, role: Role) -> Bool { user.role == Int(role) }
 
 // ## Accounts
 
@@ -152,8 +152,10 @@ pub fn loads_seen_by(user: SignedIn<Text>) -> sql.Rows<Loads> {
   if has_role(user, :hauler) { rows.where("hauler_id = {account_id(user)}") } else { rows }
 }
 
-// The weighed loads of all haulers. Ratios, stock and pay are all added up from these.
-pub fn counted_loads() -> sql.Rows<Loads> { Loads.rows().where("net_kg is not null").read_only() }
+// All haulers' loads that are weighed and not void. Ratios, stock and pay are added up from these.
+pub fn counted_loads() -> sql.Rows<Loads> {
+  Loads.rows().where("net_kg is not null and voided_at is null").read_only()
+}
 
 pub fn Turn.loads(self) -> sql.Writable<Loads, sql.Everyone> { Loads.rows() }
 
@@ -162,3 +164,9 @@ Withdrawals is tables.Shared { name = "withdrawal" }
 
 pub fn withdrawals() -> sql.Rows<Withdrawals> { Withdrawals.rows().read_only() }
 pub fn Turn.withdrawals(self) -> sql.Writable<Withdrawals, sql.Everyone> { Withdrawals.rows() }
+
+pub type Corrections {}
+Corrections is tables.Shared { name = "correction" }
+
+pub fn corrections() -> sql.Rows<Corrections> { Corrections.rows().read_only() }
+pub fn Turn.corrections(self) -> sql.Writable<Corrections, sql.Everyone> { Corrections.rows() }

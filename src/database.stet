@@ -134,5 +134,23 @@ pub Migrations is db.Schema {
         create index withdrawal_by_pile on withdrawal (pile_id, id)
         """,
     ),
+    db.step(
+      "correct_loads",
+      """
+        alter table load add voided_at timestamptz;
+        drop index load_ticket;
+        create index load_by_ticket on load (lower(ticket));
+        create unique index load_ticket on load (season_id, lower(ticket)) where voided_at is null;
+        create table correction (
+          id bigserial primary key,
+          load_id bigint not null references load,
+          action text not null,
+          reason text not null,
+          m3_before numeric(7, 3),
+          made_at timestamptz not null default now(),
+          made_by bigint not null references account);
+        create index correction_by_load on correction (load_id, id)
+        """,
+    ),
   ]
 }

@@ -112,6 +112,8 @@ pub fn Yard.withdraw(self, group: Int, kg: Int, pile: Int? = none) -> Reply {
   @operator.client.post("/withdrawals", body.finish())
 }
 
+pub const why: Str = `{"reason":"entered by mistake"}`
+
 // Whether the database itself refuses a write, as it should whichever route were to send it.
 pub fn is_refused(statement: sql.Statement) -> Bool {
   with db.Pool = db.new_pool(), db.Db = test_db.of_scene() {

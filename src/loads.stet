@@ -22,7 +22,7 @@ pub fn add_routes(edit router: http.Router<Text>) {
   router.change("POST /loads/:id/weight", weigh_load)
 }
 
-pub type Sample = not_selected | awaiting | measured
+pub type Sample = not_selected | awaiting | measured | waived
 pub Sample is Json
 pub Sample is Row
 
@@ -46,15 +46,20 @@ pub data Load {
 
   measured_m3: CubicMetres?,
   measured_by: Int?,
+  voided_at: Moment?,
 }
 
 pub Load is Json
 pub Load is Row
 
-// Fails unless the load's season can still change.
+// Fails if the load has been voided, or its season is final.
 pub fn find_changeable(edit tx: Tx, turn: Turn, id: Int) -> Load {
   load = error.found(tx.find<Load>(turn.loads(), id))
   _ = seasons.find_changeable(edit tx, turn, load.season_id)
+  if load.voided_at is not none {
+    fail error.conflict("That load has been voided.", code: "load_voided")
+  }
+
   load
 }
 

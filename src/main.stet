@@ -11,6 +11,7 @@ import server/http
 import ./access { Role }
 import ./accounts
 import ./database
+import ./corrections
 import ./withdrawals
 import ./stock
 import ./samples
@@ -28,6 +29,7 @@ fn add_routes(edit router: http.Router<Text>) {
   samples.add_routes(edit router)
   stock.add_routes(edit router)
   withdrawals.add_routes(edit router)
+  corrections.add_routes(edit router)
   router.health("/healthz", () => true)
 }
 
