@@ -7,4 +7,9 @@ limits src/main.stet
 
   // One file says which rows a statement can reach. Plain SQL can reach any.
   only src/access may use server/tables
+
+  // These reach every hauler's rows, with no caller.
+  only src/groups, src/stock, src/earnings may use src/access.counted_loads
+  only src/access, src/earnings may use src/access.all_statements
+  only src/earnings, src/statements may use src/access.statement_lines
   nobody may use db.unchecked

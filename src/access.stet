@@ -38,6 +38,18 @@ pub Scaler is verbs.Caller<Text> {
   }
 }
 
+// A hauler, who sees their own pay, or a manager, who sees everyone's.
+pub check Payee { only_hauler: Int? }
+
+pub Payee is verbs.Caller<Text> {
+  checks = ["scaler", "operator"]
+  fn admit(take by: SignedIn<Text>, _given: (), edit _tx: verbs.NoDatabase) -> Payee {
+    if has_role(by, :manager) { return Payee { only_hauler: none } }
+    if not has_role(by, :hauler) { fail error.forbidden() }
+    Payee { only_hauler: account_id(by) }
+  }
+}
+
 // The first migration adds this account, which is a manager.
 const admin_id: Str = "1"
 
@@ -170,3 +182,25 @@ Corrections is tables.Shared { name = "correction" }
 
 pub fn corrections() -> sql.Rows<Corrections> { Corrections.rows().read_only() }
 pub fn Turn.corrections(self) -> sql.Writable<Corrections, sql.Everyone> { Corrections.rows() }
+
+// ## Pay
+
+pub type Statements {}
+Statements is tables.Shared { name = "statement" }
+
+pub fn Payee.statements(self) -> sql.Rows<Statements> {
+  if @only_hauler is some(id) {
+    all_statements().where("hauler_id = {id}")
+  } else {
+    all_statements()
+  }
+}
+
+pub fn all_statements() -> sql.Rows<Statements> { Statements.rows().read_only() }
+pub fn Turn.statements(self) -> sql.Writable<Statements, sql.Everyone> { Statements.rows() }
+
+pub type Lines {}
+Lines is tables.Shared { name = "statement_line" }
+
+pub fn statement_lines() -> sql.Rows<Lines> { Lines.rows().read_only() }
+pub fn Turn.statement_lines(self) -> sql.Writable<Lines, sql.Everyone> { Lines.rows() }

@@ -152,5 +152,62 @@ pub Migrations is db.Schema {
         create index correction_by_load on correction (load_id, id)
         """,
     ),
+    db.step(
+      "create_statement",
+      """
+        alter table season add period bigint not null default 1;
+        alter table load add period bigint;
+        update load set period = 1 where weighed_at is not null;
+        alter table load add constraint paid_when_weighed check ((period is null) = (weighed_at is null));
+        create table statement (
+          id bigserial primary key,
+          season_id bigint not null references season,
+          hauler_id bigint not null references account,
+          period bigint not null,
+          issued_at timestamptz not null default now(),
+          payment numeric(18, 2) not null,
+          sample_adjustment numeric(18, 2) not null,
+          void_adjustment numeric(18, 2) not null,
+          total numeric(18, 2) not null
+            generated always as (payment + sample_adjustment + void_adjustment) stored,
+          owed numeric(18, 2) not null,
+          unique (season_id, hauler_id, period));
+        create index statement_by_hauler on statement (hauler_id, id);
+        create table statement_line (
+          statement_id bigint not null references statement,
+          group_id bigint not null references wood_group,
+          species text not null,
+          cutting_area text not null,
+          kg bigint not null,
+          new_kg bigint not null,
+          m3_per_tonne numeric(8, 6) not null,
+          provisional boolean not null,
+          m3 numeric(18, 3) not null,
+          dollars_per_m3 numeric(7, 2) not null,
+          owed numeric(18, 2) not null,
+          payment numeric(18, 2) not null,
+          sample_adjustment numeric(18, 2) not null,
+          void_adjustment numeric(18, 2) not null,
+          primary key (statement_id, group_id))
+        """,
+    ),
+    db_rules.on_insert(
+      "statements_add_up_to_owed",
+      "statement",
+      """
+        new.owed = (
+          select sum(s.total) from statement s
+          where s.season_id = new.season_id and s.hauler_id = new.hauler_id)
+        """,
+    ),
+    db_rules.on_update("statement_never_changes", "statement", "false"),
+    db_rules.on_delete("statement_stays", "statement", "false"),
+    db_rules.on_update("line_never_changes", "statement_line", "false"),
+    db_rules.on_delete("line_stays", "statement_line", "false"),
+    db_rules.on_update(
+      "load_is_paid_once",
+      "load",
+      "old.period is null or (new.period = old.period and new.hauler_id = old.hauler_id)",
+    ),
   ]
 }

@@ -8,6 +8,7 @@ import server/test_db
 import ./conversion { CubicMetres }
 import ./database
 import ./main
+import ./pay { Dollars }
 
 const admin_token: Str = "the admin's token for tests"
 
@@ -110,6 +111,18 @@ pub fn Yard.measure(self, load: Int, m3: CubicMetres) -> Reply {
 pub fn Yard.withdraw(self, group: Int, kg: Int, pile: Int? = none) -> Reply {
   body = json.object().put("pile_id", pile else @pile).put("group_id", group).put("kg", kg)
   @operator.client.post("/withdrawals", body.finish())
+}
+
+pub fn Yard.run_pay(self) -> Reply { admin().post("/seasons/{@season}/pay-runs", "") }
+
+pub fn dollars_at(reply: Reply, path: Str) -> Dollars {
+  Dollars.read(reply.json_at(path)) else panic("that isn't an amount")
+}
+
+// Adds up one field of all of a hauler's statements.
+pub fn Yard.sum_of(self, field: Str, hauler: Person) -> Dollars {
+  listed = hauler.client.get("/statements?season_id={@season}")
+  List.filled_by(listed.int_at("items.size"), i => dollars_at(listed, "items.{i}.{field}")).sum()
 }
 
 pub const why: Str = `{"reason":"entered by mistake"}`

@@ -43,6 +43,7 @@ pub data Load {
   tare_kg: Int?,
   net_kg: TruckKg?,
   sample: Sample?,
+  period: Int?,  // The pay period that it was weighed in, whose statement pays for it.
 
   measured_m3: CubicMetres?,
   measured_by: Int?,
@@ -68,6 +69,7 @@ data Filter is http.Query {
   group_id: Int? = none,
   hauler_id: Int? = none,
   pile_id: Int? = none,
+  period: Int? = none,
   ticket: Label? = none,
   sample: Sample? = none,
 }
@@ -78,6 +80,7 @@ fn list_loads(user: SignedIn<Text>, filter: Filter, paging: owned.Wanted<100>) -
   if filter.group_id is some(id) { rows = rows.where("group_id = {id}") }
   if filter.hauler_id is some(id) { rows = rows.where("hauler_id = {id}") }
   if filter.pile_id is some(id) { rows = rows.where("pile_id = {id}") }
+  if filter.period is some(period) { rows = rows.where("period = {period}") }
   if filter.ticket is some(ticket) { rows = rows.where("lower(ticket) = lower({ticket})") }
   if filter.sample is some(sample) { rows = rows.where("sample = {sample}") }
   db.page<Load>(rows, "id", paging.page())
@@ -151,7 +154,8 @@ fn weigh_load(operator: Operator, edit tx: Tx, id: Int, weight: Weight) -> Load 
   row.required(tx.execute_one<Load>("""
     update {turn.loads()}
     set weighed_at = now(), weighed_by = {access.account_id(operator.caller)},
-      gross_kg = {weight.gross_kg}, tare_kg = {weight.tare_kg}, sample = {sample}
+      gross_kg = {weight.gross_kg}, tare_kg = {weight.tare_kg}, sample = {sample},
+      period = (select s.period from {access.seasons()} s where s.id = {load.season_id})
     where id = {id} returning *
     """))
 }

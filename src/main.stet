@@ -11,6 +11,7 @@ import server/http
 import ./access { Role }
 import ./accounts
 import ./database
+import ./statements
 import ./corrections
 import ./withdrawals
 import ./stock
@@ -30,6 +31,7 @@ fn add_routes(edit router: http.Router<Text>) {
   stock.add_routes(edit router)
   withdrawals.add_routes(edit router)
   corrections.add_routes(edit router)
+  statements.add_routes(edit router)
   router.health("/healthz", () => true)
 }
 

@@ -21,7 +21,8 @@ pub type Status = closed | open | final
 pub Status is Json
 pub Status is Row
 
-pub data Season { id: Id<Seasons>, name: Text, status: Status }
+// `period` numbers the pay period that's under way. Each pay run begins the next.
+pub data Season { id: Id<Seasons>, name: Text, status: Status, period: Int }
 pub Season is Json
 pub Season is Row
 

@@ -1,0 +1,99 @@
+// What haulers have earned in a season as things stand, and how much of it no statement has
+// covered.
+import json { Json }
+import sql { Row }
+import server/db { Tx }
+import ./conversion { CubicMetres, Ratio }
+import ./groups { SampledGroup }
+import ./pay { Amounts, Dollars, Rate, Standing }
+import ./seasons { Season }
+import ./access
+
+// One hauler's work in one group, over the season so far.
+pub data Line {
+  group_id: Int,
+  species: Text,
+  cutting_area: Text,
+  kg: Int,
+  new_kg: Int,  // The part of kg that's on no earlier statement.
+  m3_per_tonne: Ratio,
+  provisional: Bool,
+  m3: CubicMetres,
+  dollars_per_m3: Rate,
+  owed: Dollars,
+  amounts: Amounts,  // What earlier statements lack of that.
+}
+
+pub Line is Json
+pub Line is Row
+
+fn Line.new(standing: Standing, sampled: SampledGroup) -> Line {
+  // With this line, the hauler's payments and adjustments come to just what it says they're owed.
+  claim standing.paid + result.amounts.total() == result.owed
+  claim result.owed
+    == pay.amount_owed(standing.kg, result.m3_per_tonne, sampled.group.dollars_per_m3)
+
+  claim result.provisional == (sampled.samples.count < sampled.group.min_samples)
+  claim if result.provisional { result.m3_per_tonne == sampled.group.fallback_m3_per_tonne }
+  claim result.m3_per_tonne == sampled.ratio().m3_per_tonne
+
+  (group, ratio) = (sampled.group, sampled.ratio())
+  Line {
+    group_id: group.id.value,
+    species: group.species,
+    cutting_area: group.cutting_area,
+    kg: standing.kg,
+    new_kg: standing.kg - standing.stated_kg,
+    m3_per_tonne: ratio.m3_per_tonne,
+    provisional: ratio.provisional,
+    m3: conversion.volume(standing.kg, ratio.m3_per_tonne),
+    dollars_per_m3: group.dollars_per_m3,
+    owed: pay.amount_owed(standing.kg, ratio.m3_per_tonne, group.dollars_per_m3),
+    amounts: pay.settle(standing, ratio.m3_per_tonne, group.dollars_per_m3),
+  }
+}
+
+pub fn add_up(lines: [Line]) -> Amounts {
+  Amounts {
+    payment: lines.sum(line => line.amounts.payment),
+    sample_adjustment: lines.sum(line => line.amounts.sample_adjustment),
+    void_adjustment: lines.sum(line => line.amounts.void_adjustment),
+  }
+}
+
+pub data Position { hauler_id: Int, group_id: Int, standing: Standing }
+pub Position is Row
+
+// A load has been on a statement if its pay period is over. The join is a full one, since a hauler
+// may have been paid for a group in which all of their loads are now void.
+pub fn positions(season: Season) -> sql.Rows<Position> {
+  """
+    select hauler_id, group_id,
+      coalesce(hauled.kg, 0)::bigint as kg, coalesce(hauled.stated_kg, 0)::bigint as stated_kg,
+      coalesce(stated.paid, 0) as paid, coalesce(stated.ratio, 0) as stated_ratio
+    from (
+      select hauler_id, group_id,
+        sum(net_kg) as kg, sum(net_kg) filter (where period < {season.period}) as stated_kg
+      from {access.counted_loads()} where season_id = {season.id} group by hauler_id, group_id) hauled
+    full join (
+      select s.hauler_id, l.group_id,
+        sum(l.payment + l.sample_adjustment + l.void_adjustment) as paid,
+        (array_agg(l.m3_per_tonne order by s.period desc))[1] as ratio
+      from {access.all_statements()} s join {access.statement_lines()} l on l.statement_id = s.id
+      where s.season_id = {season.id} group by s.hauler_id, l.group_id) stated
+    using (hauler_id, group_id)
+    """
+}
+
+// Returns the lines that each hauler's next statement would have, by the hauler's id.
+pub fn next_lines(edit tx: Tx, rows: sql.Rows<Position>) -> Map<Int, List<Line>> {
+  found = tx.all<Position>("select * from {rows} p order by hauler_id, group_id")
+  by_id = groups.find_all(edit tx, found.map(position => position.group_id))
+  var lines = Map<Int, List<Line>>()
+  for position in found {
+    sampled = by_id.get(position.group_id) else panic("a foreign key keeps a load's group")
+    lines.get_or_insert(position.hauler_id, []).push(Line(position.standing, sampled))
+  }
+
+  lines
+}

@@ -1,0 +1,97 @@
+import keys
+import tasks
+import server/scenarios
+import ./helpers {
+  add_person, admin, is_refused, new_group, open_yard, test_keys, why, with_server,
+}
+
+with scenarios
+with Keys, keys.KeyChecks = test_keys()
+
+test "later samples adjust what an earlier statement paid, and leave it as it was" {
+  with_server(() => {
+    yard = open_yard()
+    _ = new_group(yard.season, "pine", one_in: 1)
+    one = yard.deliver("T-1", yard.ann, 40_000, "pine")
+    two = yard.deliver("T-2", yard.ann, 30_000, "pine")
+    id = yard.run_pay().int_at("statements.0.id")
+    first = yard.ann.client.get("/statements/{id}")
+    expect first.json_at("total") == "1680.00" and first.json_at("lines.0.provisional") == "true"
+
+    _ = yard.measure(one, 45)
+    _ = yard.measure(two, 32)
+    three = yard.deliver("T-3", yard.ann, 10_000, "pine")
+    second = yard.ann.client.get("/statements/{yard.run_pay().int_at("statements.0.id")}")
+    expect second.json_at("amounts")
+      == `{"payment":220.00,"sample_adjustment":-140.00,"void_adjustment":0.00}`
+    expect second.json_at("total") == "80.00" and second.json_at("owed") == "1760.00"
+    expect second.json_at("lines.0.m3") == "88.000" and second.int_at("lines.0.new_kg") == 10_000
+    expect second.json_at("lines.0.provisional") == "false"
+    expect yard.ann.client.get("/loads?period=2").int_at("items.0.id") == three
+    expect yard.ann.client.get("/statements/{id}").body == first.body
+  })
+}
+
+test "a load that's voided after it was paid is taken back, once" {
+  with_server(() => {
+    yard = open_yard()
+    id = yard.deliver("T-1", yard.ann, 40_000)
+    _ = yard.run_pay()
+    _ = admin().post("/loads/{id}/void", why)
+    run = yard.run_pay()
+    expect run.json_at("statements.0.amounts.void_adjustment") == "-960.00"
+    expect run.json_at("statements.0.owed") == "0.00"
+    expect yard.run_pay().int_at("statements.size") == 0
+  })
+}
+
+test "pay runs and weighings at the same time pay each load once" {
+  with_server(() => {
+    yard = open_yard()
+    ids = List.filled_by(4, n => yard.record("T-{n}", yard.ann).int_at("id"))
+    statuses = tasks.map_index(8, n => {
+      if n % 2 == 0 { yard.weigh(ids[n / 2], 10_000).status() } else { yard.run_pay().status() }
+    })
+
+    expect statuses.all(status => status == 200 or status == 201)
+    _ = yard.run_pay()
+    expect yard.sum_of("amounts.payment", yard.ann) == 960 and yard.sum_of("total", yard.ann) == 960
+  })
+}
+
+test "only its hauler and managers see a statement" {
+  with_server(() => {
+    yard = open_yard()
+    bo = add_person("bo", "hauler").client
+    _ = yard.deliver("T-1", yard.ann, 40_000)
+    id = yard.run_pay().int_at("statements.0.id")
+    expect bo.get("/statements/{id}").status() == 404
+    expect bo.get("/statements?hauler_id={yard.ann.id}").int_at("items.size") == 0
+    expect yard.operator.client.get("/statements/{id}").status() == 403
+    expect admin().get("/statements/{id}").status() == 200
+  })
+}
+
+test "the database refuses to change a statement, or to take one that doesn't add up" {
+  with_server(() => {
+    yard = open_yard()
+    _ = yard.deliver("T-1", yard.ann, 40_000)
+    _ = yard.run_pay()
+    expect is_refused("update statement set issued_at = now()")
+    expect is_refused("update statement_line set kg = 1")
+    expect is_refused("with gone as (delete from statement_line) delete from statement")
+    expect is_refused("update load set period = 2")
+
+    // This would pay for the same load again.
+    expect is_refused("""
+      with again as (
+        insert into statement (
+          season_id, hauler_id, period, payment, sample_adjustment, void_adjustment, owed)
+        select season_id, hauler_id, 2, payment, 0, 0, owed from statement returning id)
+      insert into statement_line
+      select again.id, group_id, species, cutting_area, kg, new_kg, m3_per_tonne, provisional, m3,
+        dollars_per_m3, owed, payment, 0, 0
+      from again, statement_line
+      """)
+  })
+}
