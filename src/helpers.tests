@@ -127,10 +127,10 @@ pub fn Yard.sum_of(self, field: Str, hauler: Person) -> Dollars {
 
 pub const why: Str = `{"reason":"entered by mistake"}`
 
-// Whether the database itself refuses a write, as it should whichever route were to send it.
-pub fn is_refused(statement: sql.Statement) -> Bool {
+// Whether the database refuses a write by this rule, as it should whichever route were to send it.
+pub fn is_refused(rule: Str, statement: sql.Statement) -> Bool {
   with db.Pool = db.new_pool(), db.Db = test_db.of_scene() {
-    _ = db.execute(statement) catch _ { return true }
+    _ = db.execute(statement) catch e { return e.operator_message().contains(rule) }
   }
 
   false

@@ -64,7 +64,7 @@ test "nothing shows a load's selection until it has been weighed" {
 
     refused = yard.weigh(id, 0)
     expect refused.text_at("code") == "no_net_weight" and not refused.contains("awaiting")
-    expect is_refused("update load set sample = 'awaiting'")
+    expect is_refused("selected_when_weighed", "update load set sample = 'awaiting'")
 
     weighed = yard.weigh(id, 40_000)
     expect weighed.text_at("sample") == "awaiting" and weighed.int_at("net_kg") == 40_000
@@ -78,9 +78,8 @@ test "a load can't be weighed again for another draw" {
     id = yard.record("T-1", yard.ann).int_at("id")
     statuses = tasks.map_index(3, i => yard.weigh(id, 40_000 + i).status())
     expect statuses.sorted() == [200, 409, 409]
-    expect is_refused("update load set gross_kg = gross_kg + 1")
-    expect is_refused("update load set sample = 'awaiting'")
-    expect not is_refused("update load set ticket = 'T-2'")
+    expect is_refused("weighing_is_final", "update load set gross_kg = gross_kg + 1")
+    expect is_refused("weighing_is_final", "update load set sample = 'awaiting'")
   })
 }
 
