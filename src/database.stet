@@ -209,5 +209,13 @@ pub Migrations is db.Schema {
       "load",
       "old.period is null or (new.period = old.period and new.hauler_id = old.hauler_id)",
     ),
+    db.step(
+      "finalize_seasons",
+      """
+        alter table statement add status text not null default 'provisional'
+          check (status in ('provisional', 'final'))
+        """,
+    ),
+    db_rules.on_update("final_season_stays_final", "season", "old.status <> 'final'"),
   ]
 }

@@ -115,6 +115,11 @@ pub fn Yard.withdraw(self, group: Int, kg: Int, pile: Int? = none) -> Reply {
 
 pub fn Yard.run_pay(self) -> Reply { admin().post("/seasons/{@season}/pay-runs", "") }
 
+pub fn Yard.finalize(self) -> Reply {
+  _ = admin().post("/seasons/{@season}/close", "")
+  admin().post("/seasons/{@season}/finalize", "")
+}
+
 pub fn dollars_at(reply: Reply, path: Str) -> Dollars {
   Dollars.read(reply.json_at(path)) else panic("that isn't an amount")
 }

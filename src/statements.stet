@@ -17,13 +17,19 @@ pub fn add_routes(edit router: http.Router<Text>) {
   router.read("GET /statements", list_statements)
   router.query("GET /statements/:id", show_statement)
   router.change("POST /seasons/:id/pay-runs", run_pay)
+  router.change("POST /seasons/:id/finalize", finalize)
 }
+
+type Status = provisional | final
+Status is Json
+Status is Row
 
 data Statement is Json, Row {
   id: Int,
   season_id: Int,
   hauler_id: Int,
   period: Int,
+  status: Status,
   issued_at: Moment,
   amounts: Amounts,
   total: Dollars,  // The sum of those amounts. If it's negative, the hauler owes it back.
@@ -54,18 +60,43 @@ data PayRun is Json { period: Int, statements: List<Statement> }
 fn run_pay(_: Manager, edit tx: Tx, id: Int) -> Created<PayRun> {
   turn = access.take_turn(edit tx)
   season = seasons.find_changeable(edit tx, turn, id)
-  Created(end_period(edit tx, turn, season))
+  Created(end_period(edit tx, turn, season, :provisional))
+}
+
+// The last pay run. Everyone who hauled gets a final statement, even if it adds nothing.
+fn finalize(_: Manager, edit tx: Tx, id: Int) -> Created<PayRun> {
+  turn = access.take_turn(edit tx)
+  season = seasons.find_changeable(edit tx, turn, id)
+  if season.status == :open {
+    fail error.conflict("Close the season first.", code: "season_open")
+  }
+
+  unfinished = tx.one<Int>("""
+    select id from {turn.loads()}
+    where season_id = {id} and voided_at is null and (sample is null or sample = 'awaiting')
+    order by id limit 1
+    """)
+  if unfinished is some(load_id) {
+    fail error.conflict(
+      "Load {load_id} has yet to be weighed or measured.",
+      code: "load_unfinished",
+    )
+  }
+
+  run = end_period(edit tx, turn, season, :final)
+  _ = seasons.set_status(edit tx, turn, season, :final)
+  Created(run)
 }
 
 fn has_news(line: Line) -> Bool {
   line.new_kg > 0 or line.amounts.sample_adjustment != 0 or line.amounts.void_adjustment != 0
 }
 
-fn end_period(edit tx: Tx, turn: Turn, season: Season) -> PayRun {
+fn end_period(edit tx: Tx, turn: Turn, season: Season, status: Status) -> PayRun {
   var statements = List<Statement>()
   for hauler_id, lines in earnings.next_lines(edit tx, earnings.positions(season)) {
-    if lines.any(has_news) {
-      statements.push(issue(edit tx, turn, season, hauler_id, lines))
+    if status == :final or lines.any(has_news) {
+      statements.push(issue(edit tx, turn, season, status, hauler_id, lines))
     }
   }
 
@@ -75,13 +106,20 @@ fn end_period(edit tx: Tx, turn: Turn, season: Season) -> PayRun {
 
 data StoredLine is Row { statement_id: Int, line: Line }
 
-fn issue(edit tx: Tx, turn: Turn, season: Season, hauler_id: Int, lines: [Line]) -> Statement {
+fn issue(
+  edit tx: Tx,
+  turn: Turn,
+  season: Season,
+  status: Status,
+  hauler_id: Int,
+  lines: [Line],
+) -> Statement {
   amounts = earnings.add_up(lines)
   statement = row.required(tx.execute_one<Statement>("""
     insert into {turn.statements()} (
-      season_id, hauler_id, period, payment, sample_adjustment, void_adjustment, owed)
+      season_id, hauler_id, period, status, payment, sample_adjustment, void_adjustment, owed)
     values (
-      {season.id}, {hauler_id}, {season.period},
+      {season.id}, {hauler_id}, {season.period}, {status},
       {amounts.payment}, {amounts.sample_adjustment}, {amounts.void_adjustment},
       {lines.sum(line => line.owed)})
     returning *

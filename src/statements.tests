@@ -2,7 +2,7 @@ import keys
 import tasks
 import server/scenarios
 import ./helpers {
-  add_person, admin, is_refused, new_group, open_yard, test_keys, why, with_server,
+  add_person, admin, group_body, is_refused, new_group, open_yard, test_keys, why, with_server,
 }
 
 with scenarios
@@ -96,5 +96,61 @@ test "the database refuses to change a statement, or to take one that doesn't ad
         from again, statement_line
         """,
     )
+  })
+}
+
+test "a season is final only once it's closed, and every load is weighed and measured" {
+  with_server(() => {
+    yard = open_yard()
+    _ = new_group(yard.season, "pine", one_in: 1)
+    id = yard.record("T-1", yard.ann, "pine").int_at("id")
+    expect admin().post("/seasons/{yard.season}/finalize", "").text_at("code") == "season_open"
+    expect yard.finalize().text_at("code") == "load_unfinished"
+    expect yard.weigh(id, 40_000).status() == 200
+    expect yard.finalize().text_at("code") == "load_unfinished"
+    _ = yard.run_pay()
+    _ = yard.measure(id, 60)
+
+    // One sample is too few, so the fallback stands.
+    last = admin().get("/statements/{yard.finalize().int_at("statements.0.id")}")
+    expect last.text_at("status") == "final" and last.json_at("lines.0.provisional") == "true"
+    expect last.json_at("total") == "0.00" and last.json_at("owed") == "960.00"
+  })
+}
+
+test "nothing changes a final season's pay, though its wood can still leave" {
+  with_server(() => {
+    yard = open_yard()
+    pine = new_group(yard.season, "pine", one_in: 1)
+    id = yard.deliver("T-1", yard.ann, 40_000, "pine")
+    _ = yard.measure(id, 60)
+    expect tasks.map_index(2, _ => yard.finalize().status()).sorted() == [201, 409]
+    fir = group_body(yard.season, "fir")
+    for (path, body) in [
+      ("/loads/{id}/void", why),
+      ("/loads/{id}/waive", why),
+      ("/loads/{id}/remeasure", `{"m3":50,"reason":"late"}`),
+      ("/groups", fir[..]),
+      ("/seasons/{yard.season}/open", ""),
+      ("/seasons/{yard.season}/close", ""),
+      ("/seasons/{yard.season}/pay-runs", ""),
+    ] {
+      expect admin().post(path, body).text_at("code") == "season_final"
+    }
+
+    expect is_refused("final_season_stays_final", "update season set status = 'open'")
+    expect yard.withdraw(pine, 40_000).status() == 201
+    expect yard.sum_of("total", yard.ann) == 960
+  })
+}
+
+test "a pay run that meets a crash or a lost reply pays once" {
+  set_time_limit(5m)
+  with_server(() => {
+    yard = open_yard()
+    _ = yard.deliver("T-1", yard.ann, 40_000)
+    _ = simulate(() => yard.run_pay())
+    expect scenarios.becomes_true(1m, () => yard.finalize().end is :status(201))
+    expect yard.sum_of("amounts.payment", yard.ann) == 960 and yard.sum_of("total", yard.ann) == 960
   })
 }
