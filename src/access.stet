@@ -188,6 +188,10 @@ pub fn Turn.corrections(self) -> sql.Writable<Corrections, sql.Everyone> { Corre
 pub type Statements {}
 Statements is tables.Shared { name = "statement" }
 
+pub fn Payee.haulers(self) -> sql.Rows<Accounts> {
+  if @only_hauler is some(id) { haulers().where("id = {id}") } else { haulers() }
+}
+
 pub fn Payee.statements(self) -> sql.Rows<Statements> {
   if @only_hauler is some(id) {
     all_statements().where("hauler_id = {id}")

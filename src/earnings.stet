@@ -1,13 +1,21 @@
 // What haulers have earned in a season as things stand, and how much of it no statement has
 // covered.
+import error
 import json { Json }
 import sql { Row }
 import server/db { Tx }
+import server/http
+import server/row
+import server/verbs { Verbs }
 import ./conversion { CubicMetres, Ratio }
 import ./groups { SampledGroup }
 import ./pay { Amounts, Dollars, Rate, Standing }
 import ./seasons { Season }
-import ./access
+import ./access { Payee }
+
+pub fn add_routes(edit router: http.Router<Text>) {
+  router.query("GET /seasons/:season_id/earnings/:hauler_id", show_earnings)
+}
 
 // One hauler's work in one group, over the season so far.
 pub data Line {
@@ -96,4 +104,30 @@ pub fn next_lines(edit tx: Tx, rows: sql.Rows<Position>) -> Map<Int, List<Line>>
   }
 
   lines
+}
+
+data Earnings is Json {
+  final: Bool,
+  owed: Dollars,     // For the season so far, at today's ratios.
+  stated: Dollars,   // The total of the statements so far.
+  pending: Amounts,  // What a pay run would add now.
+  lines: List<Line>,
+}
+
+fn show_earnings(payee: Payee, edit tx: Tx, season_id: Int, hauler_id: Int) -> Earnings {
+  _ = error.found(tx.one<Int>("select id from {payee.haulers()} where id = {hauler_id}"))
+  season = error.found(tx.find<Season>(access.seasons(), season_id))
+  var by_hauler = next_lines(edit tx, positions(season).where("hauler_id = {hauler_id}"))
+  lines = by_hauler.swap_remove(hauler_id) else []
+  stated = row.required(tx.one<Dollars>("""
+    select coalesce(sum(total), 0) from {payee.statements()}
+    where season_id = {season_id} and hauler_id = {hauler_id}
+    """))
+  Earnings {
+    final: season.status == :final,
+    owed: lines.sum(line => line.owed),
+    stated,
+    pending: add_up(lines),
+    lines,
+  }
 }

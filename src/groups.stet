@@ -6,6 +6,7 @@ import sql { Row }
 import server/db { Page, Tx }
 import server/http { Created, SignedIn }
 import server/owned
+import server/row
 import server/row_ids { Id }
 import server/verbs { Verbs }
 import ./access { Groups, Manager }
@@ -18,6 +19,7 @@ pub fn add_routes(edit router: http.Router<Text>) {
   router.read("GET /groups", list_groups)
   router.read("GET /groups/:id", show_group)
   router.change("POST /groups", declare_group)
+  router.change("PATCH /groups/:id", change_terms)
 }
 
 pub type OneIn = Int where 1 <= it <= 1_000_000
@@ -104,4 +106,36 @@ fn declare_group(_: Manager, edit tx: Tx, new: NewGroup) -> Created<Group> {
       """)
       else fail error.conflict("The season already has that group.", code: "group_exists")
   )
+}
+
+data Terms is Json, Row {
+  fallback_m3_per_tonne: Fallback,
+  min_samples: MinSamples,
+  dollars_per_m3: Rate,
+  sample_one_in: OneIn,
+}
+
+// Once wood has been hauled on these terms, only the sampling frequency may change. Otherwise a
+// manager who had seen the samples could pick whichever ratio paid less.
+fn change_terms(_: Manager, edit tx: Tx, id: Int, patch: http.Patch<Terms>) -> Group {
+  turn = access.take_turn(edit tx)
+  group = error.found(tx.find<Group>(access.groups(), id))
+  _ = seasons.find_changeable(edit tx, turn, group.season_id)
+  declared = row.required(tx.one<Terms>("select * from {access.groups()} where id = {id}"))
+  new = patch.applied_to(declared)
+  changes_pay = new != Terms { ..declared, sample_one_in: new.sample_one_in }
+  if changes_pay and has_loads(edit tx, id) {
+    fail error.conflict("Loads have been weighed on these terms.", code: "terms_fixed")
+  }
+
+  row.required(tx.execute_one<Group>("""
+    update {turn.groups()}
+    set fallback_m3_per_tonne = {new.fallback_m3_per_tonne}, min_samples = {new.min_samples},
+      dollars_per_m3 = {new.dollars_per_m3}, sample_one_in = {new.sample_one_in}
+    where id = {id} returning *
+    """))
+}
+
+fn has_loads(edit tx: Tx, id: Int) -> Bool {
+  tx.one<Int>("select id from {access.counted_loads()} where group_id = {id} limit 1") is not none
 }

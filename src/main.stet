@@ -11,6 +11,7 @@ import server/http
 import ./access { Role }
 import ./accounts
 import ./database
+import ./earnings
 import ./statements
 import ./corrections
 import ./withdrawals
@@ -32,6 +33,7 @@ fn add_routes(edit router: http.Router<Text>) {
   withdrawals.add_routes(edit router)
   corrections.add_routes(edit router)
   statements.add_routes(edit router)
+  earnings.add_routes(edit router)
   router.health("/healthz", () => true)
 }
 
