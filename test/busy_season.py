@@ -1,0 +1,149 @@
+#!/usr/bin/env python3
+"""Runs a season of 200,000 loads on two copies of the built server, which race for one database."""
+import json
+import os
+import subprocess
+import time
+import urllib.error
+import urllib.request
+from concurrent.futures import ThreadPoolExecutor
+from decimal import Decimal
+from fractions import Fraction
+
+TOKEN = "an-admin-token-for-this-script"
+PORTS = [int(os.environ["PORT"]), int(os.environ["PORT"]) + 1]
+HAULERS, GROUPS, PILES, LOADS = 100, 60, 40, 200_000
+
+
+def call(method, path, body=None, copy=0):
+    request = urllib.request.Request(
+        f"http://127.0.0.1:{PORTS[copy % 2]}{path}",
+        method=method,
+        data=None if body is None else json.dumps(body).encode(),
+        headers={"authorization": f"Bearer {TOKEN}", "content-type": "application/json"},
+    )
+    with urllib.request.urlopen(request, timeout=60) as reply:
+        return json.loads(reply.read(), parse_float=Decimal)
+
+
+def timed(method, path):
+    began = time.monotonic()
+    reply = call(method, path)
+    print(f"{method} {path}: {time.monotonic() - began:.2f} s")
+    return reply
+
+
+def sql(statement):
+    command = ["psql", os.environ["DATABASE_URL"], "-XAtq", "-v", "ON_ERROR_STOP=1", "-c", statement]
+    return [line.split("|") for line in subprocess.check_output(command, text=True).splitlines()]
+
+
+def wait_for(copy):
+    for _ in range(300):
+        try:
+            return call("GET", "/seasons", copy=copy)
+        except (urllib.error.URLError, ConnectionError):
+            time.sleep(0.1)
+    raise SystemExit("the server didn't start")
+
+
+def set_up():
+    call("POST", "/seasons", {"name": "Winter"})
+    call("POST", "/seasons/1/open")
+    for n in range(HAULERS):
+        call("POST", "/accounts", {"name": f"hauler {n}", "role": "hauler"})
+    for n in range(PILES):
+        call("POST", "/piles", {"name": f"pile {n}"})
+    for n in range(GROUPS):
+        call("POST", "/groups", {
+            "season_id": 1, "species": "spruce", "cutting_area": f"CP-{n}",
+            "fallback_m3_per_tonne": 1.2, "min_samples": 3, "dollars_per_m3": 18.37,
+            "sample_one_in": 2,
+        })
+
+    # Most of the season's loads go straight into the database, to keep this quick.
+    sql(f"""
+        insert into load (ticket, season_id, group_id, hauler_id, pile_id, recorded_by, weighed_at,
+          weighed_by, gross_kg, tare_kg, period, sample, measured_m3)
+        select 'old-' || n, 1, 1 + n % {GROUPS}, 2 + n / {GROUPS} % {HAULERS}, 1 + n / 7 % {PILES},
+          1, now(), 1, 50000 + n % 9973, 18000, 1,
+          case when n % 101 = 0 then 'measured' else 'not_selected' end,
+          case when n % 101 = 0 then 40 + n % 997 / 100.0 end
+        from generate_series(1, {LOADS}) n;
+        analyze""")
+
+
+def work(n):
+    """Delivers the heaviest load that's allowed, and now and then runs the pay."""
+    if n % 40 == 20:
+        call("POST", "/seasons/1/pay-runs", copy=n // 40)
+    load = call("POST", "/loads", {
+        "ticket": f"new-{n}", "species": "spruce", "cutting_area": f"CP-{n % GROUPS}",
+        "hauler_id": 2 + n % HAULERS, "pile_id": 1 + n % PILES,
+    }, n)
+    path = f"/loads/{load['id']}"
+    if call("POST", f"{path}/weight", {"gross_kg": 500_000, "tare_kg": 1}, n + 1)["sample"] == "awaiting":
+        call("POST", f"{path}/measurement", {"m3": 4999.99}, n)
+
+
+def rounded(value):
+    return int(value + Fraction(1, 2))
+
+
+def cents_owed():
+    """Works out each hauler's pay from the loads alone."""
+    ratios = {
+        group: Fraction(rounded(Fraction(m3) * 1000 / int(kg) * 10**6), 10**6)
+        for group, m3, kg in sql("""
+            select group_id, sum(measured_m3), sum(net_kg) from load
+            where sample = 'measured' group by 1""")
+    }
+    owed = {}
+    for hauler, group, kg in sql("select hauler_id, group_id, sum(net_kg) from load group by 1, 2"):
+        cents = rounded(Fraction(int(kg), 1000) * ratios[group] * 1837)
+        owed[int(hauler)] = owed.get(int(hauler), 0) + cents
+    return owed
+
+
+def check():
+    set_up()
+    timed("POST", "/seasons/1/pay-runs")
+    with ThreadPoolExecutor(8) as pool:
+        list(pool.map(work, range(160)))
+
+    [[all_kg]] = sql("select sum(net_kg) from load")
+    assert timed("GET", "/stock")["kg"] == int(all_kg)
+    timed("GET", "/groups")
+    timed("GET", "/seasons/1/earnings/2")
+    call("POST", "/seasons/1/close")
+    final = timed("POST", "/seasons/1/finalize")["statements"]
+
+    owed = cents_owed()
+    assert {each["hauler_id"]: each["owed"] * 100 for each in final} == owed
+    for hauler, cents in owed.items():
+        statements = call("GET", f"/statements?hauler_id={hauler}", copy=hauler)["items"]
+        assert sum(sum(each["amounts"].values()) for each in statements) * 100 == cents
+    assert sql("select sum(new_kg) from statement_line") == [[all_kg]]
+
+
+with open("servers.log", "w") as log:
+    servers = [
+        subprocess.Popen(
+            [os.environ["PROGRAM"]],
+            env={**os.environ, "PORT": str(port), "ADMIN_TOKEN": TOKEN},
+            stderr=log,
+        )
+        for port in PORTS
+    ]
+    try:
+        wait_for(0)
+        wait_for(1)
+        check()
+    except BaseException:
+        print("".join(open("servers.log").readlines()[-20:]))
+        raise
+    finally:
+        for server in servers:
+            server.terminate()
+        for server in servers:
+            server.wait()
