@@ -18,3 +18,14 @@ The spec is a short brief. These are the readings that the program follows until
 5. No load is paid twice, and none is left out.
 6. No other hauler sees my loads or my pay.
 7. A pile never gives out more wood than was put on it.
+
+## Other rules
+- A load belongs to the season that was open when it was recorded. It can be weighed and measured after that closes.
+- A season's loads each have their own ticket, not counting voided ones. Tickets, species, cutting areas, and the names of seasons and piles are compared without regard to case, as far as the database's locale knows it.
+- A load's hauler, pile, group and weight can't be edited. To mend one, void it and record it again, which makes a new draw. If its season is closed, open that again first.
+- A weighed load can't be voided if its pile holds less of its group than the load weighed. Void a withdrawal first, or record the replacement under another ticket.
+- Voiding a load that waits to be measured marks its sample as waived.
+- Everyone who's signed in sees each group's terms and its samples' totals, so that a hauler can check their pay. They aren't told whose loads those were.
+- Names and tickets have up to 100 characters, with no space at either end, and a reason has up to 1,000.
+- A truck weighs up to 500,000 kg, and a rate is up to $10,000 a cubic metre. A fallback or a measurement of over 10 m³ a tonne is refused as a slip.
+- Changes take turns, so the scale waits while a pay run is being saved.

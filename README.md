@@ -1,3 +1,80 @@
 # Log Loads by Sample
 
-An HTTP service on Postgres that turns truck weights into timber volume, yard stock and haulers' pay.
+An HTTP service on Postgres that turns truck weights into timber volume. Every log truck is weighed, and the service picks a few at random to be measured. Those samples set the ratio of cubic metres to tonnes for each *group*, which is one species from one cutting area in one season. The ratio gives the volume of each pile and the pay of each hauler, and both are revised as samples come in.
+
+## Running it
+Build it with `stet build`, which writes tmp/main. It needs Postgres 14 or later, and creates its own tables. Several copies can share a database.
+
+    export ADMIN_TOKEN=$(openssl rand -hex 16)
+    kit/bin/with-database tmp/main &
+
+That starts a development database. For a real one, set `DATABASE_URL` and run the program by itself. It listens on `HOST` and `PORT` (127.0.0.1:8080), and `HOSTS` lists the names that it answers to.
+
+Here's one load, from the scale to its final statement:
+
+    api() { curl -s "127.0.0.1:8080$1" -H "Authorization: Bearer $ADMIN_TOKEN" ${2:+--json "$2"}; echo; }
+    api /accounts '{"name": "Tremblay Transport", "role": "hauler"}'
+    api /piles '{"name": "North"}'
+    api /seasons '{"name": "Winter 2027"}'
+    api /seasons/1/open '{}'
+    api /groups '{"season_id": 1, "species": "spruce", "cutting_area": "CP-7", "dollars_per_m3": 20,
+      "fallback_m3_per_tonne": 1.2, "min_samples": 1, "sample_one_in": 1}'
+    api /loads '{"ticket": "T-1", "species": "spruce", "cutting_area": "CP-7", "hauler_id": 2, "pile_id": 1}'
+    api /loads/1/weight '{"gross_kg": 58000, "tare_kg": 18000}'   # "sample": "awaiting"
+    api /seasons/1/pay-runs '{}'                                  # a payment of 960.00, at the fallback
+    api /loads/1/measurement '{"m3": 50}'
+    api /stock                                                    # 50.000 m³, where it was 48.000
+    api /seasons/1/close '{}'
+    api /seasons/1/finalize '{}'                                  # an adjustment of 40.00, and 1000.00 owed
+
+## How the numbers are worked out
+- **Selection.** When a load's weight is saved, it has a one in `sample_one_in` chance of being selected, whatever happened to earlier loads.
+- **Ratio.** The samples' total volume over their total net weight, to six places. With fewer than `min_samples`, it's the declared fallback, and the group, its piles and its statement lines are marked `provisional`.
+- **Stock.** For each group on a pile, the weight that's left times the ratio, to the litre.
+- **Pay.** For each group, the hauler's total weight times the ratio times the rate, rounded once to the cent. Halves round up.
+- **Statements.** A pay run gives a statement to each hauler for whom something has changed. Its `payment` is for new loads. Its `sample_adjustment` and `void_adjustment` are for loads on earlier statements, and may be negative. `owed` is the season's total so far. Statements are `provisional` until the `final` one.
+
+## The API
+Send a bearer token, and JSON bodies. `ADMIN_TOKEN` is a manager's. A manager can use every route. "Staff" means operators and scalers.
+
+| Route | Who else | What it takes or does |
+|-|-|-|
+| `GET`, `POST /accounts` | | `name`, and `role`: `hauler`, `scaler`, `operator` or `manager` |
+| `POST`, `DELETE /accounts/:id/token` | | Replaces or revokes the account's token |
+| `GET /haulers` | staff | |
+| `POST /seasons` | | `name`. It starts closed |
+| `POST /seasons/:id/open`, `/close` | | New loads go to the open season. Opening one closes the last |
+| `POST /groups` | | `season_id`, `species`, `cutting_area`, and the terms: `fallback_m3_per_tonne`, `min_samples`, `dollars_per_m3`, `sample_one_in` |
+| `PATCH /groups/:id` | | Any of the terms. While the group has weighed loads, only `sample_one_in` |
+| `GET /seasons`, `/groups`, `/groups/:id` | everyone | A group shows its samples' totals and its ratio. Filter by `season_id` |
+| `POST /piles` | operator | `name` |
+| `POST /loads` | operator | `ticket`, `species`, `cutting_area`, `hauler_id`, `pile_id` |
+| `POST /loads/:id/weight` | operator | `gross_kg`, `tare_kg`. The reply's `sample` is `awaiting` or `not_selected` |
+| `POST /loads/:id/measurement` | scaler | `m3`, for a load that's `awaiting` |
+| `GET /loads`, `/loads/:id`, `/loads/:id/corrections` | staff, its hauler | Filter by `season_id`, `group_id`, `hauler_id`, `pile_id`, `period`, `ticket` or `sample` |
+| `POST /loads/:id/void` | operator, until it's weighed | `reason`. The load no longer counts for anything |
+| `POST /loads/:id/waive` | | `reason`. Gives up a lost or spoiled sample. The load is still paid |
+| `POST /loads/:id/remeasure` | | `m3`, `reason`. Replaces a measurement or a waiver |
+| `POST /withdrawals` | operator | `pile_id`, `group_id`, `kg`, for wood that leaves a pile |
+| `POST /withdrawals/:id/void` | | Puts that wood back |
+| `GET /piles`, `/piles/:id`, `/stock`, `/withdrawals` | staff | One pile's stock, or the whole yard's. Filter withdrawals by `pile_id` |
+| `POST /seasons/:id/pay-runs` | | Ends the pay `period`, and issues statements for it |
+| `POST /seasons/:id/finalize` | | The last pay run, once the season is closed and no load waits to be weighed or measured |
+| `GET /statements`, `/statements/:id` | its hauler | One statement has a line for each group. Filter by `season_id` or `hauler_id` |
+| `GET /seasons/:id/earnings/:hauler_id` | that hauler | What's owed at today's ratios, and what the next statement would add |
+| `GET /healthz` | anyone | |
+
+A list has up to 100 `items`. If it has a `next`, pass that as `?after=`. An error has an `error` message, and often a `code`. Send an `Idempotency-Key` header with a write, and a retry gets the first reply.
+
+## What's proved, and what isn't
+**Proved,** for any totals within the limits:
+- A group with too few samples uses its fallback and is marked provisional. Any other uses its samples' ratio, to the nearest millionth. The same goes for each statement line as it's worked out.
+- A weight's volume at a ratio is right to the nearest litre.
+- Whatever a hauler has been paid for a group, the next statement line's payment and adjustments bring that to what their weight is worth, to the nearest cent.
+- A payment is never negative, and a sample adjustment never goes against the way that the ratio moved.
+
+The SQL that adds up the weights, samples and earlier payments for those sums is only tested, as is saving and showing the results.
+
+**Checked by the database on every write:** a load has no selection until it has a weight, and neither changes afterward. A new statement's `owed` equals the hauler's payments plus adjustments for the season. A statement is never changed or deleted, a load never moves to another pay period, and a final season never reopens.
+
+**Only tested:** who may see and do what, that selection is random, that a final season's loads are left alone, that a pile can't be overdrawn, and races, retries and crashes. Random seasons are compared with a plain model, and test/busy_season.py runs 200,000 loads on two copies of the server.
