@@ -70,7 +70,7 @@ def set_up():
           case when n % 101 = 0 then 'measured' else 'not_selected' end,
           case when n % 101 = 0 then 40 + n % 997 / 100.0 end
         from generate_series(1, {LOADS}) n;
-        analyze""")
+        analyze load""")
 
 
 def work(n):
