@@ -41,6 +41,11 @@ fn Line.new(standing: Standing, sampled: SampledGroup) -> Line {
   claim result.owed
     == pay.amount_owed(standing.kg, result.m3_per_tonne, sampled.group.dollars_per_m3)
 
+  // A payment is never negative, and samples only move the pay the way that they moved the ratio.
+  claim result.amounts.payment >= 0
+  claim if result.m3_per_tonne >= standing.stated_ratio { result.amounts.sample_adjustment >= 0 }
+  claim if result.m3_per_tonne <= standing.stated_ratio { result.amounts.sample_adjustment <= 0 }
+
   claim result.provisional == (sampled.samples.count < sampled.group.min_samples)
   claim if result.provisional { result.m3_per_tonne == sampled.group.fallback_m3_per_tonne }
   claim result.m3_per_tonne == sampled.ratio().m3_per_tonne
