@@ -133,10 +133,32 @@ pub type TruckKg = Int where 1 <= it <= 500_000
 
 data Weight is Json { gross_kg: TruckKg, tare_kg: TruckKg }
 
+// Each draw is independent: with a fixed interval or a quota for each block of loads, a driver who
+// counted trucks could tell that theirs was next.
+fn draw(one_in: OneIn) -> Sample {
+  // One fresh random number decides it, and just one of its `one_in` values selects the load.
+  claim Random.below.calls.size == 1
+  claim any Random.below(limit) returned number {
+    limit == one_in and result == if number == 0 { :awaiting } else { :not_selected }
+  }
+
+  if Random.below(one_in) == 0 { :awaiting } else { :not_selected }
+}
+
 // The selection is drawn here, and saved by the statement that saves the weight. Before that it
-// doesn't exist, so no route can leak it. Each draw is independent: with a fixed interval or a
-// quota for each block of loads, a driver who counted trucks could tell that theirs was next.
+// doesn't exist, so no route can leak it.
 fn weigh_load(operator: Operator, edit tx: Tx, id: Int, weight: Weight) -> Load {
+  // What's saved is the result of this request's only draw, at the odds of the load's own group.
+  claim draw.calls.size <= 1
+  claim before save_weight(load: weighed, sample: saved) {
+    any find_odds(_, group_id) returned one_in {
+      group_id == weighed.group_id and draw(one_in) returned saved
+    }
+  }
+
+  // The caller is shown the load as it was saved, and never a draw that wasn't.
+  claim if succeeds { last save_weight returned saved and saved == result }
+
   if weight.tare_kg >= weight.gross_kg {
     fail error.bad_request("The tare has to be less than the gross weight.", code: "no_net_weight")
   }
@@ -147,15 +169,27 @@ fn weigh_load(operator: Operator, edit tx: Tx, id: Int, weight: Weight) -> Load 
     fail error.conflict("That load has been weighed.", code: "already_weighed")
   }
 
-  one_in = row.required(
-    tx.one<OneIn>("select sample_one_in from {access.groups()} where id = {load.group_id}")
-  )
-  sample: Sample = if Random.below(one_in) == 0 { :awaiting } else { :not_selected }
+  sample = draw(find_odds(edit tx, load.group_id))
+  save_weight(edit tx, turn, operator, load, weight, sample)
+}
+
+fn find_odds(edit tx: Tx, group_id: Int) -> OneIn {
+  row.required(tx.one<OneIn>("select sample_one_in from {access.groups()} where id = {group_id}"))
+}
+
+fn save_weight(
+  edit tx: Tx,
+  turn: Turn,
+  operator: Operator,
+  load: Load,
+  weight: Weight,
+  sample: Sample,
+) -> Load {
   row.required(tx.execute_one<Load>("""
     update {turn.loads()}
     set weighed_at = now(), weighed_by = {access.account_id(operator.caller)},
       gross_kg = {weight.gross_kg}, tare_kg = {weight.tare_kg}, sample = {sample},
       period = (select s.period from {access.seasons()} s where s.id = {load.season_id})
-    where id = {id} returning *
+    where id = {load.id} returning *
     """))
 }

@@ -112,3 +112,26 @@ test "about one load in N is selected, at no fixed interval" {
     expect gaps.has(1) and gaps.any(gap => gap > 5)
   })
 }
+
+// The numbers that have been drawn so far at odds of one in 3.
+fn draws() -> List<Int> {
+  Random.below.calls.filter(call => call.args.n == 3).filter_map(call => call.result)
+}
+
+test "a load is selected by a random number that's drawn as it's weighed" {
+  with_server(() => {
+    yard = open_yard()
+    _ = new_group(yard.season, "pine", one_in: 3)
+    for n in 0..20 {
+      id = yard.record("T-{n}", yard.ann, "pine").int_at("id")
+      expect yard.weigh(id, 0).status() == 400 and draws().size == n
+
+      shown = yard.weigh(id, 40_000).text_at("sample")
+      expect yard.weigh(id, 40_000).status() == 409 and draws().size == n + 1
+      expect shown == if draws()[n] == 0 { "awaiting" } else { "not_selected" }
+      expect admin().get("/loads/{id}").text_at("sample") == shown
+    }
+
+    expect draws().has(0) and draws().any(number => number > 0)
+  })
+}
