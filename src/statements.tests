@@ -1,8 +1,10 @@
 import keys
 import tasks
 import server/scenarios
+import ./conversion { CubicMetres }
 import ./helpers {
-  add_person, admin, group_body, is_refused, new_group, open_yard, test_keys, why, with_server,
+  Yard, add_person, admin, group_body, is_refused, new_group, new_season, open_yard, test_keys, why,
+  with_server,
 }
 
 with scenarios
@@ -42,6 +44,47 @@ test "a load that's voided after it was paid is taken back, once" {
     expect run.json_at("statements.0.amounts.void_adjustment") == "-960.00"
     expect run.json_at("statements.0.owed") == "0.00"
     expect yard.run_pay().int_at("statements.size") == 0
+  })
+}
+
+test "each sample adjustment runs from the ratio on the statement before it" {
+  with_server(() => {
+    yard = open_yard()
+    _ = new_group(yard.season, "pine", one_in: 1)
+    ids = List.filled_by(4, n => yard.deliver("T-{n}", yard.ann, 10_000, "pine"))
+    expect yard.measure(ids[0], 14).status() == 200
+    expect yard.run_pay().json_at("statements.0.total") == "960.00"
+
+    // The ratio goes from the fallback of 1.2 to 1.4, 1.3 and 1.5.
+    for (id, m3, adjustment) in [
+      (ids[1], 14, "160.00"),
+      (ids[2], 11, "-80.00"),
+      (ids[3], 21, "160.00"),
+    ] {
+      expect yard.measure(id, CubicMetres.units(m3 * 1000)).status() == 200
+      run = yard.run_pay()
+      expect run.json_at("statements.0.amounts.sample_adjustment") == adjustment
+      expect run.json_at("statements.0.amounts.void_adjustment") == "0.00"
+    }
+  })
+}
+
+test "a load that's weighed late is paid in its own season's next pay run" {
+  with_server(() => {
+    yard = open_yard()
+    (first, second) =
+      (yard.record("T-1", yard.ann).int_at("id"), yard.record("T-2", yard.ann).int_at("id"))
+    summer = Yard { ..yard, season: new_season("Summer") }
+    expect admin().post("/seasons/{summer.season}/open", "").status() == 200
+
+    // Winter's period is first ahead of summer's, and then behind it.
+    expect yard.run_pay().status() == 201
+    expect yard.weigh(first, 40_000).int_at("period") == 2
+    expect yard.run_pay().json_at("statements.0.amounts.payment") == "960.00"
+    for _ in 0..4 { expect summer.run_pay().int_at("statements.size") == 0 }
+    expect yard.weigh(second, 10_000).int_at("period") == 3
+    expect yard.run_pay().json_at("statements.0.amounts.payment") == "240.00"
+    expect yard.finalize().json_at("statements.0.total") == "0.00"
   })
 }
 
@@ -115,6 +158,27 @@ test "a season is final only once it's closed, and every load is weighed and mea
     last = admin().get("/statements/{yard.finalize().int_at("statements.0.id")}")
     expect last.text_at("status") == "final" and last.json_at("lines.0.provisional") == "true"
     expect last.json_at("total") == "0.00" and last.json_at("owed") == "960.00"
+  })
+}
+
+test "voided loads, waived samples and other seasons' loads don't hold up a season" {
+  with_server(() => {
+    yard = open_yard()
+    _ = new_group(yard.season, "pine", one_in: 1)
+    unweighed = yard.record("T-1", yard.ann).int_at("id")
+    unmeasured = yard.deliver("T-2", yard.ann, 30_000, "pine")
+    lost = yard.deliver("T-3", yard.ann, 40_000, "pine")
+    for id in [unweighed, unmeasured] {
+      expect admin().post("/loads/{id}/void", why).status() == 200
+    }
+
+    expect admin().post("/loads/{lost}/waive", why).status() == 200
+
+    summer = new_season("Summer")
+    _ = new_group(summer, "spruce")
+    expect admin().post("/seasons/{summer}/open", "").status() == 200
+    expect yard.record("T-4", yard.ann).status() == 201
+    expect yard.finalize().json_at("statements.0.owed") == "960.00"
   })
 }
 
