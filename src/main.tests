@@ -1,141 +1,313 @@
-// Random seasons, played on the server and on a plain list of loads. The model is worked out from
-// the README's words in whole numbers, and calls none of the server's code.
+// Two overlapping seasons of random requests, played on the server and on the plain model. The
+// model says which requests are refused and why, and what every pile and statement should then
+// show.
+import json
 import keys
 import random
-import server/scenarios
-import ./conversion { CubicMetres }
+import server/scenarios { Reply }
+import ./conversion { CubicMetres, Millionths }
 import ./helpers {
-  Person, Yard, add_person, admin, dollars_at, new_pile, open_yard, test_keys, why, with_server,
+  Person, Yard, add_person, admin, dollars_at, new_pile, new_season, open_yard, test_keys, why,
+  with_server,
 }
+import ./model { Entry, Model, Stage, Taken, Truck, rounded, terms }
+import ./pay { Dollars }
 
 with scenarios
 with Keys, keys.KeyChecks = test_keys()
 
-data Terms { species: Str, fallback_millionths: Int, min_samples: Int, cents_per_m3: Int }
-
-const terms = [
-  Terms { species: "pine", fallback_millionths: 1_183_457, min_samples: 2, cents_per_m3: 1837 },
-  Terms { species: "fir", fallback_millionths: 999_999, min_samples: 5, cents_per_m3: 2203 },
-]
-
-data Truck {
-  id: Int,
-  hauler: Int,
-  group: Int,
-  pile: Int,
-  kg: Int,
-  is_selected: Bool,
-  litres: Int? = none,
-  is_stated: Bool = false,
+data Game {
+  yards: List<Yard>,  // One for each season.
+  haulers: List<Person>,
+  piles: List<Int>,
+  groups: List<Int>,
+  rng: random.Rng,
+  model: Model = Model {},
+  issued: Map<Int, Text> = Map(),  // Each statement as it was first shown, by its id.
 }
 
-fn rounded(top: Int, bottom: Int) -> Int { (2 * top + bottom) / (2 * bottom) }
-
-fn millionths(trucks: [Truck], group: Int) -> Int {
-  samples = trucks.filter(truck => truck.group == group and truck.litres is not none)
-  if samples.size < terms[group].min_samples { return terms[group].fallback_millionths }
-  rounded(samples.sum(truck => truck.litres else 0) * 1_000_000, samples.sum(truck => truck.kg))
+fn declare_group(season_id: Int, group: Int) -> Int {
+  body = json.object()
+    .put("season_id", season_id)
+    .put("species", terms[group].species)
+    .put("cutting_area", "CP-7")
+    .put("fallback_m3_per_tonne", Millionths.units(terms[group].fallback_millionths))
+    .put("min_samples", terms[group].min_samples)
+    .put("dollars_per_m3", Dollars.units(terms[group].cents_per_m3))
+    .put("sample_one_in", 2)
+  admin().post("/groups", body.finish()).int_at("id")
 }
 
-// What the chosen loads are worth at the ratios of all of them.
-fn cents(trucks: [Truck], is_chosen: fn(Truck) -> Bool) -> Int {
-  [0, 1].sum(group => {
-    kg = trucks.filter(truck => truck.group == group and is_chosen(truck)).sum(truck => truck.kg)
-    rounded(kg * millionths(trucks, group) * terms[group].cents_per_m3, 1_000_000_000)
-  })
-}
-
-fn litres_in(trucks: [Truck], pile: Int) -> Int {
-  [0, 1].sum(group => {
-    kg = trucks.filter(truck => truck.group == group and truck.pile == pile).sum(truck => truck.kg)
-    rounded(kg * millionths(trucks, group), 1_000_000)
-  })
-}
-
-fn declare_groups(yard: Yard) {
-  for body in [
-    `"species":"pine","fallback_m3_per_tonne":1.183457,"min_samples":2,"dollars_per_m3":18.37}`,
-    `"species":"fir","fallback_m3_per_tonne":0.999999,"min_samples":5,"dollars_per_m3":22.03}`,
-  ] {
-    start = "\{\"season_id\":{yard.season},\"cutting_area\":\"CP-7\",\"sample_one_in\":2,"
-    expect admin().post("/groups", start + body).status() == 201
+fn Game.new(seed: u64) -> Game {
+  winter = open_yard()
+  yards: List<Yard> = [winter, Yard { ..winter, season: new_season("Summer") }]
+  Game {
+    yards,
+    haulers: [winter.ann, add_person("bo", "hauler")],
+    piles: [winter.pile, new_pile("South")],
+    groups: List.filled_by(
+      terms.size,
+      group => declare_group(yards[terms[group].season].season, group),
+    ),
+    rng: random.new(seed),
+    model: Model { open_season: 0 },
   }
 }
 
-fn measure(yard: Yard, edit truck: Truck, edit rng: random.Rng) {
-  litres = truck.kg * (800 + rng.below(700)) / 1000
-  m3 = CubicMetres.units(litres)
-  reply = if truck.litres is none {
-    yard.measure(truck.id, m3)
-  } else {
-    admin().post("/loads/{truck.id}/remeasure", "\{\"m3\":{m3},\"reason\":\"checked\"}")
+// Expects the reply to be the first of these refusals that applies, or else a success.
+fn is_accepted(reply: Reply, refusals: [(Bool, Str)]) -> Bool {
+  if refusals.first_where(refusal => refusal.0) is some((_, code)) {
+    expect reply.text_at("code") == code
+    return false
   }
 
-  expect reply.status() == 200
-  truck.litres = litres
+  expect reply.status() is 200 | 201
+  true
 }
 
-fn check_pay_run(yard: Yard, haulers: [Person], edit trucks: List<Truck>, is_final: Bool) {
-  before = haulers.map(hauler => yard.sum_of("amounts.payment", hauler))
-  expect (if is_final { yard.finalize() } else { yard.run_pay() }).status() == 201
-  for at, hauler in haulers {
-    owed = cents(trucks, truck => truck.hauler == at)
-    payments = yard.sum_of("amounts.payment", hauler)
-    adjustments = yard.sum_of("amounts.sample_adjustment", hauler)
-      + yard.sum_of("amounts.void_adjustment", hauler)
-    expect (payments + adjustments).units == owed
+// ## Loads and piles
 
-    // The payment is for the new loads alone.
-    earlier = cents(trucks, truck => truck.hauler == at and truck.is_stated)
-    expect (payments - before[at]).units == owed - earlier
-
-    earnings = hauler.client.get("/seasons/{yard.season}/earnings/{hauler.id}")
-    expect dollars_at(earnings, "owed").units == owed
-      and dollars_at(earnings, "stated").units == owed
-  }
-
-  for edit truck in trucks { truck.is_stated = true }
+fn Game.can_change(self, truck: Truck, reply: Reply, is_refused: Bool, code: Str) -> Bool {
+  is_accepted(reply, [
+    (@model.is_final[truck.season()], "season_final"),
+    (truck.is_void, "load_voided"),
+    (is_refused, code),
+  ])
 }
 
-fn play_season(seed: u64) {
-  var rng = random.new(seed), trucks = List<Truck>()
-  yard = open_yard()
-  haulers = [yard.ann, add_person("bo", "hauler")]
-  piles = [yard.pile, new_pile("South")]
-  declare_groups(yard)
-  for step in 0..70 {
-    choice = rng.below(12)
-    if choice < 5 or trucks.is_empty() {
-      (hauler, group, pile) = (rng.below(2), rng.below(2), piles[rng.below(2)])
-      kg = 20_000 + rng.below(30_000)
-      id = yard.record("T-{step}", haulers[hauler], terms[group].species, pile).int_at("id")
-      is_selected = yard.weigh(id, kg).text_at("sample") == "awaiting"
-      trucks.push(Truck { id, hauler, group, pile, kg, is_selected })
-    } else if choice < 10 {
-      edit truck = trucks[rng.below(trucks.size)]
-      if truck.is_selected { measure(yard, edit truck, edit rng) }
-    } else if choice == 10 {
-      gone = trucks.remove(rng.below(trucks.size))
-      expect admin().post("/loads/{gone.id}/void", why).status() == 200
+// Most loads are weighed at once, and the rest wait.
+fn Game.deliver(edit self) {
+  (hauler, species, pile) = (@rng.below(2), @rng.below(2), @rng.below(2))
+  ticket = "T-{@model.trucks.size}"
+  reply = @yards[0].record(ticket, @haulers[hauler], terms[species].species, @piles[pile])
+  if not is_accepted(reply, [(@model.open_season is none, "no_open_season")]) { return }
+
+  group = 2 * (@model.open_season else panic("it was accepted")) + species
+  kg = 20_000 + @rng.below(30_000)
+  @model.trucks.push(Truck { id: reply.int_at("id"), hauler, group, pile, kg })
+  if @rng.below(4) > 0 { @weigh(@model.trucks.size - 1) }
+}
+
+fn Game.weigh(edit self, at: Int) {
+  truck = @model.trucks[at]
+  reply = @yards[0].weigh(truck.id, truck.kg)
+  if @can_change(truck, reply, truck.stage != :recorded, "already_weighed") {
+    expect reply.int_at("period") == @model.periods[truck.season()]
+    @model.trucks[at].stage = if reply.text_at("sample") == "awaiting" {
+      :awaiting
     } else {
-      check_pay_run(yard, haulers, edit trucks, is_final: false)
-    }
-
-    for pile in piles {
-      shown = admin().get("/piles/{pile}").json_at("m3")
-      expect shown == "{CubicMetres.units(litres_in(trucks, pile))}"
+      :not_selected
     }
   }
-
-  for edit truck in trucks {
-    if truck.is_selected and truck.litres is none { measure(yard, edit truck, edit rng) }
-  }
-
-  check_pay_run(yard, haulers, edit trucks, is_final: true)
 }
 
-test "stock and pay agree with a plain model, through a whole season" {
-  set_time_limit(5m)
+fn Game.measure(edit self, at: Int, is_again: Bool) {
+  truck = @model.trucks[at]
+  litres = truck.kg * (800 + @rng.below(700)) / 1000
+  m3 = CubicMetres.units(litres)
+  is_saved = if is_again {
+    reply = admin().post("/loads/{truck.id}/remeasure", "\{\"m3\":{m3},\"reason\":\"checked\"}")
+    @can_change(truck, reply, truck.stage is not :measured | :waived, "not_measured")
+  } else {
+    @can_change(truck, @yards[0].measure(truck.id, m3), truck.stage != :awaiting, "not_awaiting")
+  }
+
+  if is_saved {
+    @model.trucks[at] = Truck { ..truck, stage: :measured, litres }
+  }
+}
+
+fn Game.waive(edit self, at: Int) {
+  truck = @model.trucks[at]
+  reply = admin().post("/loads/{truck.id}/waive", why)
+  if @can_change(truck, reply, truck.stage is not :awaiting | :measured, "not_a_sample") {
+    @model.trucks[at].stage = :waived
+  }
+}
+
+fn Game.void_load(edit self, at: Int) {
+  truck = @model.trucks[at]
+  has_left = truck.counts() and @model.kg_on(truck.pile, truck.group) < truck.kg
+  if @can_change(truck, admin().post("/loads/{truck.id}/void", why), has_left, "not_in_pile") {
+    @model.trucks[at].is_void = true
+  }
+}
+
+// Asks for some of what's on the pile, all of it, or a kilogram too much.
+fn Game.withdraw(edit self, pile: Int, group: Int) {
+  held = @model.kg_on(pile, group)
+  kg = max([held / 5, held / 2, held, held + 1][@rng.below(4)], 1)
+  reply = @yards[0].withdraw(@groups[group], kg, @piles[pile])
+  if is_accepted(reply, [(kg > held, "not_in_pile")]) {
+    @model.taken.push(Taken { id: reply.int_at("id"), pile, group, kg })
+  }
+}
+
+fn Game.void_withdrawal(edit self) {
+  if @model.taken.is_empty() { return }
+  edit taken = @model.taken[@rng.below(@model.taken.size)]
+  expect admin().post("/withdrawals/{taken.id}/void", "").status() == 200
+  taken.is_void = true
+}
+
+fn Game.check_pile(self, pile: Int) {
+  held = [0, 1, 2, 3].filter(group => @model.kg_on(pile, group) > 0)
+  litres =
+    held.sum(group => rounded(@model.kg_on(pile, group) * @model.millionths(group), 1_000_000))
+  shown = admin().get("/piles/{@piles[pile]}")
+  expect shown.int_at("kg") == held.sum(group => @model.kg_on(pile, group))
+  expect shown.json_at("m3") == "{CubicMetres.units(litres)}"
+  expect shown.json_at("provisional") == "{held.any(group => @model.is_provisional(group))}"
+}
+
+// ## Seasons and pay
+
+fn Game.open(edit self, season: Int) {
+  reply = admin().post("/seasons/{@yards[season].season}/open", "")
+  if is_accepted(reply, [(@model.is_final[season], "season_final")]) { @model.open_season = season }
+}
+
+fn cents_at(reply: Reply, path: Str) -> Int { dollars_at(reply, path).units }
+
+// Checks a statement, whose amounts are under "amounts", or earnings, which have them as "pending".
+fn Game.check_lines(self, shown: Reply, amounts: Str, entries: [Entry]) {
+  lines = List.filled_by(shown.int_at("lines.size"), i => Entry {
+    group: @groups.find(shown.int_at("lines.{i}.group_id")) else panic("that isn't a group"),
+    kg: shown.int_at("lines.{i}.kg"),
+    new_kg: shown.int_at("lines.{i}.new_kg"),
+    millionths: (Millionths.read(shown.json_at("lines.{i}.m3_per_tonne"))
+      else panic("that isn't a ratio")).units,
+    is_provisional: shown.json_at("lines.{i}.provisional") == "true",
+    owed: cents_at(shown, "lines.{i}.owed"),
+    payment: cents_at(shown, "lines.{i}.amounts.payment"),
+    sample_adjustment: cents_at(shown, "lines.{i}.amounts.sample_adjustment"),
+    void_adjustment: cents_at(shown, "lines.{i}.amounts.void_adjustment"),
+  })
+
+  expect lines == entries
+  expect cents_at(shown, "owed") == entries.sum(entry => entry.owed)
+  expect cents_at(shown, "{amounts}.payment") == entries.sum(entry => entry.payment)
+  expect cents_at(shown, "{amounts}.sample_adjustment")
+    == entries.sum(entry => entry.sample_adjustment)
+  expect cents_at(shown, "{amounts}.void_adjustment") == entries.sum(entry => entry.void_adjustment)
+}
+
+fn Game.check_earnings(self, hauler: Int, season: Int) -> Reply {
+  person = @haulers[hauler]
+  shown = person.client.get("/seasons/{@yards[season].season}/earnings/{person.id}")
+  @check_lines(shown, "pending", @model.next_entries(hauler, season))
+  shown
+}
+
+fn Game.run_pay(edit self, season: Int) {
+  reply = @yards[season].run_pay()
+  if is_accepted(reply, [(@model.is_final[season], "season_final")]) {
+    @check_pay_run(reply, season, is_final: false)
+  }
+}
+
+fn Game.finalize(edit self, season: Int) {
+  reply = @yards[season].finalize()  // This closes it first.
+  if @model.open_season == season { @model.open_season = none }
+  is_unfinished = @model.trucks.any(truck => truck.season() == season and truck.is_unfinished())
+  if is_accepted(reply, [
+    (@model.is_final[season], "season_final"),
+    (is_unfinished, "load_unfinished"),
+  ]) {
+    @check_pay_run(reply, season, is_final: true)
+  }
+}
+
+fn Game.check_pay_run(edit self, run: Reply, season: Int, is_final: Bool) {
+  expect run.int_at("period") == @model.periods[season]
+  statements = @model.run_pay(season, is_final)
+  expect run.int_at("statements.size") == statements.size
+  for at, hauler in statements.keys() {
+    id = run.int_at("statements.{at}.id")
+    shown = @haulers[hauler].client.get("/statements/{id}")
+    @check_lines(shown, "amounts", statements.get(hauler) else panic("it's a key"))
+    expect shown.text_at("status") == if is_final { "final" } else { "provisional" }
+    @issued[id] = shown.body
+  }
+
+  // With or without a new statement, each hauler has now had just what they're owed.
+  for hauler, person in @haulers {
+    owed = @model.next_entries(hauler, season).sum(entry => entry.owed)
+    amounts = ["payment", "sample_adjustment", "void_adjustment"]
+    expect amounts.sum(name => @yards[season].sum_of("amounts.{name}", person)).units == owed
+    expect cents_at(@check_earnings(hauler, season), "stated") == owed
+  }
+}
+
+// Deals with each load that holds the season up, and then finalizes it.
+fn Game.settle(edit self, season: Int) {
+  if @model.trucks.any(truck => truck.season() == season and truck.is_unfinished()) {
+    @finalize(season)
+  }
+
+  for at in 0..@model.trucks.size {
+    while @model.trucks[at].season() == season and @model.trucks[at].is_unfinished() {
+      match (@model.trucks[at].stage, @rng.below(3)) {
+        (_, 0) => @void_load(at)
+        (:recorded, _) => @weigh(at)
+        (_, 1) => @waive(at)
+        else => @measure(at, is_again: false)
+      }
+    }
+  }
+
+  @finalize(season)
+  expect @model.is_final[season]
+}
+
+// ## The game
+
+// Usually picks a load at this stage, so that most requests are accepted.
+fn Game.pick(edit self, stage: Stage) -> Int {
+  all = List.filled_by(@model.trucks.size, at => at)
+  suited = all.filter(at => @model.trucks[at].stage == stage and not @model.trucks[at].is_void)
+  if suited.is_empty() or @rng.below(4) == 0 {
+    @rng.below(all.size)
+  } else {
+    suited[@rng.below(suited.size)]
+  }
+}
+
+fn Game.step(edit self) {
+  if @model.trucks.is_empty() { return @deliver() }
+  (at, season) = (@rng.below(@model.trucks.size), @rng.below(2))
+  match @rng.below(24) {
+    0..=7 => @deliver()
+    8..=9 => @weigh(@pick(:recorded))
+    10..=12 => @measure(@pick(:awaiting), is_again: false)
+    13 => @measure(@pick(if @rng.below(2) == 0 { :measured } else { :waived }), is_again: true)
+    14 => @waive(@pick(if @rng.below(2) == 0 { :measured } else { :awaiting }))
+    15..=16 => @void_load(at)
+    17 => @withdraw(@model.trucks[at].pile, @model.trucks[at].group)
+    18 => @void_withdrawal()
+    19..=20 => @open(season)
+    else => @run_pay(season)
+  }
+}
+
+fn Game.play(edit self, steps: Int) {
+  for _ in 0..steps {
+    @step()
+    for pile in 0..2 { @check_pile(pile) }
+    _ = @check_earnings(@rng.below(2), @rng.below(2))
+  }
+}
+
+test "stock, pay and refusals agree with a plain model, through two seasons" {
+  set_time_limit(10m)
   seed = each(1, 2, 3, 4, 5, 6)
-  with_server(() => play_season(u64(seed)))
+  with_server(() => {
+    var game = Game(u64(seed))
+    game.play(140)
+    first = game.rng.below(2)
+    game.settle(first)
+    game.play(40)
+    game.settle(1 - first)
+    for id, body in game.issued { expect admin().get("/statements/{id}").body == body }
+  })
 }
