@@ -30,19 +30,18 @@ pub Samples is Row {
 pub data Conversion { m3_per_tonne: Ratio, provisional: Bool }
 pub Conversion is Json
 
+// The ratio gives back the volume that was measured, to within half of its last place.
+pub spec fn is_ratio_of(samples: Samples, ratio: Ratio) -> Bool {
+  -samples.kg <= 2 * (ratio.units * samples.kg - samples.m3.units * 1_000_000) <= samples.kg
+}
+
 // The samples' ratio is their total volume over their total weight, so a large load counts for more
 // than a small one.
 pub fn choose(samples: Samples, min_samples: MinSamples, fallback: Ratio) -> Conversion {
   claim never panics
   claim result.provisional == (samples.count < min_samples)
   claim if samples.count < min_samples { result.m3_per_tonne == fallback }
-
-  // The ratio gives back the volume that was measured, to within half of its last place.
-  claim if samples.count >= min_samples {
-    -samples.kg
-      <= 2 * (result.m3_per_tonne.units * samples.kg - samples.m3.units * 1_000_000)
-      <= samples.kg
-  }
+  claim if samples.count >= min_samples { is_ratio_of(samples, result.m3_per_tonne) }
 
   if samples.count < min_samples {
     return Conversion { m3_per_tonne: fallback, provisional: true }

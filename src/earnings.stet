@@ -46,6 +46,20 @@ fn Line.new(standing: Standing, sampled: SampledGroup) -> Line {
   claim if result.m3_per_tonne >= standing.stated_ratio { result.amounts.sample_adjustment >= 0 }
   claim if result.m3_per_tonne <= standing.stated_ratio { result.amounts.sample_adjustment <= 0 }
 
+  // The amounts under each heading are those of pay.settle, whose claims say what they mean.
+  claim result.amounts == pay.settle(standing, result.m3_per_tonne, result.dollars_per_m3)
+
+  // A line that a pay run passes over holds no unpaid load, and no money either way.
+  claim if not result.has_news() {
+    standing.stated_kg == standing.kg and standing.paid == result.owed
+  }
+
+  // The figures beside the amounts are the ones that they were worked out from.
+  claim result.group_id == sampled.group.id.value
+    and result.dollars_per_m3 == sampled.group.dollars_per_m3
+  claim result.kg == standing.kg and result.new_kg == standing.kg - standing.stated_kg
+  claim result.m3 == conversion.volume(standing.kg, result.m3_per_tonne)
+
   claim result.provisional == (sampled.samples.count < sampled.group.min_samples)
   claim if result.provisional { result.m3_per_tonne == sampled.group.fallback_m3_per_tonne }
   claim result.m3_per_tonne == sampled.ratio().m3_per_tonne
@@ -66,7 +80,25 @@ fn Line.new(standing: Standing, sampled: SampledGroup) -> Line {
   }
 }
 
+// Whether the line calls for a statement.
+pub fn Line.has_news(self) -> Bool {
+  @new_kg > 0 or @amounts.sample_adjustment != 0 or @amounts.void_adjustment != 0
+}
+
 pub fn add_up(lines: [Line]) -> Amounts {
+  // No cent is lost or gained between a statement's lines and its total.
+  claim result.payment.units + result.sample_adjustment.units + result.void_adjustment.units
+    == lines.sum(
+      line => line.amounts.payment.units
+        + line.amounts.sample_adjustment.units
+        + line.amounts.void_adjustment.units
+    )
+
+  // Nor does one move to another heading.
+  claim result.payment.units == lines.sum(line => line.amounts.payment.units)
+  claim result.sample_adjustment.units == lines.sum(line => line.amounts.sample_adjustment.units)
+  claim result.void_adjustment.units == lines.sum(line => line.amounts.void_adjustment.units)
+
   Amounts {
     payment: lines.sum(line => line.amounts.payment),
     sample_adjustment: lines.sum(line => line.amounts.sample_adjustment),

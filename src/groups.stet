@@ -59,12 +59,21 @@ pub fn find_all(edit tx: Tx, ids: [Int]) -> Map<Int, SampledGroup> {
 }
 
 pub fn SampledGroup.ratio(self) -> Conversion {
+  claim result.provisional == (@samples.count < @group.min_samples)
+  claim if result.provisional {
+    result.m3_per_tonne == @group.fallback_m3_per_tonne
+  } else {
+    conversion.is_ratio_of(@samples, result.m3_per_tonne)
+  }
+
   conversion.choose(@samples, @group.min_samples, @group.fallback_m3_per_tonne)
 }
 
 data GroupView is Json { group: Flat<Group>, samples: Samples, ratio: Conversion }
 
 fn SampledGroup.view(self) -> GroupView {
+  claim result.ratio == @ratio() and result.samples == @samples
+
   GroupView { group: Flat(copy @group), samples: @samples, ratio: @ratio() }
 }
 

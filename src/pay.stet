@@ -60,6 +60,14 @@ pub fn settle(standing: Standing, ratio: Ratio, rate: Rate) -> Amounts {
   claim result.payment >= 0
   claim if standing.kg == standing.stated_kg { result.payment == 0 }
 
+  // The payment is what the new loads add at today's ratio, so it hides no adjustment.
+  claim is_nearest_cent(
+    standing.paid.units + result.sample_adjustment.units + result.void_adjustment.units,
+    standing.stated_kg,
+    ratio,
+    rate,
+  )
+
   // Samples only move the pay the way that they moved the ratio.
   claim if ratio >= standing.stated_ratio { result.sample_adjustment >= 0 }
   claim if ratio <= standing.stated_ratio { result.sample_adjustment <= 0 }
@@ -67,6 +75,11 @@ pub fn settle(standing: Standing, ratio: Ratio, rate: Rate) -> Amounts {
   // Nothing is taken back for voids while the loads that were paid for all still count.
   claim if is_nearest_cent(standing.paid.units, standing.stated_kg, standing.stated_ratio, rate) {
     result.void_adjustment == 0
+  }
+
+  // A void never earns money, so long as the loads that are left had been paid for.
+  claim if standing.paid >= amount_owed(standing.stated_kg, standing.stated_ratio, rate) {
+    result.void_adjustment <= 0
   }
 
   as_stated = amount_owed(standing.stated_kg, standing.stated_ratio, rate)

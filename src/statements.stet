@@ -88,14 +88,10 @@ fn finalize(_: Manager, edit tx: Tx, id: Int) -> Created<PayRun> {
   Created(run)
 }
 
-fn has_news(line: Line) -> Bool {
-  line.new_kg > 0 or line.amounts.sample_adjustment != 0 or line.amounts.void_adjustment != 0
-}
-
 fn end_period(edit tx: Tx, turn: Turn, season: Season, status: Status) -> PayRun {
   var statements = List<Statement>()
   for hauler_id, lines in earnings.next_lines(edit tx, earnings.positions(season)) {
-    if status == :final or lines.any(has_news) {
+    if status == :final or lines.any(line => line.has_news()) {
       statements.push(issue(edit tx, turn, season, status, hauler_id, lines))
     }
   }

@@ -7,7 +7,7 @@ import server/http
 import server/verbs { Verbs }
 import ./access { Employee, Turn }
 import ./conversion { Conversion, CubicMetres, TotalKg }
-import ./groups
+import ./groups { SampledGroup }
 import ./piles { Pile }
 
 pub fn add_routes(edit router: http.Router<Text>) {
@@ -48,6 +48,23 @@ data Lot is Json {
   m3: CubicMetres,
 }
 
+fn Lot.new(kg: TotalKg, sampled: SampledGroup) -> Lot {
+  // Stock goes by the same ratio as pay.
+  claim result.ratio == sampled.ratio()
+  claim result.kg == kg and result.m3 == conversion.volume(kg, result.ratio.m3_per_tonne)
+
+  (group, ratio) = (sampled.group, sampled.ratio())
+  Lot {
+    group_id: group.id.value,
+    season_id: group.season_id,
+    species: group.species,
+    cutting_area: group.cutting_area,
+    kg,
+    ratio,
+    m3: conversion.volume(kg, ratio.m3_per_tonne),
+  }
+}
+
 // Returns each pile's lots, by its id.
 fn find_lots(edit tx: Tx, rows: sql.Rows<LotWeight>) -> Map<Int, List<Lot>> {
   weights = tx.all<LotWeight>("select * from {rows} lot where kg <> 0 order by pile_id, group_id")
@@ -55,16 +72,7 @@ fn find_lots(edit tx: Tx, rows: sql.Rows<LotWeight>) -> Map<Int, List<Lot>> {
   var lots = Map<Int, List<Lot>>()
   for weight in weights {
     sampled = by_id.get(weight.group_id) else panic("a foreign key keeps a lot's group")
-    ratio = sampled.ratio()
-    lots.get_or_insert(weight.pile_id, []).push(Lot {
-      group_id: weight.group_id,
-      season_id: sampled.group.season_id,
-      species: sampled.group.species,
-      cutting_area: sampled.group.cutting_area,
-      kg: weight.kg,
-      ratio,
-      m3: conversion.volume(weight.kg, ratio.m3_per_tonne),
-    })
+    lots.get_or_insert(weight.pile_id, []).push(Lot(weight.kg, sampled))
   }
 
   lots
@@ -80,6 +88,11 @@ data PileStock is Json {
 }
 
 fn PileStock.new(pile: Pile, take lots: List<Lot>) -> PileStock {
+  // A volume that rests on any fallback is never shown as firm.
+  claim result.provisional == any lot in result.lots { lot.ratio.provisional }
+  claim result.m3.units == result.lots.sum(lot => lot.m3.units)
+  claim result.lots == old lots
+
   PileStock {
     id: pile.id.value,
     name: pile.name,
