@@ -217,5 +217,72 @@ pub Migrations is db.Schema {
         """,
     ),
     db_rules.on_update("final_season_stays_final", "season", "old.status <> 'final'"),
+
+    // A statement and its lines are written while their period is under way, and that period is
+    // over by the commit. So only the pay run itself can write them, and nothing can be added
+    // afterward. The first half is a plain trigger, since a rule sees only how things stand at the
+    // commit.
+    db.step(
+      "written_during_period",
+      """
+        create function check_period_is_under_way() returns trigger language plpgsql as $$
+        declare
+          ids bigint[];
+        begin
+          if tg_table_name = 'statement' then
+            ids := array(select id from added);
+          else
+            ids := array(select distinct statement_id from added);
+          end if;
+
+          if cardinality(ids) <> (
+            select count(*) from (
+              select from statement s join season on season.id = s.season_id
+              where s.id = any(ids) and s.period = season.period and season.status <> 'final'
+              for share of season) under_way)
+          then
+            raise check_violation using
+              constraint = 'written_during_period',
+              message = 'the write would break the rule written_during_period';
+          end if;
+
+          return null;
+        end $$;
+        create trigger written_during_period after insert on statement
+          referencing new table as added execute function check_period_is_under_way();
+        create trigger written_during_period after insert on statement_line
+          referencing new table as added execute function check_period_is_under_way()
+        """,
+    ),
+    db_rules.on_insert(
+      "statement_ends_its_period",
+      "statement",
+      """
+        exists (
+          select 1 from season
+          where season.id = new.season_id and season.period = new.period + 1
+            and (season.status = 'final') = (new.status = 'final'))
+        """,
+    ),
+    db_rules.on_update("period_never_goes_back", "season", "new.period >= old.period"),
+    db_rules.on_insert(
+      "statement_is_sum_of_lines",
+      "statement",
+      """
+        (new.payment, new.sample_adjustment, new.void_adjustment, new.owed) = (
+          select sum(l.payment), sum(l.sample_adjustment), sum(l.void_adjustment), sum(l.owed)
+          from statement_line l where l.statement_id = new.id)
+        """,
+    ),
+    db.step(
+      "check_statement_lines",
+      """
+        alter table statement_line
+          add constraint line_is_priced
+            check (owed = round(kg * 0.001 * m3_per_tonne * dollars_per_m3, 2)),
+          add constraint line_has_right_signs
+            check (0 <= new_kg and new_kg <= kg and payment >= 0 and void_adjustment <= 0)
+        """,
+    ),
   ]
 }

@@ -121,7 +121,7 @@ test "the database refuses to change a statement, or to take one that doesn't ad
     _ = yard.deliver("T-1", yard.ann, 40_000)
     _ = yard.run_pay()
     expect is_refused("statement_never_changes", "update statement set issued_at = now()")
-    expect is_refused("line_never_changes", "update statement_line set kg = 1")
+    expect is_refused("line_never_changes", "update statement_line set species = 'fir'")
     expect is_refused("_stays", "with gone as (delete from statement_line) delete from statement")
     expect is_refused("load_is_paid_once", "update load set period = 2")
 
