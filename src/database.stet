@@ -284,5 +284,68 @@ pub Migrations is db.Schema {
             check (0 <= new_kg and new_kg <= kg and payment >= 0 and void_adjustment <= 0)
         """,
     ),
+
+    // A load that could be deleted, or moved, could be entered again for another draw or more pay.
+    db_rules.on_delete("load_stays", "load", "false"),
+    db_rules.on_update(
+      "load_stays_as_recorded",
+      "load",
+      """
+        (new.id, new.ticket, new.season_id, new.group_id, new.hauler_id, new.pile_id)
+          = (old.id, old.ticket, old.season_id, old.group_id, old.hauler_id, old.pile_id)
+        """,
+    ),
+    db_rules.on_update("void_load_never_changes", "load", "old.voided_at is null"),
+    db_rules.on_update("correction_never_changes", "correction", "false"),
+    db_rules.on_delete("correction_stays", "correction", "false"),
+
+    // A load in an earlier period would count as paid for, and one in a later period would be paid
+    // as new more than once.
+    db_rules.on_update(
+      "weighed_in_current_period",
+      "load",
+      """
+        old.period is not null or new.period is null
+          or new.period = (select period from season where id = new.season_id)
+        """,
+    ),
+    db_rules.on_insert(
+      "load_joins_unsettled_period",
+      "load",
+      """
+        exists (
+          select 1 from season
+          where season.id = new.season_id and season.status <> 'final'
+            and (new.period is null or new.period = season.period))
+        """,
+    ),
+
+    // With those, these keep all that decides a final season's pay as it is.
+    db_rules.on_update(
+      "final_load_never_changes",
+      "load",
+      "(select status from season where id = old.season_id) <> 'final'",
+    ),
+    db_rules.on_insert(
+      "final_season_takes_no_group",
+      "wood_group",
+      "(select status from season where id = new.season_id) <> 'final'",
+    ),
+    db_rules.on_update(
+      "final_group_never_changes",
+      "wood_group",
+      "(select status from season where id = old.season_id) <> 'final'",
+    ),
+    db_rules.on_update(
+      "terms_are_fixed_by_loads",
+      "wood_group",
+      """
+        (new.fallback_m3_per_tonne, new.min_samples, new.dollars_per_m3)
+            = (old.fallback_m3_per_tonne, old.min_samples, old.dollars_per_m3)
+          or not exists (
+            select 1 from load
+            where load.group_id = old.id and load.net_kg is not null and load.voided_at is null)
+        """,
+    ),
   ]
 }

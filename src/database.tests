@@ -4,7 +4,9 @@ import server/db
 import server/scenarios
 import server/test_db
 import ./conversion { Millionths }
-import ./helpers { Yard, admin, is_refused, new_group, open_yard, test_keys, with_server }
+import ./helpers {
+  Yard, add_person, admin, is_refused, new_group, new_pile, open_yard, test_keys, why, with_server,
+}
 import ./pay { Amounts, Dollars }
 
 with scenarios
@@ -110,5 +112,104 @@ test "nothing can be added to a pay run that's over" {
     expect yard.finalize().status() == 201
     expect HandRun { period: 3, amounts: paying(0), next_period: 4 }.send(yard)
       .contains("written_during_period")
+  })
+}
+
+test "a load can't be deleted, moved or brought back, nor its log rewritten" {
+  with_server(() => {
+    yard = open_yard()
+    (pine, south, bo) =
+      (new_group(yard.season, "pine"), new_pile("South"), add_person("bo", "hauler"))
+    _ = yard.deliver("T-1", yard.ann, 40_000)
+    expect is_refused("load_stays", "delete from load")
+    expect is_refused("load_stays_as_recorded", "update load set pile_id = {south}")
+    expect is_refused("load_stays_as_recorded", "update load set ticket = 'T-9'")
+
+    id = yard.record("T-2", yard.ann).int_at("id")
+    expect is_refused("load_stays_as_recorded", "update load set group_id = {pine} where id = {id}")
+    expect is_refused(
+      "load_stays_as_recorded",
+      "update load set hauler_id = {bo.id} where id = {id}",
+    )
+    expect admin().post("/loads/{id}/void", why).status() == 200
+    expect is_refused("void_load_never_changes", "update load set voided_at = null where id = {id}")
+    expect is_refused("correction_never_changes", "update correction set reason = 'none'")
+    expect is_refused("correction_stays", "delete from correction")
+  })
+}
+
+// Copies the first load, weight and all, into this period.
+fn refuses_copy(period: Int) -> Bool {
+  is_refused(
+    "load_joins_unsettled_period",
+    """
+      insert into load (ticket, season_id, group_id, hauler_id, pile_id, recorded_by, weighed_at,
+        weighed_by, gross_kg, tare_kg, sample, period)
+      select 'copy', season_id, group_id, hauler_id, pile_id, recorded_by, weighed_at,
+        weighed_by, gross_kg, tare_kg, sample, {period}
+      from load where id = 1
+      """,
+  )
+}
+
+test "a load can only be weighed into the pay period that's under way" {
+  with_server(() => {
+    yard = yard_with_pay_due()
+    id = yard.record("T-3", yard.ann).int_at("id")
+    for period in [1, 3] {
+      expect refuses_copy(period)
+      expect is_refused(
+        "weighed_in_current_period",
+        """
+          update load set weighed_at = now(), weighed_by = 1, gross_kg = 2, tare_kg = 1,
+            sample = 'not_selected', period = {period}
+          where id = {id}
+          """,
+      )
+    }
+
+    expect yard.weigh(id, 1).int_at("period") == 2
+  })
+}
+
+test "the terms of a group that has loads can't be changed" {
+  with_server(() => {
+    _ = yard_with_pay_due()
+    expect is_refused("terms_are_fixed_by_loads", "update wood_group set dollars_per_m3 = 1")
+    expect is_refused("terms_are_fixed_by_loads", "update wood_group set min_samples = 1")
+    expect is_refused("terms_are_fixed_by_loads", "update wood_group set fallback_m3_per_tonne = 1")
+  })
+}
+
+test "nothing that decides a final season's pay can be written" {
+  with_server(() => {
+    yard = open_yard()
+    _ = new_group(yard.season, "pine", one_in: 1)
+    expect yard.measure(yard.deliver("T-1", yard.ann, 40_000, "pine"), 50).status() == 200
+    expect yard.finalize().status() == 201
+
+    expect is_refused("final_load_never_changes", "update load set voided_at = now()")
+    expect is_refused("final_load_never_changes", "update load set measured_m3 = 60")
+    expect is_refused(
+      "final_load_never_changes",
+      "update load set sample = 'waived', measured_m3 = null",
+    )
+    expect is_refused("load_stays", "delete from load")
+    expect is_refused(
+      "load_joins_unsettled_period",
+      """
+        insert into load (ticket, season_id, group_id, hauler_id, pile_id, recorded_by)
+        select 'late', season_id, group_id, hauler_id, pile_id, recorded_by from load
+        """,
+    )
+    expect is_refused("final_group_never_changes", "update wood_group set sample_one_in = 2")
+    expect is_refused(
+      "final_season_takes_no_group",
+      """
+        insert into wood_group (season_id, species, cutting_area,
+          fallback_m3_per_tonne, min_samples, dollars_per_m3, sample_one_in)
+        values ({yard.season}, 'fir', 'CP-7', 1, 1, 1, 1)
+        """,
+    )
   })
 }
