@@ -228,6 +228,7 @@ pub Migrations is db.Schema {
         create function check_period_is_under_way() returns trigger language plpgsql as $$
         declare
           ids bigint[];
+          written bigint;
         begin
           if tg_table_name = 'statement' then
             ids := array(select id from added);
@@ -235,16 +236,17 @@ pub Migrations is db.Schema {
             ids := array(select distinct statement_id from added);
           end if;
 
-          if cardinality(ids) <> (
-            select count(*) from (
-              select from statement s join season on season.id = s.season_id
-              where s.id = any(ids) and s.period = season.period and season.status <> 'final'
-              for share of season) under_way)
-          then
-            raise check_violation using
-              constraint = 'written_during_period',
-              message = 'the write would break the rule written_during_period';
-          end if;
+          foreach written in array ids loop
+            perform from statement s join season on season.id = s.season_id
+            where s.id = written and s.period = season.period and season.status <> 'final'
+            for share of season;
+
+            if not found then
+              raise check_violation using
+                constraint = 'written_during_period',
+                message = 'the write would break the rule written_during_period';
+            end if;
+          end loop;
 
           return null;
         end $$;
@@ -265,13 +267,27 @@ pub Migrations is db.Schema {
         """,
     ),
     db_rules.on_update("period_never_goes_back", "season", "new.period >= old.period"),
-    db_rules.on_insert(
+
+    // As a rule, this would do some work for each line, and make a large pay run a third slower.
+    db.step(
       "statement_is_sum_of_lines",
-      "statement",
       """
-        (new.payment, new.sample_adjustment, new.void_adjustment, new.owed) = (
-          select sum(l.payment), sum(l.sample_adjustment), sum(l.void_adjustment), sum(l.owed)
-          from statement_line l where l.statement_id = new.id)
+        create function check_sum_of_lines() returns trigger language plpgsql as $$
+        begin
+          if (
+            (new.payment, new.sample_adjustment, new.void_adjustment, new.owed) = (
+              select sum(payment), sum(sample_adjustment), sum(void_adjustment), sum(owed)
+              from statement_line where statement_id = new.id)) is not true
+          then
+            raise check_violation using
+              constraint = 'statement_is_sum_of_lines',
+              message = 'the transaction would break the rule statement_is_sum_of_lines';
+          end if;
+
+          return null;
+        end $$;
+        create constraint trigger statement_is_sum_of_lines after insert on statement
+          initially deferred for each row execute function check_sum_of_lines()
         """,
     ),
     db.step(
@@ -345,6 +361,61 @@ pub Migrations is db.Schema {
           or not exists (
             select 1 from load
             where load.group_id = old.id and load.net_kg is not null and load.voided_at is null)
+        """,
+    ),
+
+    db_rules.on_update(
+      "final_loads_are_finished",
+      "season",
+      """
+        new.status <> 'final' or not exists (
+          select 1 from load
+          where load.season_id = new.id and load.voided_at is null
+            and (load.sample is null or load.sample = 'awaiting'))
+        """,
+    ),
+
+    // An audit, once a season. It works the pay out afresh from the loads, and shares no code with
+    // the pay run. `div` makes the ratio's rounding exact. As a rule, it too would slow every pay
+    // run.
+    db.step(
+      "final_pay_is_what_is_owed",
+      """
+        create function check_final_pay() returns trigger language plpgsql as $$
+        begin
+          if exists (
+            with counted as not materialized (
+              select * from load
+              where season_id = new.id and net_kg is not null and voided_at is null),
+            entries as (
+              select group_id, hauler_id, net_kg as kg, 0 as paid from counted
+              union all
+              select l.group_id, s.hauler_id, 0, l.payment + l.sample_adjustment + l.void_adjustment
+              from statement s join statement_line l on l.statement_id = s.id
+              where s.season_id = new.id),
+            totals as (
+              select group_id, sum(kg) as kg, sum(paid) as paid from entries
+              group by group_id, hauler_id),
+            samples as (
+              select group_id, count(*) as size,
+                div(sum(measured_m3) * 2e9 + sum(net_kg), 2 * sum(net_kg)) * 1e-6 as ratio
+              from counted where sample = 'measured' group by group_id)
+            select from totals
+              join wood_group g on g.id = totals.group_id left join samples using (group_id)
+            where paid <> round(
+              kg * 0.001 * dollars_per_m3
+                * case when size >= min_samples then ratio else fallback_m3_per_tonne end,
+              2))
+          then
+            raise check_violation using
+              constraint = 'final_pay_is_what_is_owed',
+              message = 'the transaction would break the rule final_pay_is_what_is_owed';
+          end if;
+
+          return null;
+        end $$;
+        create constraint trigger final_pay_is_what_is_owed after update on season initially deferred
+          for each row when (new.status = 'final') execute function check_final_pay()
         """,
     ),
   ]

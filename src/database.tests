@@ -213,3 +213,49 @@ test "nothing that decides a final season's pay can be written" {
     )
   })
 }
+
+test "a season can't be made final until each hauler has had what their loads are worth" {
+  with_server(() => {
+    yard = yard_with_pay_due()
+    last = HandRun { status: "final", season_status: "final" }
+
+    // Each of these agrees with itself and with the first statement, but not with the loads.
+    for run in [
+      HandRun { ..last, kg: 40_000, amounts: paying(0), owed: 960 },
+      HandRun { ..last, kg: 50_001, amounts: paying(240.02), owed: 1200.02 },
+      HandRun { ..last, ratio: 1.19999, amounts: paying(239.99), owed: 1199.99 },
+      HandRun { ..last, rate: 21, amounts: paying(300), owed: 1260 },
+    ] {
+      expect run.send(yard).contains("final_pay_is_what_is_owed")
+    }
+
+    expect is_refused("final_pay_is_what_is_owed", "update season set status = 'final'")
+    unweighed = yard.record("T-3", yard.ann).int_at("id")
+    expect last.send(yard).contains("final_loads_are_finished")
+    expect admin().post("/loads/{unweighed}/void", why).status() == 200
+    expect last.send(yard) == "saved"
+  })
+}
+
+test "a season can't be made final with a sample or a void that's unaccounted for" {
+  with_server(() => {
+    yard = open_yard()
+    _ = new_group(yard.season, "pine", one_in: 1)
+    ids = List.filled_by(2, n => yard.deliver("T-{n}", yard.ann, 40_000, "pine"))
+    expect yard.run_pay().status() == 201
+    expect is_refused("final_loads_are_finished", "update season set status = 'final'")
+
+    // The ratio is 1.2500125, which has to be rounded up.
+    expect yard.measure(ids[0], 50).status() == 200 and yard.measure(ids[1], 50.001).status() == 200
+    expect is_refused("final_pay_is_what_is_owed", "update season set status = 'final'")
+
+    bo = add_person("bo", "hauler")
+    waived = yard.deliver("T-2", yard.ann, 440_000, "pine")
+    voided = yard.deliver("T-3", bo, 40_000)
+    expect admin().post("/loads/{waived}/waive", why).status() == 200
+    expect yard.run_pay().status() == 201
+      and admin().post("/loads/{voided}/void", why).status() == 200
+    expect is_refused("final_pay_is_what_is_owed", "update season set status = 'final'")
+    expect yard.finalize().json_at("statements.0.owed") == "13000.14"
+  })
+}
