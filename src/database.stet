@@ -418,5 +418,38 @@ pub Migrations is db.Schema {
           for each row when (new.status = 'final') execute function check_final_pay()
         """,
     ),
+
+    // Only a new withdrawal or a voided load takes weight off a pile. One `always` rule could say
+    // this, but it would add the pile up again at every weighing.
+    db_rules.on_insert(
+      "pile_holds_withdrawal",
+      "withdrawal",
+      """
+        (select coalesce(sum(w.kg), 0) from withdrawal w
+          where w.pile_id = new.pile_id and w.group_id = new.group_id and w.voided_at is null)
+        <= (select coalesce(sum(l.net_kg), 0) from load l
+          where l.pile_id = new.pile_id and l.group_id = new.group_id and l.voided_at is null)
+        """,
+    ),
+    db_rules.on_update(
+      "pile_holds_voided_load",
+      "load",
+      """
+        new.voided_at is null
+          or (select coalesce(sum(w.kg), 0) from withdrawal w
+            where w.pile_id = new.pile_id and w.group_id = new.group_id and w.voided_at is null)
+          <= (select coalesce(sum(l.net_kg), 0) from load l
+            where l.pile_id = new.pile_id and l.group_id = new.group_id and l.voided_at is null)
+        """,
+    ),
+    db_rules.on_update(
+      "withdrawal_is_only_voided",
+      "withdrawal",
+      """
+        new.voided_at is not null
+          and (new.pile_id, new.group_id, new.kg) = (old.pile_id, old.group_id, old.kg)
+        """,
+    ),
+    db_rules.on_delete("withdrawal_stays", "withdrawal", "false"),
   ]
 }

@@ -259,3 +259,36 @@ test "a season can't be made final with a sample or a void that's unaccounted fo
     expect yard.finalize().json_at("statements.0.owed") == "13000.14"
   })
 }
+
+fn refuses_withdrawal(pile: Int, group: Int, kg: Int) -> Bool {
+  is_refused(
+    "pile_holds_withdrawal",
+    "insert into withdrawal (pile_id, group_id, kg, recorded_by) values ({pile}, {group}, {kg}, 1)",
+  )
+}
+
+test "no write leaves a pile with less than nothing" {
+  with_server(() => {
+    yard = open_yard()
+    (pine, south) = (new_group(yard.season, "pine"), new_pile("South"))
+    _ = yard.deliver("T-1", yard.ann, 40_000)
+    expect admin().post("/loads/{yard.deliver("T-2", yard.ann, 40_000)}/void", why).status() == 200
+    undone = yard.withdraw(yard.spruce, 30_000).int_at("id")
+    expect admin().post("/withdrawals/{undone}/void", "").status() == 200
+    kept = yard.withdraw(yard.spruce, 15_000).int_at("id")
+
+    expect refuses_withdrawal(yard.pile, yard.spruce, 25_001)
+    expect refuses_withdrawal(yard.pile, pine, 1) and refuses_withdrawal(south, yard.spruce, 1)
+    expect is_refused("pile_holds_voided_load", "update load set voided_at = now() where id = 1")
+    expect is_refused(
+      "withdrawal_is_only_voided",
+      "update withdrawal set voided_at = null where id = {undone}",
+    )
+    expect is_refused(
+      "withdrawal_is_only_voided",
+      "update withdrawal set kg = 40001 where id = {kept}",
+    )
+    expect is_refused("withdrawal_stays", "delete from withdrawal")
+    expect yard.withdraw(yard.spruce, 25_000).status() == 201
+  })
+}
