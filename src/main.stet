@@ -22,6 +22,25 @@ import ./piles
 import ./groups
 import ./seasons
 
+// No change reads the yard's tables before it has its turn, when what it read could still go stale.
+// A transaction that's run again repeats its first try, so the claim is about that one.
+claim before access.take_turn(_) inside db.change {
+  access.take_turn called
+    or (access.seasons never called
+      and access.groups never called
+      and access.piles never called
+      and access.loads_seen_by never called
+      and access.counted_loads never called
+      and access.withdrawals never called
+      and access.corrections never called
+      and access.all_statements never called
+      and access.statement_lines never called)
+}
+
+// Nothing but the weighing of a load draws a selection or saves a weight.
+claim never uses loads.draw except [loads.weigh_load]
+claim never uses loads.save_weight except [loads.weigh_load]
+
 fn add_routes(edit router: http.Router<Text>) {
   accounts.add_routes(edit router)
   seasons.add_routes(edit router)

@@ -208,6 +208,63 @@ test "nothing changes a final season's pay, though its wood can still leave" {
   })
 }
 
+test "a correction that races the last pay run is either in it or refused" {
+  set_time_limit(5m)
+  (action, owed_after) = each(("void", "960.00"), ("waive", "1920.00"), ("remeasure", "2200.00"))
+  with_server(() => {
+    yard = open_yard()
+    _ = new_group(yard.season, "pine", one_in: 1)
+    ids = List.filled_by(2, n => yard.deliver("T-{n}", yard.ann, 40_000, "pine"))
+    for id in ids { expect yard.measure(id, 50).status() == 200 }
+    expect admin().post("/seasons/{yard.season}/close", "").status() == 200
+
+    requests = [
+      ("/seasons/{yard.season}/finalize", ""),
+      (
+        "/loads/{ids[0]}/{action}",
+        if action == "remeasure" { `{"m3":60,"reason":"late"}` } else { why },
+      ),
+    ]
+    replies =
+      simulate(only: [], () => tasks.map(requests, ((path, body)) => admin().post(path, body)))
+    is_in_time = replies[1].status() == 200
+    expect is_in_time or replies[1].text_at("code") == "season_final"
+
+    owed = if is_in_time { owed_after } else { "2000.00" }
+    expect replies[0].json_at("statements.0.owed") == owed
+    expect admin().get("/seasons/{yard.season}/earnings/{yard.ann.id}").json_at("owed") == owed
+  })
+}
+
+test "a last pay run that meets a crash settles every hauler or none" {
+  set_time_limit(5m)
+  with_server(() => {
+    yard = open_yard()
+    for n, hauler in [yard.ann, add_person("bo", "hauler")] {
+      _ = yard.deliver("T-{n}", hauler, 40_000)
+    }
+
+    expect admin().post("/seasons/{yard.season}/close", "").status() == 200
+    reply = simulate(() => admin().post("/seasons/{yard.season}/finalize", ""))
+
+    // A retry waits its turn behind the first try, so it finds that either finished or undone.
+    expect scenarios.becomes_true(1m, () => admin().get("/seasons").end is :status(200))
+    retry = admin().post("/seasons/{yard.season}/finalize", "")
+    if retry.status() == 201 {
+      expect reply.end is not :status(201)
+    } else {
+      expect retry.text_at("code") == "season_final"
+    }
+
+    listed = admin().get("/statements")
+    expect listed.int_at("items.size") == 2
+    for at in 0..2 {
+      expect listed.text_at("items.{at}.status") == "final"
+        and listed.json_at("items.{at}.total") == "960.00"
+    }
+  })
+}
+
 test "a pay run that meets a crash or a lost reply pays once" {
   set_time_limit(5m)
   with_server(() => {

@@ -1,7 +1,7 @@
 import keys
 import tasks
 import server/scenarios
-import ./helpers { admin, new_group, new_pile, open_yard, test_keys, with_server }
+import ./helpers { admin, new_group, new_pile, open_yard, test_keys, why, with_server }
 
 with scenarios
 with Keys, keys.KeyChecks = test_keys()
@@ -34,5 +34,23 @@ test "a pile gives out only its own wood, even to several at once" {
     expect yard.withdraw(yard.spruce, -1).status() == 400
     statuses = tasks.map_index(4, _ => yard.withdraw(yard.spruce, 15_000).status())
     expect statuses.sorted() == [201, 201, 409, 409]
+  })
+}
+
+test "wood can't be both withdrawn and voided" {
+  set_time_limit(5m)
+  with_server(() => {
+    yard = open_yard()
+    id = yard.deliver("T-1", yard.ann, 40_000)
+    statuses = simulate(only: [], () => tasks.map_index(2, n => {
+      if n == 0 {
+        yard.withdraw(yard.spruce, 15_000).status()
+      } else {
+        admin().post("/loads/{id}/void", why).status()
+      }
+    }))
+
+    expect statuses == [201, 409] or statuses == [409, 200]
+    expect admin().get("/stock").int_at("kg") == if statuses[0] == 201 { 25_000 } else { 0 }
   })
 }
