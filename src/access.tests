@@ -1,7 +1,8 @@
 import keys
 import server/access_test { Customer }
 import server/request_search
-import server/scenarios
+import server/scenarios { anonymous }
+import server/two_worlds
 import ./helpers {
   Yard, add_person, admin, new_group, new_pile, new_season, open_yard, test_keys, why, with_server,
 }
@@ -88,5 +89,56 @@ test "staff can't do one another's jobs" {
     for other in [yard.operator.client, yard.scaler.client] {
       expect other.post("/loads/{id}/waive", why).status() == 403
     }
+  })
+}
+
+// These look at all that Bo is sent, including counts and refusals, which have no name in them.
+test "a hauler can't tell what another has hauled or been paid" {
+  set_time_limit(10m)
+  two_worlds.run(with_server, worlds => {
+    yard = open_yard()
+    bo = add_person("bo", "hauler")
+    _ = yard.deliver("B-1", bo, 20_000)
+    haul = yard.record("A-1", yard.ann).int_at("id")
+    _ = worlds.secretly_either(
+      owner: yard.ann.client,
+      outsiders: [bo.client, anonymous()],
+      () => yard.weigh(haul, 40_000),
+      () => yard.weigh(haul, 30_000),
+    )
+
+    expect yard.run_pay().int_at("statements.size") == 2
+    for season in [yard.season, 99] {
+      for hauler in [yard.ann, bo] {
+        worlds.also_get([
+          "/seasons/{season}/earnings/{hauler.id}",
+          "/statements?season_id={season}&hauler_id={hauler.id}",
+        ])
+      }
+    }
+  })
+}
+
+test "a hauler can't tell whose load a sample was" {
+  set_time_limit(10m)
+  two_worlds.run(with_server, worlds => {
+    yard = open_yard()
+    (bo, cy) = (add_person("bo", "hauler"), add_person("cy", "hauler"))
+    _ = new_group(yard.season, "pine", one_in: 1)
+    _ = yard.deliver("B-1", bo, 20_000, "pine")
+    recorded = worlds.secretly_either(
+      owner: yard.ann.client,
+      outsiders: [bo.client],
+      () => yard.record("T-1", yard.ann, "pine"),
+      () => yard.record("T-1", cy, "pine"),
+    )
+
+    id = recorded.int_at("id")
+    expect yard.weigh(id, 40_000).status() == 200 and yard.measure(id, 50).status() == 200
+    worlds.also_get([
+      "/loads?ticket=T-1",
+      "/loads?hauler_id={yard.ann.id}",
+      "/seasons/{yard.season}/earnings/{yard.ann.id}",
+    ])
   })
 }
