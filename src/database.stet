@@ -221,7 +221,7 @@ pub Migrations is db.Schema {
     // A statement and its lines are written while their period is under way, and that period is
     // over by the commit. So only the pay run itself can write them, and nothing can be added
     // afterward. The first half is a plain trigger, since a rule sees only how things stand at the
-    // commit.
+    // commit. Each trigger here raises db_rules' own code, so that a bug gets a 500 and not a 400.
     db.step(
       "written_during_period",
       """
@@ -242,9 +242,8 @@ pub Migrations is db.Schema {
             for share of season;
 
             if not found then
-              raise check_violation using
-                constraint = 'written_during_period',
-                message = 'the write would break the rule written_during_period';
+              raise 'it broke the rule written_during_period'
+                using errcode = '23R01', constraint = 'written_during_period';
             end if;
           end loop;
 
@@ -268,7 +267,7 @@ pub Migrations is db.Schema {
     ),
     db_rules.on_update("period_never_goes_back", "season", "new.period >= old.period"),
 
-    // As a rule, this would do some work for each line, and make a large pay run a third slower.
+    // As a rule, this would do some work for each line, which would slow a large pay run.
     db.step(
       "statement_is_sum_of_lines",
       """
@@ -279,9 +278,8 @@ pub Migrations is db.Schema {
               select sum(payment), sum(sample_adjustment), sum(void_adjustment), sum(owed)
               from statement_line where statement_id = new.id)) is not true
           then
-            raise check_violation using
-              constraint = 'statement_is_sum_of_lines',
-              message = 'the transaction would break the rule statement_is_sum_of_lines';
+            raise 'it broke the rule statement_is_sum_of_lines'
+              using errcode = '23R01', constraint = 'statement_is_sum_of_lines';
           end if;
 
           return null;
@@ -290,15 +288,15 @@ pub Migrations is db.Schema {
           initially deferred for each row execute function check_sum_of_lines()
         """,
     ),
-    db.step(
-      "check_statement_lines",
-      """
-        alter table statement_line
-          add constraint line_is_priced
-            check (owed = round(kg * 0.001 * m3_per_tonne * dollars_per_m3, 2)),
-          add constraint line_has_right_signs
-            check (0 <= new_kg and new_kg <= kg and payment >= 0 and void_adjustment <= 0)
-        """,
+    db_rules.on_insert(
+      "line_is_priced",
+      "statement_line",
+      "new.owed = round(new.kg * 0.001 * new.m3_per_tonne * new.dollars_per_m3, 2)",
+    ),
+    db_rules.on_insert(
+      "line_has_right_signs",
+      "statement_line",
+      "new.new_kg between 0 and new.kg and new.payment >= 0 and new.void_adjustment <= 0",
     ),
 
     // A load that could be deleted, or moved, could be entered again for another draw or more pay.
@@ -407,9 +405,8 @@ pub Migrations is db.Schema {
                 * case when size >= min_samples then ratio else fallback_m3_per_tonne end,
               2))
           then
-            raise check_violation using
-              constraint = 'final_pay_is_what_is_owed',
-              message = 'the transaction would break the rule final_pay_is_what_is_owed';
+            raise 'it broke the rule final_pay_is_what_is_owed'
+              using errcode = '23R01', constraint = 'final_pay_is_what_is_owed';
           end if;
 
           return null;

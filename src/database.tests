@@ -64,6 +64,7 @@ fn HandRun.send(self, yard: Yard) -> Text {
         """)
       tx.execute("update season set period = {@next_period}, status = {@season_status}")
     }) catch e {
+      expect e.status == 500  // It's the server's bug, and the request search looks for those.
       return e.operator_message()
     }
   }
