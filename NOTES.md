@@ -6,6 +6,8 @@ The spec is a short brief. These are the readings that the program follows until
 - **Can a season be settled while a group still has too few samples?** Yes. The final pay uses the fallback ratio, and the group stays marked provisional, so that it's clear the ratio was never measured.
 - **Is a sampled load paid by its own measured volume?** No. Every load goes by its group's ratio, so a hauler is paid the same whichever truck was picked.
 - **When is a load "weighed"?** When both its gross and its tare weight are in. A tare that came after the selection could be bent on sample loads, so a yard that weighs trucks out has to send each truck's known tare.
+- **May the odds of selection be known?** Yes. Everyone sees a group's `sample_one_in`, and a manager can change it at any time. At 1, every load is a sample, so there's nothing to hide.
+- **May a hauler infer how busy the others are?** Yes. Loads and statements are numbered in order, so the gaps show how many went to others, though not whose they were or what they held. A sample's weight and volume show in its group's totals.
 - **What is a "payment"?** What a statement grants for loads that no earlier statement covered. The service moves no money. If a statement's total is negative, the hauler owes it back, and collecting it is the company's job.
 - **What sets the pay?** One rate for each group, in dollars per cubic metre, the same for all haulers.
 - **Does wood leave the yard?** The spec doesn't say, but stock that only grows is no use. Withdrawals are recorded by the weight that the wood had on delivery, with no allowance for drying.

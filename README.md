@@ -67,14 +67,29 @@ Send a bearer token, and JSON bodies. `ADMIN_TOKEN` is a manager's. A manager ca
 A list has up to 100 `items`. If it has a `next`, pass that as `?after=`. An error has an `error` message, and often a `code`. Send an `Idempotency-Key` header with a write, and a retry gets the first reply.
 
 ## What's proved, and what isn't
-**Proved,** for any totals within the limits:
-- A group with too few samples uses its fallback and is marked provisional. Any other uses its samples' ratio, to the nearest millionth. The same goes for each statement line as it's worked out.
-- A weight's volume at a ratio is right to the nearest litre.
-- Whatever a hauler has been paid for a group, the next statement line's payment and adjustments bring that to what their weight is worth, to the nearest cent.
-- A payment is never negative, and a sample adjustment never goes against the way that the ratio moved.
+### Proved
+For any totals within the limits:
+- A weighing draws one fresh random number, at the odds that it found for the load's group, and that alone decides the selection that it passes on to be saved. No other code uses that draw or that save.
+- A group with too few samples uses its fallback and is marked provisional. Any other uses its samples' ratio, to the nearest millionth. Statement lines and piles are worked out at that same ratio.
+- A weight's volume at a ratio is right to the nearest litre. A pile's volume is the sum of its groups', and it's provisional if any of them is.
+- Whatever a hauler has been paid for a group, the next statement line's payment and adjustments bring that to what their weight is worth, to the nearest cent. The adjustments alone do the same for their earlier loads.
+- A payment is never negative, and a sample adjustment never goes against the way that the ratio moved. There's no void adjustment if what was paid is what the earlier loads were worth at the last ratio.
+- Adding up lines loses no cent, and moves none to another heading. A line that doesn't call for a statement has no new load, and no money either way.
+- A change that takes the yard's lock doesn't ask for any of the yard's tables before it does.
 
-The SQL that adds up the weights, samples and earlier payments for those sums is only tested, as is saving and showing the results.
+The proofs stop at SQL. Finding a group's odds, adding up weights, samples and earlier payments, finding the last ratio, and saving and showing the results aren't proved. They trust that the system's random numbers can't be foretold.
 
-**Checked by the database on every write:** a load has no selection until it has a weight, and neither changes afterward. A new statement's `owed` equals the hauler's payments plus adjustments for the season. A statement is never changed or deleted, a load never moves to another pay period, and a final season never reopens.
+### Checked by the database
+These are checked at run time, whichever route makes the write, and a write that breaks one is rolled back. They're in src/database.stet.
+- **Loads.** A load has no selection until it has a weight, and neither changes afterward. It's never deleted, moved to another hauler, pile or group, or changed once it's void. It's weighed into the pay period that's under way in its own season, and stays there. The log of corrections is only added to.
+- **Terms.** A group's fallback, `min_samples` and rate don't change while it has weighed loads that aren't void.
+- **Statements.** A statement and its lines are only written by the transaction that ends their pay period, and are never changed, added to or deleted. Its amounts are the sums of its lines', and its `owed` equals the hauler's payments plus adjustments for the season. A line's `owed` is its weight times its ratio and rate.
+- **Settling.** A season only becomes final if no load waits to be weighed or measured, and each hauler's payments plus adjustments equal what their loads are worth, to the cent. The database works that out afresh from the loads and samples.
+- **Final seasons.** One never reopens, takes no new load, group or statement, and its loads and groups are never edited.
+- **Piles.** No withdrawal or void leaves a pile with less than nothing of a group.
 
-**Only tested:** who may see and do what, that selection is random, that a final season's loads are left alone, that a pile can't be overdrawn, and races, retries and crashes. Random seasons are compared with a plain model, and test/busy_season.py runs 200,000 loads on two copies of the server.
+### Only tested
+- That a provisional statement agrees with the loads and samples, that each hauler who should get a statement does, and that each amount is under the right heading. Random requests in two overlapping seasons are compared with a plain model, along with every pile and refusal.
+- That a valid request is accepted, and that the selection which was drawn is the one that's saved.
+- Who may see and do what, and that no reply to a hauler depends on the weight of another's unsampled load, on the pay for it, or on whose load a sample was. NOTES.md says what a hauler can still infer.
+- Races, retries and crashes. test/busy_season.py runs 200,000 loads on two copies of the server.
