@@ -1,4 +1,5 @@
 import keys
+import tasks
 import server/scenarios { anonymous }
 import ./helpers { add_person, admin, test_keys, with_server }
 
@@ -27,5 +28,24 @@ test "a token ends when it's replaced or revoked" {
     expect max.client.get("/accounts").status() == 200
     expect admin().delete("/accounts/{max.id}/token").status() == 204
     expect max.client.get("/accounts").status() == 401
+  })
+}
+
+test "a manager can't outlast their dismissal by asking for a new token" {
+  set_time_limit(5m)
+  with_server(() => {
+    mia = add_person("mia", "manager")
+    path = "/accounts/{mia.id}/token"
+    replies = simulate(only: [], () => tasks.map_index(4, n => {
+      if n == 3 { admin().delete(path) } else { mia.client.post(path, "") }
+    }))
+
+    // Either she was too late, or her new token has ended too.
+    expect replies[3].status() == 204
+    for renewed in replies[..3] {
+      if renewed.status() == 401 { continue }
+      again = anonymous().with_header("authorization", "Bearer {renewed.text_at("token")}")
+      expect again.get("/accounts").status() == 401
+    }
   })
 }
