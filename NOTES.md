@@ -20,6 +20,7 @@ The spec is a short brief. These are the readings that the program follows until
 5. No load is paid twice, and none is left out.
 6. No other hauler sees my loads or my pay.
 7. A pile never gives out more wood than was put on it.
+8. Once a token has been revoked or replaced, nothing more is saved with it.
 
 ## Other rules
 - A load belongs to the season that was open when it was recorded. It can be weighed and measured after that closes.

@@ -21,61 +21,69 @@ pub type Role = hauler | scaler | operator | manager
 pub Role is Json
 pub Role is Row
 
-pub type Manager = Staff<Text>
-pub type Operator = verbs.HasRole<Text, 2>  // or a manager
-pub type Employee = verbs.HasRole<Text, 1>  // anyone but a hauler
+// A caller's account, and the stored token that they came with. ADMIN_TOKEN isn't stored.
+pub type Login { pub readonly account: Int, token_hash: List<u8>? }
+
+pub type Manager = Staff<Login>
+pub type Operator = verbs.HasRole<Login, 2>  // or a manager
+pub type Employee = verbs.HasRole<Login, 1>  // anyone but a hauler
 
 expect Int(Role.operator) == 2 and Int(Role.scaler) == 1
 
 // A scaler or a manager. An operator sets a sample's weight, so they don't set its volume too.
-pub check Scaler { pub id: Int }
+pub check Scaler { pub id: Login }
 
-pub Scaler is verbs.Caller<Text> {
+pub Scaler is verbs.Caller<Login> {
   checks = ["hauler", "operator"]
-  fn admit(take by: SignedIn<Text>, _given: (), edit _tx: verbs.NoDatabase) -> Scaler {
+  fn admit(take by: SignedIn<Login>, _given: (), edit _tx: verbs.NoDatabase) -> Scaler {
     if not (has_role(by, :scaler) or has_role(by, :manager)) { fail error.forbidden() }
-    Scaler { id: account_id(by) }
+    Scaler { id: by.id }
   }
 }
 
 // A hauler, who sees their own pay, or a manager, who sees everyone's.
 pub check Payee { only_hauler: Int? }
 
-pub Payee is verbs.Caller<Text> {
+pub Payee is verbs.Caller<Login> {
   checks = ["scaler", "operator"]
-  fn admit(take by: SignedIn<Text>, _given: (), edit _tx: verbs.NoDatabase) -> Payee {
+  fn admit(take by: SignedIn<Login>, _given: (), edit _tx: verbs.NoDatabase) -> Payee {
     if has_role(by, :manager) { return Payee { only_hauler: none } }
     if not has_role(by, :hauler) { fail error.forbidden() }
-    Payee { only_hauler: account_id(by) }
+    Payee { only_hauler: by.id.account }
   }
 }
 
 // The first migration adds this account, which is a manager.
-const admin_id: Str = "1"
+const admin_id = 1
 
 data TokenOwner is Row { id: Int, role: Role }
 
 // The admin's token is a setting. Every other is stored, as its hash.
-pub fn sign_in(request: http.SignInRequest, admin_token: keys.Key) -> auth.SignIn<Text> {
+pub fn sign_in(request: http.SignInRequest, admin_token: keys.Key) -> auth.SignIn<Login> {
   proof = auth.verify_key("ADMIN_TOKEN", request.bearer(), admin_token) catch e {
     return auth.key_unavailable(e)
   }
 
   if proof is not none {
-    return auth.by_proof_lookup(proof, _ => :found(copy admin_id, Int(Role.manager)))
+    return auth.by_proof_lookup_with_id(
+      proof,
+      _ => :found(Login { account: admin_id, token_hash: none }, Int(Role.manager)),
+      library_id,
+    )
   }
 
-  auth.by_hash(request.bearer(), hash => {
-    owner = Accounts.whole().find_by_token<TokenOwner>("token_hash", hash) else return :unknown
-    :found("{owner.id}", Int(owner.role))
-  })
+  auth.by_hash_with_id(request.bearer(), find_login, library_id)
 }
 
-pub fn account_id(user: SignedIn<Text>) -> Int {
-  user.id.to_int() else panic("sign_in gives each caller their account's id")
+fn find_login(take hash: [u8; 32]) -> auth.LookupResult<Login> {
+  owner = Accounts.whole().find_by_token<TokenOwner>("token_hash", hash) else return :unknown
+  :found(Login { account: owner.id, token_hash: copy hash[..] }, Int(owner.role))
 }
 
-pub fn has_role(user: SignedIn<Text>, role: Role) -> Bool { user.role == Int(role) }
+// Idempotency keys go by this, so a retry is known even if it comes with the account's next token.
+fn library_id(login: Login) -> Text { "{login.account}" }
+
+pub fn has_role(user: SignedIn<Login>, role: Role) -> Bool { user.role == Int(role) }
 
 // ## Accounts
 
@@ -91,7 +99,11 @@ pub Accounts is row_ids.Table {
   fn column() -> row_ids.Column { Accounts.whole().ids_in("id") }
 }
 
-pub fn accounts(manager: Manager) -> sql.Writable<Accounts, sql.Everyone> {
+pub fn accounts(manager: Manager) -> sql.Rows<Accounts> {
+  Accounts.whole().for_staff(manager).read_only()
+}
+
+pub fn Turn.accounts(self, manager: Manager) -> sql.Writable<Accounts, sql.Everyone> {
   Accounts.whole().for_staff(manager)
 }
 
@@ -100,8 +112,8 @@ pub fn haulers() -> sql.Rows<Accounts> {
 }
 
 // ## Taking turns
-// Apart from accounts, a table can only be written through a Turn. So across all copies of the
-// server, what a handler reads after it has taken its turn stays true until it commits.
+// A table can only be written through a Turn. So across all copies of the server, what a handler
+// reads after it has taken its turn stays true until it commits, and its caller's token stays good.
 
 type Yard {}
 Yard is tables.Shared { name = "yard" }
@@ -109,8 +121,17 @@ Yard is tables.Shared { name = "yard" }
 pub check Turn {}
 
 // Waits for every other change to end. Call this before reading anything.
-pub fn take_turn(edit tx: Tx) -> Turn {
+pub fn take_turn(edit tx: Tx, caller: Login) -> Turn {
   _ = row.required(tx.one<Int>("select id from {Yard.rows()} for update"))
+
+  // One of those may have revoked or replaced the token since it signed in.
+  if caller.token_hash is some(hash) {
+    owner = tx.one<Int>("select id from {Accounts.whole().shared()} where token_hash = {hash}")
+    if owner != caller.account {
+      fail error.new(401, "That token has ended.", code: "token_ended")
+    }
+  }
+
   Turn {}
 }
 
@@ -159,9 +180,9 @@ pub Loads is row_ids.Table {
   fn column() -> row_ids.Column { Loads.whole().ids_in("id") }
 }
 
-pub fn loads_seen_by(user: SignedIn<Text>) -> sql.Rows<Loads> {
+pub fn loads_seen_by(user: SignedIn<Login>) -> sql.Rows<Loads> {
   rows = Loads.rows().read_only()
-  if has_role(user, :hauler) { rows.where("hauler_id = {account_id(user)}") } else { rows }
+  if has_role(user, :hauler) { rows.where("hauler_id = {user.id.account}") } else { rows }
 }
 
 // All haulers' loads that are weighed and not void. Ratios, stock and pay are added up from these.

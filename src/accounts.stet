@@ -8,10 +8,10 @@ import server/owned
 import server/row
 import server/row_ids { Id }
 import server/verbs { Verbs }
-import ./access { Accounts, Employee, Manager, Role }
+import ./access { Accounts, Employee, Login, Manager, Role }
 import ./label { Label }
 
-pub fn add_routes(edit router: http.Router<Text>) {
+pub fn add_routes(edit router: http.Router<Login>) {
   router.read("GET /accounts", list_accounts)
   router.read("GET /haulers", list_haulers)
   router.change("POST /accounts", add_account)
@@ -34,19 +34,22 @@ fn list_haulers(_: Employee, paging: owned.Wanted<100>) -> Page<Account> {
 data NewAccount is Json { name: Label, role: Role }
 
 fn add_account(manager: Manager, edit tx: Tx, new: NewAccount) -> Created<Account> {
+  turn = access.take_turn(edit tx, manager.id)
   Created(row.required(tx.execute_one<Account>("""
-    insert into {access.accounts(manager)} (name, role) values ({new.name}, {new.role})
+    insert into {turn.accounts(manager)} (name, role) values ({new.name}, {new.role})
     returning *
     """)))
 }
 
 // The account's last token stops working.
 fn replace_token(manager: Manager, edit tx: Tx, id: Int) -> http.Response {
+  turn = access.take_turn(edit tx, manager.id)
   token = auth.new_token()
-  tx.must_change("update {access.accounts(manager)} set token_hash = {token.hash} where id = {id}")
+  tx.must_change("update {turn.accounts(manager)} set token_hash = {token.hash} where id = {id}")
   http.json_with_token(201, "token", token)
 }
 
 fn revoke_token(manager: Manager, edit tx: Tx, id: Int) {
-  tx.must_change("update {access.accounts(manager)} set token_hash = null where id = {id}")
+  turn = access.take_turn(edit tx, manager.id)
+  tx.must_change("update {turn.accounts(manager)} set token_hash = null where id = {id}")
 }

@@ -7,13 +7,13 @@ import server/http { SignedIn }
 import server/owned
 import server/row
 import server/verbs { Verbs }
-import ./access { Manager, Operator, Turn }
+import ./access { Login, Manager, Operator, Turn }
 import ./conversion { CubicMetres }
 import ./loads { Load }
 import ./samples { Measured }
 import ./stock
 
-pub fn add_routes(edit router: http.Router<Text>) {
+pub fn add_routes(edit router: http.Router<Login>) {
   router.query("GET /loads/:id/corrections", list_corrections)
   router.change("POST /loads/:id/void", void_load)
   router.change("POST /loads/:id/waive", waive_sample)
@@ -37,7 +37,7 @@ data Correction is Json, Row {
 }
 
 fn list_corrections(
-  user: SignedIn<Text>,
+  user: SignedIn<Login>,
   edit tx: Tx,
   id: Int,
   paging: owned.Wanted<100>,
@@ -52,7 +52,7 @@ type Changes = sql.Assign<access.Loads, sql.Everyone>
 fn correct(
   edit tx: Tx,
   turn: Turn,
-  by: SignedIn<Text>,
+  by: SignedIn<Login>,
   load: Load,
   action: Action,
   reason: Str,
@@ -60,7 +60,7 @@ fn correct(
 ) -> Load {
   tx.execute("""
     insert into {turn.corrections()} (load_id, action, reason, m3_before, made_by)
-    values ({load.id}, {action}, {reason}, {load.measured_m3}, {access.account_id(by)})
+    values ({load.id}, {action}, {reason}, {load.measured_m3}, {by.id.account})
     """)
   row.required(
     tx.execute_one<Load>("update {turn.loads()} set {changes} where id = {load.id} returning *")
@@ -72,7 +72,7 @@ data Why is Json { reason: Reason }
 // The load no longer counts as stock, as a sample or for pay, and its ticket can be entered again.
 // Once it's weighed, that takes a manager, or an operator could enter it afresh for another draw.
 fn void_load(operator: Operator, edit tx: Tx, id: Int, why: Why) -> Load {
-  turn = access.take_turn(edit tx)
+  turn = access.take_turn(edit tx, operator.caller.id)
   load = loads.find_changeable(edit tx, turn, id)
   if load.net_kg is some(net_kg) {
     if not access.has_role(operator.caller, :manager) { fail error.forbidden() }
@@ -86,7 +86,7 @@ fn void_load(operator: Operator, edit tx: Tx, id: Int, why: Why) -> Load {
 
 // For a sample that was lost or spoiled. The load is still stock, and is still paid for.
 fn waive_sample(manager: Manager, edit tx: Tx, id: Int, why: Why) -> Load {
-  turn = access.take_turn(edit tx)
+  turn = access.take_turn(edit tx, manager.id)
   load = loads.find_changeable(edit tx, turn, id)
   if load.sample != :awaiting and load.sample != :measured {
     fail error.conflict("That load isn't a sample.", code: "not_a_sample")
@@ -100,7 +100,7 @@ data Remeasurement is Json { m3: Measured, reason: Reason }
 
 // This also undoes a waiver.
 fn remeasure(manager: Manager, edit tx: Tx, id: Int, new: Remeasurement) -> Load {
-  turn = access.take_turn(edit tx)
+  turn = access.take_turn(edit tx, manager.id)
   load = loads.find_changeable(edit tx, turn, id)
   if load.sample != :measured and load.sample != :waived {
     fail error.conflict("That load hasn't been measured or waived.", code: "not_measured")
@@ -108,7 +108,6 @@ fn remeasure(manager: Manager, edit tx: Tx, id: Int, new: Remeasurement) -> Load
 
   samples.check_volume(load, new.m3)
   by = http.caller_of_staff(manager)
-  changes: Changes =
-    "sample = 'measured', measured_m3 = {new.m3}, measured_by = {access.account_id(by)}"
+  changes: Changes = "sample = 'measured', measured_m3 = {new.m3}, measured_by = {by.id.account}"
   correct(edit tx, turn, by, load, :remeasure, new.reason, changes)
 }

@@ -11,9 +11,9 @@ import ./conversion { CubicMetres, Ratio }
 import ./groups { SampledGroup }
 import ./pay { Amounts, Dollars, Rate, Standing }
 import ./seasons { Season }
-import ./access { Payee }
+import ./access { Login, Payee }
 
-pub fn add_routes(edit router: http.Router<Text>) {
+pub fn add_routes(edit router: http.Router<Login>) {
   router.query("GET /seasons/:season_id/earnings/:hauler_id", show_earnings)
 }
 

@@ -9,13 +9,13 @@ import server/owned
 import server/row
 import server/row_ids { Id }
 import server/verbs { Verbs }
-import ./access { Groups, Manager }
+import ./access { Groups, Login, Manager }
 import ./conversion { Conversion, MinSamples, Ratio, Samples }
 import ./label { Label }
 import ./pay { Rate }
 import ./seasons
 
-pub fn add_routes(edit router: http.Router<Text>) {
+pub fn add_routes(edit router: http.Router<Login>) {
   router.read("GET /groups", list_groups)
   router.read("GET /groups/:id", show_group)
   router.change("POST /groups", declare_group)
@@ -79,14 +79,14 @@ fn SampledGroup.view(self) -> GroupView {
 
 data Filter is http.Query { season_id: Int? = none }
 
-fn list_groups(_: SignedIn<Text>, filter: Filter, paging: owned.Wanted<100>) -> Page<GroupView> {
+fn list_groups(_: SignedIn<Login>, filter: Filter, paging: owned.Wanted<100>) -> Page<GroupView> {
   var rows = sampled()
   if filter.season_id is some(season_id) { rows = rows.where("season_id = {season_id}") }
   page = db.page<SampledGroup>(rows, "id", paging.page())
   Page { items: page.items.map(item => item.view()), next: page.next }
 }
 
-fn show_group(_: SignedIn<Text>, id: Int) -> GroupView {
+fn show_group(_: SignedIn<Login>, id: Int) -> GroupView {
   error.found(db.find<SampledGroup>(sampled(), id)).view()
 }
 
@@ -100,8 +100,8 @@ data NewGroup is Json {
   sample_one_in: OneIn,
 }
 
-fn declare_group(_: Manager, edit tx: Tx, new: NewGroup) -> Created<Group> {
-  turn = access.take_turn(edit tx)
+fn declare_group(manager: Manager, edit tx: Tx, new: NewGroup) -> Created<Group> {
+  turn = access.take_turn(edit tx, manager.id)
   season = seasons.find_changeable(edit tx, turn, new.season_id)
   Created(
     tx.execute_one<Group>("""
@@ -126,8 +126,8 @@ data Terms is Json, Row {
 
 // Once wood has been hauled on these terms, only the sampling frequency may change. Otherwise a
 // manager who had seen the samples could pick whichever ratio paid less.
-fn change_terms(_: Manager, edit tx: Tx, id: Int, patch: http.Patch<Terms>) -> Group {
-  turn = access.take_turn(edit tx)
+fn change_terms(manager: Manager, edit tx: Tx, id: Int, patch: http.Patch<Terms>) -> Group {
+  turn = access.take_turn(edit tx, manager.id)
   group = error.found(tx.find<Group>(access.groups(), id))
   _ = seasons.find_changeable(edit tx, turn, group.season_id)
   declared = row.required(tx.one<Terms>("select * from {access.groups()} where id = {id}"))

@@ -8,14 +8,14 @@ import server/owned
 import server/row
 import server/row_ids { Id }
 import server/verbs { Verbs }
-import ./access { Loads, Operator, Turn }
+import ./access { Loads, Login, Operator, Turn }
 import ./conversion { CubicMetres }
 import ./groups { OneIn }
 import ./label { Label }
 import ./piles { Pile }
 import ./seasons
 
-pub fn add_routes(edit router: http.Router<Text>) {
+pub fn add_routes(edit router: http.Router<Login>) {
   router.read("GET /loads", list_loads)
   router.read("GET /loads/:id", show_load)
   router.change("POST /loads", record_load)
@@ -74,7 +74,7 @@ data Filter is http.Query {
   sample: Sample? = none,
 }
 
-fn list_loads(user: SignedIn<Text>, filter: Filter, paging: owned.Wanted<100>) -> Page<Load> {
+fn list_loads(user: SignedIn<Login>, filter: Filter, paging: owned.Wanted<100>) -> Page<Load> {
   var rows = access.loads_seen_by(user)
   if filter.season_id is some(id) { rows = rows.where("season_id = {id}") }
   if filter.group_id is some(id) { rows = rows.where("group_id = {id}") }
@@ -86,7 +86,7 @@ fn list_loads(user: SignedIn<Text>, filter: Filter, paging: owned.Wanted<100>) -
   db.page<Load>(rows, "id", paging.page())
 }
 
-fn show_load(user: SignedIn<Text>, id: Int) -> Load {
+fn show_load(user: SignedIn<Login>, id: Int) -> Load {
   error.found(db.find<Load>(access.loads_seen_by(user), id))
 }
 
@@ -99,7 +99,7 @@ data NewLoad is Json {
 }
 
 fn record_load(operator: Operator, edit tx: Tx, new: NewLoad) -> Created<Load> {
-  turn = access.take_turn(edit tx)
+  turn = access.take_turn(edit tx, operator.caller.id)
   season_id = tx.one<Int>("select id from {access.seasons()} where status = 'open'")
     else fail error.conflict("No season is open.", code: "no_open_season")
 
@@ -121,7 +121,7 @@ fn record_load(operator: Operator, edit tx: Tx, new: NewLoad) -> Created<Load> {
       insert into {turn.loads()} (ticket, season_id, group_id, hauler_id, pile_id, recorded_by)
       values (
         {new.ticket}, {season_id}, {group_id}, {hauler_id}, {pile.id},
-        {access.account_id(operator.caller)})
+        {operator.caller.id.account})
       on conflict do nothing returning *
       """)
       else fail error.conflict("This season has a load with that ticket.", code: "ticket_taken")
@@ -163,7 +163,7 @@ fn weigh_load(operator: Operator, edit tx: Tx, id: Int, weight: Weight) -> Load 
     fail error.bad_request("The tare has to be less than the gross weight.", code: "no_net_weight")
   }
 
-  turn = access.take_turn(edit tx)
+  turn = access.take_turn(edit tx, operator.caller.id)
   load = find_changeable(edit tx, turn, id)
   if load.weighed_at is not none {
     fail error.conflict("That load has been weighed.", code: "already_weighed")
@@ -187,7 +187,7 @@ fn save_weight(
 ) -> Load {
   row.required(tx.execute_one<Load>("""
     update {turn.loads()}
-    set weighed_at = now(), weighed_by = {access.account_id(operator.caller)},
+    set weighed_at = now(), weighed_by = {operator.caller.id.account},
       gross_kg = {weight.gross_kg}, tare_kg = {weight.tare_kg}, sample = {sample},
       period = (select s.period from {access.seasons()} s where s.id = {load.season_id})
     where id = {load.id} returning *

@@ -8,7 +8,7 @@ import system
 import server/config
 import server/db { Db }
 import server/http
-import ./access { Role }
+import ./access { Login, Role }
 import ./accounts
 import ./database
 import ./earnings
@@ -24,7 +24,7 @@ import ./seasons
 
 // No change reads the yard's tables before it has its turn, when what it read could still go stale.
 // A transaction that's run again repeats its first try, so the claim is about that one.
-claim before access.take_turn(_) inside db.change {
+claim before access.take_turn(_, _) inside db.change {
   access.take_turn called
     or (access.seasons never called
       and access.groups never called
@@ -41,7 +41,7 @@ claim before access.take_turn(_) inside db.change {
 claim never uses loads.draw except [loads.weigh_load]
 claim never uses loads.save_weight except [loads.weigh_load]
 
-fn add_routes(edit router: http.Router<Text>) {
+fn add_routes(edit router: http.Router<Login>) {
   accounts.add_routes(edit router)
   seasons.add_routes(edit router)
   groups.add_routes(edit router)

@@ -7,10 +7,10 @@ import server/http { Created }
 import server/owned
 import server/row_ids { Id }
 import server/verbs { Verbs }
-import ./access { Employee, Operator, Piles }
+import ./access { Employee, Login, Operator, Piles }
 import ./label { Label }
 
-pub fn add_routes(edit router: http.Router<Text>) {
+pub fn add_routes(edit router: http.Router<Login>) {
   router.read("GET /piles", list_piles)
   router.change("POST /piles", add_pile)
 }
@@ -25,8 +25,8 @@ fn list_piles(_: Employee, paging: owned.Wanted<100>) -> Page<Pile> {
 
 data NewPile is Json { name: Label }
 
-fn add_pile(_: Operator, edit tx: Tx, new: NewPile) -> Created<Pile> {
-  turn = access.take_turn(edit tx)
+fn add_pile(operator: Operator, edit tx: Tx, new: NewPile) -> Created<Pile> {
+  turn = access.take_turn(edit tx, operator.caller.id)
   Created(
     tx.execute_one<Pile>("""
       insert into {turn.piles()} (name) values ({new.name}) on conflict do nothing returning *

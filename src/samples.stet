@@ -5,11 +5,11 @@ import server/db { Tx }
 import server/http
 import server/row
 import server/verbs { Verbs }
-import ./access { Scaler }
+import ./access { Login, Scaler }
 import ./conversion { CubicMetres }
 import ./loads { Load }
 
-pub fn add_routes(edit router: http.Router<Text>) {
+pub fn add_routes(edit router: http.Router<Login>) {
   router.change("POST /loads/:id/measurement", measure_load)
 }
 
@@ -27,7 +27,7 @@ data Measurement is Json { m3: Measured }
 
 // A load that wasn't selected is refused, since a hand-picked sample could bias the ratio.
 fn measure_load(scaler: Scaler, edit tx: Tx, id: Int, measurement: Measurement) -> Load {
-  turn = access.take_turn(edit tx)
+  turn = access.take_turn(edit tx, scaler.id)
   load = loads.find_changeable(edit tx, turn, id)
   if load.sample != :awaiting {
     fail error.conflict("That load isn't waiting to be measured.", code: "not_awaiting")
@@ -36,7 +36,7 @@ fn measure_load(scaler: Scaler, edit tx: Tx, id: Int, measurement: Measurement) 
   check_volume(load, measurement.m3)
   row.required(tx.execute_one<Load>("""
     update {turn.loads()}
-    set sample = 'measured', measured_m3 = {measurement.m3}, measured_by = {scaler.id}
+    set sample = 'measured', measured_m3 = {measurement.m3}, measured_by = {scaler.id.account}
     where id = {id} returning *
     """))
 }

@@ -7,10 +7,10 @@ import server/http { Created, SignedIn }
 import server/owned
 import server/row_ids { Id }
 import server/verbs { Verbs }
-import ./access { Manager, Seasons, Turn }
+import ./access { Login, Manager, Seasons, Turn }
 import ./label { Label }
 
-pub fn add_routes(edit router: http.Router<Text>) {
+pub fn add_routes(edit router: http.Router<Login>) {
   router.read("GET /seasons", list_seasons)
   router.change("POST /seasons", add_season)
   router.change("POST /seasons/:id/open", open_season)
@@ -36,14 +36,14 @@ pub fn find_changeable(edit tx: Tx, _: Turn, id: Int) -> Season {
   season
 }
 
-fn list_seasons(_: SignedIn<Text>, paging: owned.Wanted<100>) -> Page<Season> {
+fn list_seasons(_: SignedIn<Login>, paging: owned.Wanted<100>) -> Page<Season> {
   db.page<Season>(access.seasons(), "id", paging.page())
 }
 
 data NewSeason is Json { name: Label }
 
-fn add_season(_: Manager, edit tx: Tx, new: NewSeason) -> Created<Season> {
-  turn = access.take_turn(edit tx)
+fn add_season(manager: Manager, edit tx: Tx, new: NewSeason) -> Created<Season> {
+  turn = access.take_turn(edit tx, manager.id)
   Created(
     tx.execute_one<Season>("""
       insert into {turn.seasons()} (name) values ({new.name}) on conflict do nothing returning *
@@ -53,15 +53,15 @@ fn add_season(_: Manager, edit tx: Tx, new: NewSeason) -> Created<Season> {
 }
 
 // This closes the season that was open, so the scale is never left without one.
-fn open_season(_: Manager, edit tx: Tx, id: Int) -> Season {
-  turn = access.take_turn(edit tx)
+fn open_season(manager: Manager, edit tx: Tx, id: Int) -> Season {
+  turn = access.take_turn(edit tx, manager.id)
   season = find_changeable(edit tx, turn, id)
   tx.execute("update {turn.seasons()} set status = 'closed' where status = 'open'")
   set_status(edit tx, turn, season, :open)
 }
 
-fn close_season(_: Manager, edit tx: Tx, id: Int) -> Season {
-  turn = access.take_turn(edit tx)
+fn close_season(manager: Manager, edit tx: Tx, id: Int) -> Season {
+  turn = access.take_turn(edit tx, manager.id)
   season = find_changeable(edit tx, turn, id)
   set_status(edit tx, turn, season, :closed)
 }

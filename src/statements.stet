@@ -8,12 +8,12 @@ import server/http { Created }
 import server/owned
 import server/row
 import server/verbs { Verbs }
-import ./access { Manager, Payee, Turn }
+import ./access { Login, Manager, Payee, Turn }
 import ./earnings { Line }
 import ./pay { Amounts, Dollars }
 import ./seasons { Season }
 
-pub fn add_routes(edit router: http.Router<Text>) {
+pub fn add_routes(edit router: http.Router<Login>) {
   router.read("GET /statements", list_statements)
   router.query("GET /statements/:id", show_statement)
   router.change("POST /seasons/:id/pay-runs", run_pay)
@@ -57,15 +57,15 @@ fn show_statement(payee: Payee, edit tx: Tx, id: Int) -> Itemized {
 
 data PayRun is Json { period: Int, statements: List<Statement> }
 
-fn run_pay(_: Manager, edit tx: Tx, id: Int) -> Created<PayRun> {
-  turn = access.take_turn(edit tx)
+fn run_pay(manager: Manager, edit tx: Tx, id: Int) -> Created<PayRun> {
+  turn = access.take_turn(edit tx, manager.id)
   season = seasons.find_changeable(edit tx, turn, id)
   Created(end_period(edit tx, turn, season, :provisional))
 }
 
 // The last pay run. Everyone who hauled gets a final statement, even if it adds nothing.
-fn finalize(_: Manager, edit tx: Tx, id: Int) -> Created<PayRun> {
-  turn = access.take_turn(edit tx)
+fn finalize(manager: Manager, edit tx: Tx, id: Int) -> Created<PayRun> {
+  turn = access.take_turn(edit tx, manager.id)
   season = seasons.find_changeable(edit tx, turn, id)
   if season.status == :open {
     fail error.conflict("Close the season first.", code: "season_open")

@@ -5,12 +5,12 @@ import sql { Row }
 import server/db { Tx }
 import server/http
 import server/verbs { Verbs }
-import ./access { Employee, Turn }
+import ./access { Employee, Login, Turn }
 import ./conversion { Conversion, CubicMetres, TotalKg }
 import ./groups { SampledGroup }
 import ./piles { Pile }
 
-pub fn add_routes(edit router: http.Router<Text>) {
+pub fn add_routes(edit router: http.Router<Login>) {
   router.query("GET /stock", show_yard)
   router.query("GET /piles/:id", show_pile)
 }

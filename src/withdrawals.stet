@@ -7,11 +7,11 @@ import server/http { Created }
 import server/owned
 import server/row
 import server/verbs { Verbs }
-import ./access { Employee, Manager, Operator }
+import ./access { Employee, Login, Manager, Operator }
 import ./conversion { TotalKg }
 import ./stock
 
-pub fn add_routes(edit router: http.Router<Text>) {
+pub fn add_routes(edit router: http.Router<Login>) {
   router.read("GET /withdrawals", list_withdrawals)
   router.change("POST /withdrawals", withdraw)
   router.change("POST /withdrawals/:id/void", void_withdrawal)
@@ -40,17 +40,17 @@ data NewWithdrawal is Json { pile_id: Int, group_id: Int, kg: WithdrawnKg }
 
 // The group may be of any season, since wood can lie in the yard after its season is final.
 fn withdraw(operator: Operator, edit tx: Tx, new: NewWithdrawal) -> Created<Withdrawal> {
-  turn = access.take_turn(edit tx)
+  turn = access.take_turn(edit tx, operator.caller.id)
   stock.check_holds(edit tx, turn, new.pile_id, new.group_id, new.kg)
   Created(row.required(tx.execute_one<Withdrawal>("""
     insert into {turn.withdrawals()} (pile_id, group_id, kg, recorded_by)
-    values ({new.pile_id}, {new.group_id}, {new.kg}, {access.account_id(operator.caller)})
+    values ({new.pile_id}, {new.group_id}, {new.kg}, {operator.caller.id.account})
     returning *
     """)))
 }
 
-fn void_withdrawal(_: Manager, edit tx: Tx, id: Int) -> Withdrawal {
-  turn = access.take_turn(edit tx)
+fn void_withdrawal(manager: Manager, edit tx: Tx, id: Int) -> Withdrawal {
+  turn = access.take_turn(edit tx, manager.id)
   error.found(tx.execute_one<Withdrawal>("""
     update {turn.withdrawals()} set voided_at = coalesce(voided_at, now())
     where id = {id} returning *
