@@ -448,5 +448,16 @@ pub Migrations is db.Schema {
         """,
     ),
     db_rules.on_delete("withdrawal_stays", "withdrawal", "false"),
+
+    // So ADMIN_TOKEN is the only way into the admin's account, and changing it shuts everyone else
+    // out.
+    db.step(
+      "admin_has_no_stored_token",
+      """
+        update account set token_hash = null where id = 1;
+        alter table account
+          add constraint admin_has_no_stored_token check (id <> 1 or token_hash is null)
+        """,
+    ),
   ]
 }

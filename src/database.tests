@@ -1,12 +1,14 @@
 // Writes that no route sends today. The database has to refuse them if one ever does.
 import keys
-import server/db
+import sql
+import server/db { Schema }
 import server/scenarios
 import server/test_db
 import ./conversion { Millionths }
 import ./helpers {
   Yard, add_person, admin, is_refused, new_group, new_pile, open_yard, test_keys, why, with_server,
 }
+import ./main
 import ./pay { Amounts, Dollars }
 
 with scenarios
@@ -291,5 +293,24 @@ test "no write leaves a pile with less than nothing" {
     )
     expect is_refused("withdrawal_stays", "delete from withdrawal")
     expect yard.withdraw(yard.spruce, 25_000).status() == 201
+  })
+}
+
+test "no stored token opens the admin's account, even one from an older build" {
+  old_tokens: Sql = """
+    insert into account (name, role) values ('mia', 'manager');
+    update account set token_hash = sha256(('[REDACTED]' || name)::bytea)
+    """
+  test_db.run(main.main, Migrations.steps[..45], inserts: [old_tokens], () => {
+    for (name, status) in [("admin", 401), ("mia", 200)] {
+      client =
+        scenarios.as_user(name).with_header("authorization", "Bearer [REDACTED]{name}")
+      expect client.get("/accounts").status() == status
+    }
+
+    expect is_refused(
+      "admin_has_no_stored_token",
+      "update account set token_hash = 'x' where id = 1",
+    )
   })
 }
