@@ -35,7 +35,7 @@ Here's one load, from the scale to its final statement:
 - **Statements.** A pay run gives a statement to each hauler for whom something has changed. Its `payment` is for new loads. Its `sample_adjustment` and `void_adjustment` are for loads on earlier statements, and may be negative. `owed` is the season's total so far. Statements are `provisional` until the `final` one.
 
 ## The API
-Send a bearer token, and JSON bodies. `ADMIN_TOKEN` is a manager's. A manager can use every route. "Staff" means operators and scalers.
+Send a bearer token, and JSON bodies. `ADMIN_TOKEN` is the only token of account 1, a manager, and only changing that setting ends it. A manager can use every route. "Staff" means operators and scalers.
 
 | Route | Who else | What it takes or does |
 |-|-|-|

@@ -54,7 +54,7 @@ pub Payee is verbs.Caller<Login> {
 }
 
 // The first migration adds this account, which is a manager.
-const admin_id = 1
+pub const admin_id = 1
 
 data TokenOwner is Row { id: Int, role: Role }
 

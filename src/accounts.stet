@@ -1,4 +1,5 @@
 // Managers add accounts, and hand out their tokens.
+import error
 import json { Json }
 import sql { Row }
 import server/auth
@@ -41,8 +42,15 @@ fn add_account(manager: Manager, edit tx: Tx, new: NewAccount) -> Created<Accoun
     """)))
 }
 
+fn check_token_is_stored(id: Int) {
+  if id == access.admin_id {
+    fail error.conflict("That account's token is the ADMIN_TOKEN setting.", code: "admin_token")
+  }
+}
+
 // The account's last token stops working.
 fn replace_token(manager: Manager, edit tx: Tx, id: Int) -> http.Response {
+  check_token_is_stored(id)
   turn = access.take_turn(edit tx, manager.id)
   token = auth.new_token()
   tx.must_change("update {turn.accounts(manager)} set token_hash = {token.hash} where id = {id}")
@@ -50,6 +58,7 @@ fn replace_token(manager: Manager, edit tx: Tx, id: Int) -> http.Response {
 }
 
 fn revoke_token(manager: Manager, edit tx: Tx, id: Int) {
+  check_token_is_stored(id)
   turn = access.take_turn(edit tx, manager.id)
   tx.must_change("update {turn.accounts(manager)} set token_hash = null where id = {id}")
 }
