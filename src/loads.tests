@@ -135,3 +135,16 @@ test "a load is selected by a random number that's drawn as it's weighed" {
     expect draws().has(0) and draws().any(number => number > 0)
   })
 }
+
+test "a ticket isn't paid again for an invisible difference" {
+  with_server(() => {
+    yard = open_yard()
+    _ = yard.deliver("É 1", yard.ann, 40_000)
+    for ticket in ["É 1\u{200b}", "\u{feff}É 1", "É\u{a0}1", "E\u{301} 1"] {
+      again = yard.record(ticket, yard.ann)
+      if again.status() == 201 { _ = yard.weigh(again.int_at("id"), 40_000) }
+    }
+
+    expect yard.run_pay().json_at("statements.0.total") == "960.00"
+  })
+}
