@@ -1,0 +1,65 @@
+import json
+import keys
+import server/scenarios { Reply }
+import ./helpers { Yard, admin, group_body, open_yard, test_keys, with_server }
+
+with scenarios
+with Keys, keys.KeyChecks = test_keys()
+
+// All that has to be unique.
+type Field = ticket | pile | season | species | cutting_area
+
+fn add_named(yard: Yard, field: Field, name: Str) -> Reply {
+  named = json.object().put("name", name).finish()
+  match field {
+    :ticket => yard.record(name, yard.ann)
+    :pile => admin().post("/piles", named)
+    :season => admin().post("/seasons", named)
+    :species => admin().post("/groups", group_body(yard.season, name))
+    :cutting_area => admin().post("/groups", group_body(yard.season, "fir").replace("CP-7", name))
+  }
+}
+
+const letters = ["T", "7", "-", "É", "è", "ç", "œ", "ệ", "x\u{331}", "ʔ", "ᐃ", "한", "³"]
+
+const unseen = [
+  "\u{ad}",
+  "\u{34f}",
+  "\u{200b}",
+  "\u{200d}",
+  "\u{2060}",
+  "\u{3164}",
+  "\u{fe0f}",
+  "\u{feff}",
+]
+
+const gaps = ["  ", "\u{a0}", "\u{2003}", "\u{2009}", "\u{202f}", "\u{3000}"]
+
+type Pick = Int where 0 <= it < 100
+type Disguise = other_case | loose_accents | other_gap(Pick) | hidden(Pick, Pick)
+
+// Returns a text that a person would read as the same name.
+fn disguised(name: Str, disguise: Disguise) -> Text {
+  match disguise {
+    :other_case => name.upper_ascii()
+    :loose_accents => unicode.nfd(name)
+    :other_gap(gap) => name.replace(" ", gaps[gap % gaps.size])
+    :hidden(mark, at) => {
+      var parts = name.char_list().map(c => "{c}")
+      parts.insert(at % (parts.size + 1), unseen[mark % unseen.size])
+      parts.join("")
+    }
+  }
+}
+
+test "a name is accepted once, however it's typed" (picks: [Pick; 3], disguise: Disguise) {
+  set_time_limit(120s)
+  name = "no " + picks.map(pick => letters[pick % letters.size]).join("")
+  with_server(() => {
+    yard = open_yard()
+    for field in Field.all {
+      expect add_named(yard, field, name).status() == 201
+      expect add_named(yard, field, disguised(name, disguise)).status() is 400 | 409
+    }
+  })
+}
