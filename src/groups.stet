@@ -11,7 +11,7 @@ import server/row_ids { Id }
 import server/verbs { Verbs }
 import ./access { Groups, Login, Manager }
 import ./conversion { Conversion, MinSamples, Ratio, Samples }
-import ./label { Label }
+import ./label { UniqueLabel }
 import ./pay { Rate }
 import ./seasons
 
@@ -92,8 +92,8 @@ fn show_group(_: SignedIn<Login>, id: Int) -> GroupView {
 
 data NewGroup is Json {
   season_id: Int,
-  species: Label,
-  cutting_area: Label,
+  species: UniqueLabel,
+  cutting_area: UniqueLabel,
   fallback_m3_per_tonne: Fallback,
   min_samples: MinSamples,
   dollars_per_m3: Rate,

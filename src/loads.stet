@@ -11,7 +11,7 @@ import server/verbs { Verbs }
 import ./access { Loads, Login, Operator, Turn }
 import ./conversion { CubicMetres }
 import ./groups { OneIn }
-import ./label { Label }
+import ./label { Label, UniqueLabel }
 import ./piles { Pile }
 import ./seasons
 
@@ -91,7 +91,7 @@ fn show_load(user: SignedIn<Login>, id: Int) -> Load {
 }
 
 data NewLoad is Json {
-  ticket: Label,
+  ticket: UniqueLabel,
   species: Label,
   cutting_area: Label,
   hauler_id: Int,

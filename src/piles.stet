@@ -8,7 +8,7 @@ import server/owned
 import server/row_ids { Id }
 import server/verbs { Verbs }
 import ./access { Employee, Login, Operator, Piles }
-import ./label { Label }
+import ./label { UniqueLabel }
 
 pub fn add_routes(edit router: http.Router<Login>) {
   router.read("GET /piles", list_piles)
@@ -23,7 +23,7 @@ fn list_piles(_: Employee, paging: owned.Wanted<100>) -> Page<Pile> {
   db.page<Pile>(access.piles(), "id", paging.page())
 }
 
-data NewPile is Json { name: Label }
+data NewPile is Json { name: UniqueLabel }
 
 fn add_pile(operator: Operator, edit tx: Tx, new: NewPile) -> Created<Pile> {
   turn = access.take_turn(edit tx, operator.caller.id)

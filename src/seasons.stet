@@ -8,7 +8,7 @@ import server/owned
 import server/row_ids { Id }
 import server/verbs { Verbs }
 import ./access { Login, Manager, Seasons, Turn }
-import ./label { Label }
+import ./label { UniqueLabel }
 
 pub fn add_routes(edit router: http.Router<Login>) {
   router.read("GET /seasons", list_seasons)
@@ -40,7 +40,7 @@ fn list_seasons(_: SignedIn<Login>, paging: owned.Wanted<100>) -> Page<Season> {
   db.page<Season>(access.seasons(), "id", paging.page())
 }
 
-data NewSeason is Json { name: Label }
+data NewSeason is Json { name: UniqueLabel }
 
 fn add_season(manager: Manager, edit tx: Tx, new: NewSeason) -> Created<Season> {
   turn = access.take_turn(edit tx, manager.id)
