@@ -30,9 +30,10 @@ pub Samples is Row {
 pub data Conversion { m3_per_tonne: Ratio, provisional: Bool }
 pub Conversion is Json
 
-// The ratio gives back the volume that was measured, to within half of its last place.
+// The ratio gives back the volume that was measured, to within half of its last place. Halves round
+// up.
 pub spec fn is_ratio_of(samples: Samples, ratio: Ratio) -> Bool {
-  -samples.kg <= 2 * (ratio.units * samples.kg - samples.m3.units * 1_000_000) <= samples.kg
+  -samples.kg < 2 * (ratio.units * samples.kg - samples.m3.units * 1_000_000) <= samples.kg
 }
 
 // The samples' ratio is their total volume over their total weight, so a large load counts for more

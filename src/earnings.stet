@@ -57,6 +57,8 @@ fn Line.new(standing: Standing, sampled: SampledGroup) -> Line {
   // The figures beside the amounts are the ones that they were worked out from.
   claim result.group_id == sampled.group.id.value
     and result.dollars_per_m3 == sampled.group.dollars_per_m3
+  claim result.species == sampled.group.species
+    and result.cutting_area == sampled.group.cutting_area
   claim result.kg == standing.kg and result.new_kg == standing.kg - standing.stated_kg
   claim result.m3 == conversion.volume(standing.kg, result.m3_per_tonne)
 

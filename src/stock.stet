@@ -53,6 +53,11 @@ fn Lot.new(kg: TotalKg, sampled: SampledGroup) -> Lot {
   claim result.ratio == sampled.ratio()
   claim result.kg == kg and result.m3 == conversion.volume(kg, result.ratio.m3_per_tonne)
 
+  // It's shown as the wood that it is.
+  claim result.group_id == sampled.group.id.value and result.season_id == sampled.group.season_id
+  claim result.species == sampled.group.species
+    and result.cutting_area == sampled.group.cutting_area
+
   (group, ratio) = (sampled.group, sampled.ratio())
   Lot {
     group_id: group.id.value,
@@ -111,16 +116,25 @@ fn show_pile(_: Employee, edit tx: Tx, id: Int) -> PileStock {
 
 data YardStock is Json { kg: Int, m3: CubicMetres, provisional: Bool, piles: List<PileStock> }
 
-// Empty piles are left out.
-fn show_yard(_: Employee, edit tx: Tx) -> YardStock {
-  var lots = find_lots(edit tx, lot_weights())
-  stocked = tx.all<Pile>("select * from {access.piles()} where id = any({lots.keys()}) order by id")
-  stocks =
-    stocked.map(pile => PileStock(pile, lots.swap_remove(pile.id.value) else panic("it has lots")))
+fn YardStock.new(take stocks: List<PileStock>) -> YardStock {
+  // The yard's total is only firm if every pile's is.
+  claim result.provisional == any pile in result.piles { pile.provisional }
+  claim result.m3.units == result.piles.sum(pile => pile.m3.units)
+  claim result.piles == old stocks
+
   YardStock {
     kg: stocks.sum(pile => pile.kg),
     m3: stocks.sum(pile => pile.m3),
     provisional: stocks.any(pile => pile.provisional),
     piles: stocks,
   }
+}
+
+// Empty piles are left out.
+fn show_yard(_: Employee, edit tx: Tx) -> YardStock {
+  var lots = find_lots(edit tx, lot_weights())
+  stocked = tx.all<Pile>("select * from {access.piles()} where id = any({lots.keys()}) order by id")
+  YardStock(
+    stocked.map(pile => PileStock(pile, lots.swap_remove(pile.id.value) else panic("it has lots")))
+  )
 }
