@@ -1,7 +1,12 @@
 import json
 import keys
+import sql
+import server/db { Schema }
 import server/scenarios { Reply }
+import server/test_db
+import ./database
 import ./helpers { Yard, admin, group_body, open_yard, test_keys, with_server }
+import ./main
 
 with scenarios
 with Keys, keys.KeyChecks = test_keys()
@@ -61,5 +66,17 @@ test "a name is accepted once, however it's typed" (picks: [Pick; 3], disguise: 
       expect add_named(yard, field, name).status() == 201
       expect add_named(yard, field, disguised(name, disguise)).status() is 400 | 409
     }
+  })
+}
+
+test "an older group still takes loads, though its name would now be refused" {
+  old_rows: Sql = """
+    insert into season (name) values ('Autumn');
+    insert into wood_group values (default, 1, 'jack  pine', 'CP-7', 1.2, 2, 20, 1)
+    """
+  test_db.run(main.main, database.Migrations.steps, inserts: [old_rows], () => {
+    yard = open_yard()
+    expect admin().post("/seasons/1/open", "").status() == 200
+    expect yard.record("T-1", yard.ann, "jack  pine").int_at("group_id") == 1
   })
 }
