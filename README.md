@@ -64,14 +64,14 @@ Send a bearer token, and JSON bodies. `ADMIN_TOKEN` is the only token of account
 | `GET /seasons/:id/earnings/:hauler_id` | that hauler | What's owed at today's ratios, and what the next statement would add |
 | `GET /healthz` | anyone | |
 
-A list has up to 100 `items`. If it has a `next`, pass that as `?after=`. An error has an `error` message, and often a `code`. Send an `Idempotency-Key` header with a write, and a retry gets the first reply.
+A list has up to 100 `items`. If it has a `next`, pass that as `?after=`. An error has an `error` message, and often a `code`. Send an `Idempotency-Key` header with a write, and a retry within a day gets the first reply. A request for a token is the exception, and always makes a new one.
 
 ## What's proved, and what isn't
 ### Proved
 For any totals within the limits:
 - A weighing draws one fresh random number, at the odds that it found for the load's group, and that alone decides the selection that it passes on to be saved. No other code uses that draw or that save.
-- A group with too few samples uses its fallback and is marked provisional. Any other uses its samples' ratio, to the nearest millionth. Statement lines and piles are worked out at that same ratio.
-- A weight's volume at a ratio is right to the nearest litre. A pile's volume is the sum of its groups', and it's provisional if any of them is.
+- A group with too few samples uses its fallback and is marked provisional. Any other uses its samples' ratio, to the nearest millionth. Statement lines and piles are worked out at that same ratio, and name the group that it came from.
+- A weight's volume at a ratio is right to the nearest litre. A pile's volume is the sum of its groups', and it's provisional if any of them is. The same goes for the yard and its piles.
 - Whatever a hauler has been paid for a group, the next statement line's payment and adjustments bring that to what their weight is worth, to the nearest cent. The adjustments alone do the same for their earlier loads.
 - A payment is never negative, and a sample adjustment never goes against the way that the ratio moved. There's no void adjustment if what was paid is what the earlier loads were worth at the last ratio.
 - Adding up lines loses no cent, and moves none to another heading. A line that doesn't call for a statement has no new load, and no money either way.
@@ -87,9 +87,12 @@ These are checked at run time, whichever route makes the write, and a write that
 - **Settling.** A season only becomes final if no load waits to be weighed or measured, and each hauler's payments plus adjustments equal what their loads are worth, to the cent. The database works that out afresh from the loads and samples.
 - **Final seasons.** One never reopens, takes no new load, group or statement, and its loads and groups are never edited.
 - **Piles.** No withdrawal or void leaves a pile with less than nothing of a group.
+- **The admin.** Account 1 has no stored token.
 
 ### Only tested
 - That a provisional statement agrees with the loads and samples, that each hauler who should get a statement does, and that each amount is under the right heading. Random requests in two overlapping seasons are compared with a plain model, along with every pile and refusal.
 - That a valid request is accepted, and that the selection which was drawn is the one that's saved.
 - Who may see and do what, and that no reply to a hauler depends on the weight of another's unsampled load, on the pay for it, or on whose load a sample was. NOTES.md says what a hauler can still infer.
+- That a ticket or a name isn't accepted twice for a difference that can't be seen.
+- That a change is refused if its token ended while it waited. That's checked on every change, as it takes the yard's lock.
 - Races, retries and crashes. test/busy_season.py runs 200,000 loads on two copies of the server.
