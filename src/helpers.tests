@@ -69,6 +69,30 @@ pub fn open_yard() -> Yard {
   }
 }
 
+// One yard in three seasons, of which Winter is open. Every load of spruce is selected, and one
+// sample is enough. Winter pays $20 a cubic metre, and the others $25.
+pub data Year { winter: Yard, summer: Yard, fall: Yard }
+
+pub fn open_year() -> Year {
+  winter = open_yard()
+  year = Year { winter, summer: winter.in_new_season("Summer"), fall: winter.in_new_season("Fall") }
+  for (yard, rate) in [(year.winter, 20), (year.summer, 25), (year.fall, 25)] {
+    terms = json.object().put("min_samples", 1).put("sample_one_in", 1).put("dollars_per_m3", rate)
+    expect admin().patch("/groups/{yard.spruce}", terms.finish()).status() == 200
+  }
+
+  year
+}
+
+fn Yard.in_new_season(self, name: Str) -> Yard {
+  season = new_season(name)
+  Yard { ..self, season, spruce: new_group(season, "spruce") }
+}
+
+pub fn Yard.open(self) {
+  expect admin().post("/seasons/{@season}/open", "").status() == 200
+}
+
 pub fn Yard.record(
   self,
   ticket: Str,
@@ -118,6 +142,12 @@ pub fn Yard.run_pay(self) -> Reply { admin().post("/seasons/{@season}/pay-runs",
 pub fn Yard.finalize(self) -> Reply {
   _ = admin().post("/seasons/{@season}/close", "")
   admin().post("/seasons/{@season}/finalize", "")
+}
+
+// Returns a reply's status and code, as in "409 season_final".
+pub fn refusal(reply: Reply) -> Text {
+  expect reply.status() >= 400
+  "{reply.status()} {reply.text_at("code")}"
 }
 
 pub fn dollars_at(reply: Reply, path: Str) -> Dollars {

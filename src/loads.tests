@@ -2,7 +2,8 @@ import keys
 import tasks
 import server/scenarios
 import ./helpers {
-  add_person, admin, is_refused, new_group, new_season, open_yard, test_keys, with_server,
+  Year, add_person, admin, is_refused, new_group, new_season, open_yard, open_year, refusal,
+  test_keys, why, with_server,
 }
 
 with scenarios
@@ -146,5 +147,30 @@ test "a ticket isn't paid again for an invisible difference" {
     }
 
     expect yard.run_pay().json_at("statements.0.total") == "960.00"
+  })
+}
+
+test "a ticket isn't accepted in the next season until its load is voided" {
+  with_server(() => {
+    Year { winter, summer, .. } = open_year()
+    first = winter.deliver("T-1", winter.ann, 40_000)
+    summer.open()
+    expect refusal(summer.record("t-1", summer.ann)) == "409 ticket_taken"
+
+    expect admin().post("/loads/{first}/void", why).status() == 200
+    again = summer.deliver("t-1", summer.ann, 40_000)
+    expect admin().get("/loads/{again}").int_at("season_id") == summer.season
+    expect winter.run_pay().int_at("statements.size") == 0
+    expect summer.run_pay().json_at("statements.0.amounts.payment") == "1200.00"
+  })
+}
+
+test "a final season keeps its tickets" {
+  with_server(() => {
+    Year { winter, summer, .. } = open_year()
+    expect winter.measure(winter.deliver("T-1", winter.ann, 40_000), 50).status() == 200
+    summer.open()
+    expect winter.finalize().json_at("statements.0.owed") == "1000.00"
+    expect refusal(summer.record("T-1", summer.ann)) == "409 ticket_taken"
   })
 }
