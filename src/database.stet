@@ -459,5 +459,18 @@ pub Migrations is db.Schema {
           add constraint admin_has_no_stored_token check (id <> 1 or token_hash is null)
         """,
     ),
+
+    // This can't be a unique index, since an older database may have a ticket in several seasons.
+    // Only an insert can break it, because a ticket never changes and a void is never undone.
+    db_rules.on_insert(
+      "new_load_has_free_ticket",
+      "load",
+      """
+        not exists (
+          select 1 from load other
+          where lower(other.ticket) = lower(new.ticket) and other.id <> new.id
+            and other.voided_at is null)
+        """,
+    ),
   ]
 }

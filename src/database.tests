@@ -6,7 +6,8 @@ import server/scenarios
 import server/test_db
 import ./conversion { Millionths }
 import ./helpers {
-  Yard, add_person, admin, is_refused, new_group, new_pile, open_yard, test_keys, why, with_server,
+  Yard, Year, add_person, admin, is_refused, new_group, new_pile, open_yard, open_year, test_keys,
+  why, with_server,
 }
 import ./main
 import ./pay { Amounts, Dollars }
@@ -138,6 +139,31 @@ test "a load can't be deleted, moved or brought back, nor its log rewritten" {
     expect is_refused("void_load_never_changes", "update load set voided_at = null where id = {id}")
     expect is_refused("correction_never_changes", "update correction set reason = 'none'")
     expect is_refused("correction_stays", "delete from correction")
+  })
+}
+
+fn refuses_ticket(yard: Yard, ticket: Str) -> Bool {
+  is_refused(
+    "new_load_has_free_ticket",
+    """
+      insert into load (ticket, season_id, group_id, hauler_id, pile_id, recorded_by)
+      values ({ticket}, {yard.season}, {yard.spruce}, {yard.ann.id}, {yard.pile}, 1)
+      """,
+  )
+}
+
+test "no new load gets the ticket of another season's, unless that one is void" {
+  with_server(() => {
+    Year { winter, summer, .. } = open_year()
+    id = winter.record("T-1", winter.ann).int_at("id")
+    voided = winter.record("T-2", winter.ann).int_at("id")
+    expect refuses_ticket(summer, "t-1") and refuses_ticket(summer, "T-2")
+
+    expect winter.weigh(id, 40_000).status() == 200 and winter.measure(id, 50).status() == 200
+    expect admin().post("/loads/{voided}/void", why).status() == 200
+    expect winter.finalize().status() == 201
+    expect refuses_ticket(summer, "T-1") and not refuses_ticket(summer, "T-2")
+    expect admin().get("/loads?season_id={summer.season}").text_at("items.0.ticket") == "T-2"
   })
 }
 

@@ -75,16 +75,21 @@ fn Game.can_change(self, truck: Truck, reply: Reply, is_refused: Bool, code: Str
   ])
 }
 
-// Most loads are weighed at once, and the rest wait.
+// Some loads come with an earlier one's ticket. Most are weighed at once, and the rest wait.
 fn Game.deliver(edit self) {
   (hauler, species, pile) = (@rng.below(2), @rng.below(2), @rng.below(2))
-  ticket = "T-{@model.trucks.size}"
-  reply = @yards[0].record(ticket, @haulers[hauler], terms[species].species, @piles[pile])
-  if not is_accepted(reply, [(@model.open_season is none, "no_open_season")]) { return }
+  ticket = if @rng.below(4) == 0 { @rng.below(@model.trucks.size + 1) } else { @model.trucks.size }
+  typed = if @rng.below(2) == 0 { "T-{ticket}" } else { "t-{ticket}" }
+  reply = @yards[0].record(typed, @haulers[hauler], terms[species].species, @piles[pile])
+  is_saved = is_accepted(reply, [
+    (@model.open_season is none, "no_open_season"),
+    (@model.is_taken(ticket), "ticket_taken"),
+  ])
+  if not is_saved { return }
 
   group = 2 * (@model.open_season else panic("it was accepted")) + species
   kg = 20_000 + @rng.below(30_000)
-  @model.trucks.push(Truck { id: reply.int_at("id"), hauler, group, pile, kg })
+  @model.trucks.push(Truck { id: reply.int_at("id"), ticket, hauler, group, pile, kg })
   if @rng.below(4) > 0 { @weigh(@model.trucks.size - 1) }
 }
 

@@ -44,6 +44,7 @@ pub type Stage = recorded | not_selected | awaiting | measured | waived
 
 pub data Truck {
   id: Int,
+  ticket: Int,
   hauler: Int,
   group: Int,
   pile: Int,
@@ -86,6 +87,10 @@ pub data Model {
 }
 
 pub fn rounded(top: Int, bottom: Int) -> Int { (2 * top + bottom) / (2 * bottom) }
+
+pub fn Model.is_taken(self, ticket: Int) -> Bool {
+  @trucks.any(truck => truck.ticket == ticket and not truck.is_void)
+}
 
 fn Model.samples(self, group: Int) -> List<Truck> {
   @trucks.filter(truck => truck.group == group and truck.counts() and truck.stage == :measured)
