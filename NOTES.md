@@ -13,7 +13,6 @@ The spec is a short brief. These are the readings that the program follows until
 - **Does wood leave the yard?** The spec doesn't say, but stock that only grows is no use. Withdrawals are recorded by the weight that the wood had on delivery, with no allowance for drying.
 - **May a manager waive or replace a measurement after seeing it?** Yes, with a reason, which of the haulers only that load's can read. It moves the whole group's pay, and can put the group back on its fallback. Instead, it could need a second manager.
 - **Is any measurement too small?** No. If 0.05 m³ is typed for a 40 t load and that's the group's only sample, $1,000 of pay becomes $1 until it's remeasured. Instead, one that's far from the fallback could be refused.
-- **Can a ticket be used again in another season?** Yes. So a load that's entered both before and after a change of season is paid in each. If tickets never start over, they could be unique across seasons.
 - **How is a closed season's load recorded again?** By opening that season, which meanwhile takes every new truck too, at its own rates. Instead, a manager could name a load's season.
 - **Can a season that was never opened be finalized?** Yes, and that can't be undone. Instead, one with no loads could be refused.
 
@@ -26,10 +25,12 @@ The spec is a short brief. These are the readings that the program follows until
 6. No other hauler sees my loads or my pay.
 7. A pile never gives out more wood than was put on it.
 8. Once a token has been revoked or replaced, nothing more is saved with it.
+9. No new load gets a ticket that an unvoided load has, in any season.
 
 ## Other rules
 - A load belongs to the season that was open when it was recorded. It can be weighed and measured after that closes.
-- A season's loads each have their own ticket, not counting voided ones. Tickets, species, cutting areas, and the names of seasons and piles are compared without regard to case, as far as the database's locale knows it.
+- An older database may have one ticket in several seasons. Those loads can still be weighed, measured, paid and voided, and the ticket is only free once all of them are void.
+- Tickets, species, cutting areas, and the names of seasons and piles are compared without regard to case, as far as the database's locale knows it.
 - A load's hauler, pile, group and weight can't be edited. To mend one, void it and record it again, which makes a new draw. If its season is closed, open that again first.
 - A weighed load can't be voided if its pile holds less of its group than the load weighed. Void a withdrawal first, or record the replacement under another ticket.
 - Voiding a load that waits to be measured marks its sample as waived.

@@ -64,6 +64,8 @@ Send a bearer token, and JSON bodies. `ADMIN_TOKEN` is the only token of account
 | `GET /seasons/:id/earnings/:hauler_id` | that hauler | What's owed at today's ratios, and what the next statement would add |
 | `GET /healthz` | anyone | |
 
+A ticket that an unvoided load has in any season, even a final one, gets 409 `ticket_taken`. So a yard whose ticket numbers start over needs a prefix, as in `2027-1042`.
+
 A list has up to 100 `items`. If it has a `next`, pass that as `?after=`. An error has an `error` message, and often a `code`. Send an `Idempotency-Key` header with a write, and a retry within a day gets the first reply. A request for a token is the exception, and always makes a new one.
 
 ## What's proved, and what isn't
@@ -82,6 +84,7 @@ The proofs stop at SQL. Finding a group's odds, adding up weights, samples and e
 ### Checked by the database
 These are checked at run time, whichever route makes the write, and a write that breaks one is rolled back. They're in src/database.stet.
 - **Loads.** A load has no selection until it has a weight, and neither changes afterward. It's never deleted, moved to another hauler, pile or group, or changed once it's void. It's weighed into the pay period that's under way in its own season, and stays there. The log of corrections is only added to.
+- **Tickets.** A new load never has the ticket of a load that isn't void, in any season.
 - **Terms.** A group's fallback, `min_samples` and rate don't change while it has weighed loads that aren't void.
 - **Statements.** A statement and its lines are only written by the transaction that ends their pay period, and are never changed, added to or deleted. Its amounts are the sums of its lines', and its `owed` equals the hauler's payments plus adjustments for the season. A line's `owed` is its weight times its ratio and rate.
 - **Settling.** A season only becomes final if no load waits to be weighed or measured, and each hauler's payments plus adjustments equal what their loads are worth, to the cent. The database works that out afresh from the loads and samples.

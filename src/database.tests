@@ -6,8 +6,8 @@ import server/scenarios
 import server/test_db
 import ./conversion { Millionths }
 import ./helpers {
-  Yard, Year, add_person, admin, is_refused, new_group, new_pile, open_yard, open_year, test_keys,
-  why, with_server,
+  Yard, Year, add_person, admin, is_refused, new_group, new_pile, open_yard, open_year, refusal,
+  test_keys, why, with_server,
 }
 import ./main
 import ./pay { Amounts, Dollars }
@@ -338,5 +338,57 @@ test "no stored token opens the admin's account, even one from an older build" {
       "admin_has_no_stored_token",
       "update account set token_hash = 'x' where id = 1",
     )
+  })
+}
+
+// An older build left T-1 weighed in Winter, and recorded again in Summer, which is open. The scene
+// is given those two seasons.
+fn with_old_twins(scene: fn(Yard, Yard)) {
+  old_rows: Sql = """
+    insert into account (name, role) values ('bo', 'hauler');
+    insert into pile (name) values ('North');
+    insert into season (name, status) values ('Winter', 'closed'), ('Summer', 'open');
+    insert into wood_group values
+      (default, 1, 'spruce', 'CP-7', 1.2, 1, 20, 1), (default, 2, 'spruce', 'CP-7', 1.2, 1, 25, 1);
+    insert into load (ticket, season_id, group_id, hauler_id, pile_id, recorded_by)
+    values ('T-1', 1, 1, 2, 1, 1), ('T-1', 2, 2, 2, 1, 1);
+    update load set weighed_at = now(), weighed_by = 1, gross_kg = 58000, tare_kg = 18000,
+      sample = 'awaiting', period = 1
+    where id = 1
+    """
+  test_db.run(main.main, Migrations.steps[..46], inserts: [old_rows], () => {
+    (operator, scaler) = (add_person("olga", "operator"), add_person("sam", "scaler"))
+    winter = Yard {
+      season: 1,
+      spruce: 1,
+      pile: 1,
+      operator,
+      scaler,
+      ann: add_person("ann", "hauler"),
+    }
+
+    scene(winter, Yard { ..winter, season: 2, spruce: 2 })
+  })
+}
+
+test "an older build's twins hold their ticket until both are void" {
+  with_old_twins((_, summer) => {
+    expect admin().get("/loads?ticket=T-1").int_at("items.size") == 2
+    expect summer.weigh(2, 40_000).status() == 200
+    for id in [2, 1] {
+      expect refusal(summer.record("T-1", summer.ann)) == "409 ticket_taken"
+      expect admin().post("/loads/{id}/void", why).status() == 200
+    }
+
+    expect summer.record("T-1", summer.ann).status() == 201
+  })
+}
+
+test "an older build's twins are still measured and paid" {
+  with_old_twins((winter, summer) => {
+    expect summer.weigh(2, 40_000).status() == 200
+    expect winter.measure(1, 50).status() == 200 and summer.measure(2, 50).status() == 200
+    expect winter.finalize().json_at("statements.0.owed") == "1000.00"
+    expect summer.finalize().json_at("statements.0.owed") == "1250.00"
   })
 }

@@ -116,16 +116,20 @@ fn record_load(operator: Operator, edit tx: Tx, new: NewLoad) -> Created<Load> {
   pile = tx.find<Pile>(access.piles(), new.pile_id)
     else fail error.new(422, "There's no such pile.", code: "unknown_pile")
 
-  Created(
-    tx.execute_one<Load>("""
-      insert into {turn.loads()} (ticket, season_id, group_id, hauler_id, pile_id, recorded_by)
-      values (
-        {new.ticket}, {season_id}, {group_id}, {hauler_id}, {pile.id},
-        {operator.caller.id.account})
-      on conflict do nothing returning *
-      """)
-      else fail error.conflict("This season has a load with that ticket.", code: "ticket_taken")
-  )
+  holder = tx.one<Int>("""
+    select id from {turn.loads()}
+    where lower(ticket) = lower({new.ticket}) and voided_at is null limit 1
+    """)
+  if holder is some(load_id) {
+    fail error.conflict("Load {load_id} has that ticket.", code: "ticket_taken")
+  }
+
+  Created(row.required(tx.execute_one<Load>("""
+    insert into {turn.loads()} (ticket, season_id, group_id, hauler_id, pile_id, recorded_by)
+    values (
+      {new.ticket}, {season_id}, {group_id}, {hauler_id}, {pile.id}, {operator.caller.id.account})
+    returning *
+    """)))
 }
 
 // The heaviest off-highway trucks weigh under half of this.

@@ -23,6 +23,7 @@ test "a load goes to the open season's group for its species and cutting area" {
     summer = new_season("Summer")
     group = new_group(summer, "spruce")
     _ = admin().post("/seasons/{summer}/open", "")
+    expect admin().post("/loads/1/void", why).status() == 200
     expect yard.record("T-1", yard.ann).int_at("group_id") == group
     expect admin().get("/loads?ticket=t-1").int_at("items.size") == 2
     expect admin().get("/loads?season_id={summer}").int_at("items.size") == 1
