@@ -1,7 +1,7 @@
 import keys
 import server/scenarios
 import ./helpers {
-  admin, group_body, new_group, new_season, open_yard, test_keys, why, with_server,
+  admin, group_body, new_group, new_season, open_yard, open_year, test_keys, why, with_server,
 }
 
 with scenarios
@@ -55,5 +55,33 @@ test "the terms of pay are fixed while the group has loads" {
     expect yard.finalize().json_at("statements.0.amounts")
       == `{"payment":960.00,"sample_adjustment":0.00,"void_adjustment":-1200.00}`
     expect admin().patch(path, `{"sample_one_in":2}`).text_at("code") == "season_final"
+  })
+}
+
+test "only a manager sees a group's odds" {
+  with_server(() => {
+    yard = open_year().winter
+    path = "/groups/{yard.spruce}"
+    others = [yard.ann.client, yard.operator.client, yard.scaler.client]
+    before = others.map(other => (other.get(path), other.get("/groups")))
+    for (shown, listed) in before {
+      expect not shown.contains("sample_one_in") and not listed.contains("sample_one_in")
+      expect shown.json_at("fallback_m3_per_tonne") == "1.200000"
+      expect shown.int_at("min_samples") == 1 and shown.json_at("dollars_per_m3") == "20.00"
+      expect shown.int_at("samples.count") == 0
+        and shown.json_at("ratio.m3_per_tonne") == "1.200000"
+      expect listed.json_at("items.0") == shown.body
+    }
+
+    expect admin().get(path).int_at("sample_one_in") == 1
+    expect admin().patch(path, `{"sample_one_in":20}`).int_at("sample_one_in") == 20
+    expect admin().get(path).int_at("sample_one_in") == 20
+    expect admin().get("/groups").int_at("items.0.sample_one_in") == 20
+    for at, other in others {
+      expect other.get(path).body == before[at].0.body
+      expect other.get("/groups").body == before[at].1.body
+    }
+
+    expect admin().post("/groups", group_body(yard.season, "fir", 7)).int_at("sample_one_in") == 7
   })
 }
