@@ -142,3 +142,28 @@ test "a hauler can't tell whose load a sample was" {
     ])
   })
 }
+
+// A weighing is left out, since its selection is meant to depend on the odds.
+test "until a load is weighed, only a manager can tell that its odds have changed" {
+  set_time_limit(10m)
+  two_worlds.run(
+    with_server,
+    worlds => {
+      yard = open_yard()
+      pine = new_group(yard.season, "pine", one_in: 1)
+      expect yard.measure(yard.deliver("T-1", yard.ann, 40_000, "pine"), 50).status() == 200
+      _ = yard.deliver("T-2", yard.ann, 40_000)
+      expect yard.run_pay().status() == 201 and yard.withdraw(pine, 1000).status() == 201
+      expect yard.record("T-3", yard.ann).status() == 201
+      _ = worlds.secretly(
+        owner: admin(),
+        outsiders: [yard.ann.client, yard.operator.client, yard.scaler.client],
+        () => admin().patch("/groups/{yard.spruce}", `{"sample_one_in":1}`),
+      )
+
+      expect yard.record("T-4", yard.ann).status() == 201
+      worlds.also_get(["/seasons/{yard.season}/earnings/{yard.ann.id}", "/loads?sample=awaiting"])
+    },
+    except: ["POST /loads/:id/weight"],
+  )
+}
