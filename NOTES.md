@@ -6,7 +6,6 @@ The spec is a short brief. These are the readings that the program follows until
 - **Can a season be settled while a group still has too few samples?** Yes. The final pay uses the fallback ratio, and the group stays marked provisional, so that it's clear the ratio was never measured.
 - **Is a sampled load paid by its own measured volume?** No. Every load goes by its group's ratio, so a hauler is paid the same whichever truck was picked.
 - **When is a load "weighed"?** When both its gross and its tare weight are in. A tare that came after the selection could be bent on sample loads, so a yard that weighs trucks out has to send each truck's known tare.
-- **May the odds of selection be known?** Yes. Everyone sees a group's `sample_one_in`, and a manager can change it at any time. So at 1, a hauler or an operator knows before the weighing that a load will be sampled, and a manager can pick a truck by changing the odds just for it. Instead, the odds could be shown only to managers, or be fixed with the other terms and never be 1.
 - **May a hauler infer how busy the others are?** Yes. Loads and statements are numbered in order, so the gaps show how many went to others, though not whose they were or what they held. A sample's weight and volume show in its group's totals, and so what it's worth. Hiding those would take random ids, and haulers could no longer check a ratio.
 - **What is a "payment"?** What a statement grants for loads that no earlier statement covered. The service moves no money. If a statement's total is negative, the hauler owes it back, and collecting it is the company's job.
 - **What sets the pay?** One rate for each group, in dollars per cubic metre, the same for all haulers.
@@ -17,7 +16,7 @@ The spec is a short brief. These are the readings that the program follows until
 - **Can a season that was never opened be finalized?** Yes, and that can't be undone. Instead, one with no loads could be refused.
 
 ## Rules that must always hold
-1. Nobody can tell whether a load will be sampled until it has been weighed, beyond knowing its group's odds. After that, neither its weight nor its selection changes.
+1. Nobody can tell whether a load will be sampled until it has been weighed, beyond what they know of its group's odds. After that, neither its weight nor its selection changes.
 2. A group with too few samples uses its declared fallback ratio and is marked provisional. Any other uses the ratio of its samples.
 3. My payments plus my adjustments equal what I'm finally owed, to the cent.
 4. A statement that I've been given never changes, and once a season is final, neither does my pay for it.
@@ -26,6 +25,7 @@ The spec is a short brief. These are the readings that the program follows until
 7. A pile never gives out more wood than was put on it.
 8. Once a token has been revoked or replaced, nothing more is saved with it.
 9. No new load gets a ticket that an unvoided load has, in any season.
+10. Until a load is weighed, nothing that a hauler, operator or scaler can read shows that its group's odds have changed.
 
 ## Other rules
 - A load belongs to the season that was open when it was recorded. It can be weighed and measured after that closes.
@@ -34,7 +34,7 @@ The spec is a short brief. These are the readings that the program follows until
 - A load's hauler, pile, group and weight can't be edited. To mend one, void it and record it again, which makes a new draw. If its season is closed, open that again first.
 - A weighed load can't be voided if its pile holds less of its group than the load weighed. Void a withdrawal first, or record the replacement under another ticket.
 - Voiding a load that waits to be measured marks its sample as waived.
-- Everyone who's signed in sees each group's terms and its samples' totals, so that a hauler can check their pay. They aren't told whose loads those were.
+- Everyone who's signed in sees each group's fallback, `min_samples`, rate and samples' totals, so that a hauler can check their pay. They aren't told whose loads those were.
 - Names and tickets have up to 100 characters, with no space at either end, and a reason has up to 1,000.
 - A new ticket, species, cutting area, pile or season is refused if its name has an invisible character, any space but a single plain one, or an accent that isn't composed (Unicode's NFC). Different characters that look alike, such as O and 0 or two kinds of hyphen, still make different names.
 - A truck weighs up to 500,000 kg, and a rate is up to $10,000 a cubic metre. A fallback or a measurement of over 10 m³ a tonne is refused as a slip.

@@ -28,7 +28,7 @@ Here's one load, from the scale to its final statement:
     api /seasons/1/finalize '{}'                                  # an adjustment of 40.00, and 1000.00 owed
 
 ## How the numbers are worked out
-- **Selection.** When a load's weight is saved, it has a one in `sample_one_in` chance of being selected, whatever happened to earlier loads.
+- **Selection.** When a load's weight is saved, it has a one in `sample_one_in` chance of being selected, whatever happened to earlier loads. Only managers see those odds. They are trusted with them, and can change them at any time, even to 1. Others can still estimate them from past loads.
 - **Ratio.** The samples' total volume over their total net weight, to six places. With fewer than `min_samples`, it's the declared fallback, and the group, its piles and its statement lines are marked `provisional`.
 - **Stock.** For each group on a pile, the weight that's left times the ratio, to the litre.
 - **Pay.** For each group, the hauler's total weight times the ratio times the rate, rounded once to the cent. Halves round up.
@@ -46,7 +46,7 @@ Send a bearer token, and JSON bodies. `ADMIN_TOKEN` is the only token of account
 | `POST /seasons/:id/open`, `/close` | | New loads go to the open season. Opening one closes the last |
 | `POST /groups` | | `season_id`, `species`, `cutting_area`, and the terms: `fallback_m3_per_tonne`, `min_samples`, `dollars_per_m3`, `sample_one_in` |
 | `PATCH /groups/:id` | | Any of the terms. While the group has weighed loads, only `sample_one_in` |
-| `GET /seasons`, `/groups`, `/groups/:id` | everyone | A group shows its samples' totals and its ratio. Filter by `season_id` |
+| `GET /seasons`, `/groups`, `/groups/:id` | everyone | A group shows its samples' totals and its ratio, and only to a manager its `sample_one_in`. Filter by `season_id` |
 | `POST /piles` | operator | `name` |
 | `POST /loads` | operator | `ticket`, `species`, `cutting_area`, `hauler_id`, `pile_id` |
 | `POST /loads/:id/weight` | operator | `gross_kg`, `tare_kg`. The reply's `sample` is `awaiting` or `not_selected` |
@@ -96,6 +96,7 @@ These are checked at run time, whichever route makes the write, and a write that
 - That a provisional statement agrees with the loads and samples, that each hauler who should get a statement does, and that each amount is under the right heading. Random requests in two overlapping seasons are compared with a plain model, along with every pile and refusal.
 - That a valid request is accepted, and that the selection which was drawn is the one that's saved.
 - Who may see and do what, and that no reply to a hauler depends on the weight of another's unsampled load, on the pay for it, or on whose load a sample was. NOTES.md says what a hauler can still infer.
+- That no reply to a hauler, operator or scaler depends on a group's odds until a load is weighed at them.
 - That a ticket or a name isn't accepted twice for a difference that can't be seen.
 - That a change is refused if its token ended while it waited. That's checked on every change, as it takes the yard's lock.
 - Races, retries and crashes. test/busy_season.py runs 200,000 loads on two copies of the server.

@@ -25,6 +25,7 @@ pub fn add_routes(edit router: http.Router<Login>) {
 pub type OneIn = Int where 1 <= it <= 1_000_000
 type Fallback = Ratio where it > 0
 
+// What everyone may see of a group. Its odds of selection are only for managers.
 pub data Group {
   id: Id<Groups>,
   season_id: Int,
@@ -33,13 +34,12 @@ pub data Group {
   fallback_m3_per_tonne: Ratio,
   min_samples: MinSamples,
   dollars_per_m3: Rate,
-  sample_one_in: OneIn,
 }
 
 pub Group is Json
 pub Group is Row
 
-pub data SampledGroup { group: Group, samples: Samples }
+pub type SampledGroup { pub group: Group, pub samples: Samples, sample_one_in: OneIn }
 pub SampledGroup is Row
 
 // Ratios aren't stored. Everything that needs one works it out from here, so none can be stale.
@@ -69,25 +69,35 @@ pub fn SampledGroup.ratio(self) -> Conversion {
   conversion.choose(@samples, @group.min_samples, @group.fallback_m3_per_tonne)
 }
 
-data GroupView is Json { group: Flat<Group>, samples: Samples, ratio: Conversion }
+data GroupView is Json {
+  group: Flat<Group>,
+  sample_one_in: OneIn?,
+  samples: Samples,
+  ratio: Conversion,
+}
 
-fn SampledGroup.view(self) -> GroupView {
+fn SampledGroup.view(self, user: SignedIn<Login>) -> GroupView {
   claim result.ratio == @ratio() and result.samples == @samples
 
-  GroupView { group: Flat(copy @group), samples: @samples, ratio: @ratio() }
+  sample_one_in = if access.has_role(user, :manager) { some(@sample_one_in) } else { none }
+  GroupView { group: Flat(copy @group), sample_one_in, samples: @samples, ratio: @ratio() }
 }
 
 data Filter is http.Query { season_id: Int? = none }
 
-fn list_groups(_: SignedIn<Login>, filter: Filter, paging: owned.Wanted<100>) -> Page<GroupView> {
+fn list_groups(
+  user: SignedIn<Login>,
+  filter: Filter,
+  paging: owned.Wanted<100>,
+) -> Page<GroupView> {
   var rows = sampled()
   if filter.season_id is some(season_id) { rows = rows.where("season_id = {season_id}") }
   page = db.page<SampledGroup>(rows, "id", paging.page())
-  Page { items: page.items.map(item => item.view()), next: page.next }
+  Page { items: page.items.map(item => item.view(user)), next: page.next }
 }
 
-fn show_group(_: SignedIn<Login>, id: Int) -> GroupView {
-  error.found(db.find<SampledGroup>(sampled(), id)).view()
+fn show_group(user: SignedIn<Login>, id: Int) -> GroupView {
+  error.found(db.find<SampledGroup>(sampled(), id)).view(user)
 }
 
 data NewGroup is Json {
@@ -100,21 +110,24 @@ data NewGroup is Json {
   sample_one_in: OneIn,
 }
 
-fn declare_group(manager: Manager, edit tx: Tx, new: NewGroup) -> Created<Group> {
+// The reply to a manager who has set a group's terms.
+data Declared is Json { group: Flat<Group>, sample_one_in: OneIn }
+
+fn declare_group(manager: Manager, edit tx: Tx, new: NewGroup) -> Created<Declared> {
   turn = access.take_turn(edit tx, manager.id)
   season = seasons.find_changeable(edit tx, turn, new.season_id)
-  Created(
-    tx.execute_one<Group>("""
-      insert into {turn.groups()} (
-        season_id, species, cutting_area,
-        fallback_m3_per_tonne, min_samples, dollars_per_m3, sample_one_in)
-      values (
-        {season.id}, {new.species}, {new.cutting_area},
-        {new.fallback_m3_per_tonne}, {new.min_samples}, {new.dollars_per_m3}, {new.sample_one_in})
-      on conflict do nothing returning *
-      """)
-      else fail error.conflict("The season already has that group.", code: "group_exists")
-  )
+  group = tx.execute_one<Group>("""
+    insert into {turn.groups()} (
+      season_id, species, cutting_area,
+      fallback_m3_per_tonne, min_samples, dollars_per_m3, sample_one_in)
+    values (
+      {season.id}, {new.species}, {new.cutting_area},
+      {new.fallback_m3_per_tonne}, {new.min_samples}, {new.dollars_per_m3}, {new.sample_one_in})
+    on conflict do nothing returning *
+    """)
+    else fail error.conflict("The season already has that group.", code: "group_exists")
+
+  Created(Declared { group: Flat(group), sample_one_in: new.sample_one_in })
 }
 
 data Terms is Json, Row {
@@ -126,7 +139,7 @@ data Terms is Json, Row {
 
 // Once wood has been hauled on these terms, only the sampling frequency may change. Otherwise a
 // manager who had seen the samples could pick whichever ratio paid less.
-fn change_terms(manager: Manager, edit tx: Tx, id: Int, patch: http.Patch<Terms>) -> Group {
+fn change_terms(manager: Manager, edit tx: Tx, id: Int, patch: http.Patch<Terms>) -> Declared {
   turn = access.take_turn(edit tx, manager.id)
   group = error.found(tx.find<Group>(access.groups(), id))
   _ = seasons.find_changeable(edit tx, turn, group.season_id)
@@ -137,12 +150,13 @@ fn change_terms(manager: Manager, edit tx: Tx, id: Int, patch: http.Patch<Terms>
     fail error.conflict("Loads have been weighed on these terms.", code: "terms_fixed")
   }
 
-  row.required(tx.execute_one<Group>("""
+  saved = row.required(tx.execute_one<Group>("""
     update {turn.groups()}
     set fallback_m3_per_tonne = {new.fallback_m3_per_tonne}, min_samples = {new.min_samples},
       dollars_per_m3 = {new.dollars_per_m3}, sample_one_in = {new.sample_one_in}
     where id = {id} returning *
     """))
+  Declared { group: Flat(saved), sample_one_in: new.sample_one_in }
 }
 
 fn has_loads(edit tx: Tx, id: Int) -> Bool {
