@@ -1,5 +1,5 @@
 // Steps that the scenes share. A scene runs the real server beside an empty database.
-import json
+import json { Json }
 import keys { FakeKeys }
 import sql
 import server/db { Schema }
@@ -129,7 +129,22 @@ pub fn Yard.deliver(
 }
 
 pub fn Yard.measure(self, load: Int, m3: CubicMetres) -> Reply {
-  @scaler.client.post("/loads/{load}/measurement", "\{\"m3\":{m3}}")
+  measure_as(@scaler.client, load, m3)
+}
+
+data Volume is Json { m3: CubicMetres, confirm: Bool?, reason: Text? = none }
+
+pub fn measure_as(client: TestClient, load: Int, m3: CubicMetres, confirm: Bool? = none) -> Reply {
+  client.post("/loads/{load}/measurement", json.encode(Volume { m3, confirm }))
+}
+
+pub fn remeasure_as(
+  client: TestClient,
+  load: Int,
+  m3: CubicMetres,
+  confirm: Bool? = none,
+) -> Reply {
+  client.post("/loads/{load}/remeasure", json.encode(Volume { m3, confirm, reason: "checked" }))
 }
 
 pub fn Yard.withdraw(self, group: Int, kg: Int, pile: Int? = none) -> Reply {

@@ -1,7 +1,9 @@
 import keys
 import tasks
 import server/scenarios
-import ./helpers { admin, new_group, open_yard, test_keys, with_server }
+import ./helpers {
+  admin, measure_as, new_group, open_yard, open_year, refusal, remeasure_as, test_keys, with_server,
+}
 
 with scenarios
 with Keys, keys.KeyChecks = test_keys()
@@ -42,5 +44,49 @@ test "only a selected load is measured, once, and by a scaler" {
     expect yard.measure(id, 0).status() == 400
     expect yard.measure(id, 400.001).text_at("code") == "impossible_volume"
     expect tasks.map_index(2, _ => yard.measure(id, 400).status()).sorted() == [200, 409]
+  })
+}
+
+test "a volume that's under half or over double the fallback's is refused" {
+  with_server(() => {
+    yard = open_year().winter
+    first = yard.deliver("T-1", yard.ann, 40_000)
+    second = yard.deliver("T-2", yard.ann, 40_000)
+    for reply in [
+      yard.measure(first, 4.8),
+      yard.measure(first, 23.999),
+      yard.measure(first, 96.001),
+    ] {
+      expect refusal(reply) == "422 unlikely_volume"
+    }
+
+    expect admin().get("/loads/{first}").text_at("sample") == "awaiting"
+    expect yard.measure(first, 24).status() == 200
+    expect admin().get("/groups/{yard.spruce}").json_at("ratio.m3_per_tonne") == "0.600000"
+
+    // That's four times the samples' ratio, but it's the fallback that counts.
+    expect yard.measure(second, 96).status() == 200
+    expect admin().get("/groups/{yard.spruce}").json_at("ratio.m3_per_tonne") == "1.500000"
+  })
+}
+
+test "a manager can confirm an unlikely volume, but not an impossible one" {
+  with_server(() => {
+    yard = open_year().winter
+    id = yard.deliver("T-1", yard.ann, 40_000)
+    expect measure_as(yard.scaler.client, id, 20, confirm: true).status() == 403
+    expect refusal(measure_as(admin(), id, 20)) == "422 unlikely_volume"
+    expect measure_as(admin(), id, 20, confirm: true).status() == 200
+    expect yard.run_pay().json_at("statements.0.amounts.payment") == "400.00"
+
+    expect refusal(remeasure_as(admin(), id, 100)) == "422 unlikely_volume"
+    expect refusal(remeasure_as(admin(), id, 400.001, confirm: true)) == "422 impossible_volume"
+    expect remeasure_as(yard.scaler.client, id, 100, confirm: true).status() == 403
+    expect admin().get("/loads/{id}/corrections").int_at("items.size") == 0
+
+    expect remeasure_as(admin(), id, 100, confirm: true).status() == 200
+    run = yard.run_pay()
+    expect run.json_at("statements.0.amounts.sample_adjustment") == "1600.00"
+    expect run.json_at("statements.0.owed") == "2000.00"
   })
 }
