@@ -7,8 +7,8 @@ import random
 import server/scenarios { Reply }
 import ./conversion { CubicMetres, Millionths }
 import ./helpers {
-  Person, Yard, add_person, admin, dollars_at, new_pile, new_season, open_yard, test_keys, why,
-  with_server,
+  Person, Yard, add_person, admin, dollars_at, measure_as, new_pile, new_season, open_yard,
+  remeasure_as, test_keys, why, with_server,
 }
 import ./model { Entry, Model, Stage, Taken, Truck, rounded, terms }
 import ./pay { Dollars }
@@ -67,12 +67,13 @@ fn is_accepted(reply: Reply, refusals: [(Bool, Str)]) -> Bool {
 
 // ## Loads and piles
 
-fn Game.can_change(self, truck: Truck, reply: Reply, is_refused: Bool, code: Str) -> Bool {
-  is_accepted(reply, [
+fn Game.can_change(self, truck: Truck, reply: Reply, refusals: [(Bool, Str)]) -> Bool {
+  var all: List<(Bool, Str)> = [
     (@model.is_final[truck.season()], "season_final"),
     (truck.is_void, "load_voided"),
-    (is_refused, code),
-  ])
+  ]
+  all.extend(refusals)
+  is_accepted(reply, all)
 }
 
 // Some loads come with an earlier one's ticket. Most are weighed at once, and the rest wait.
@@ -96,7 +97,7 @@ fn Game.deliver(edit self) {
 fn Game.weigh(edit self, at: Int) {
   truck = @model.trucks[at]
   reply = @yards[0].weigh(truck.id, truck.kg)
-  if @can_change(truck, reply, truck.stage != :recorded, "already_weighed") {
+  if @can_change(truck, reply, [(truck.stage != :recorded, "already_weighed")]) {
     expect reply.int_at("period") == @model.periods[truck.season()]
     @model.trucks[at].stage = if reply.text_at("sample") == "awaiting" {
       :awaiting
@@ -106,17 +107,42 @@ fn Game.weigh(edit self, at: Int) {
   }
 }
 
+// Half of the volumes are ordinary. The rest are at a limit, just past one, or have a slipped
+// decimal.
+fn Game.draw_litres(edit self, truck: Truck) -> Int {
+  usual = truck.kg * (800 + @rng.below(700)) / 1000
+  (least, most) = truck.likely_litres()
+  odd = [usual / 10, least - 1, least, most, most + 1, usual * 10, truck.kg * 10, truck.kg * 10 + 1]
+  if @rng.below(2) == 0 { usual } else { odd[@rng.below(odd.size)] }
+}
+
 fn Game.measure(edit self, at: Int, is_again: Bool) {
   truck = @model.trucks[at]
-  litres = truck.kg * (800 + @rng.below(700)) / 1000
+  litres = @draw_litres(truck)
   m3 = CubicMetres.units(litres)
-  is_saved = if is_again {
-    reply = admin().post("/loads/{truck.id}/remeasure", "\{\"m3\":{m3},\"reason\":\"checked\"}")
-    @can_change(truck, reply, truck.stage is not :measured | :waived, "not_measured")
+  confirm = if @rng.below(2) == 0 { some(@rng.below(2) == 0) } else { none }
+  is_scaler = not is_again and @rng.below(2) == 0
+  client = if is_scaler { @yards[0].scaler.client } else { admin() }
+  (reply, wrong_stage) = if is_again {
+    (
+      remeasure_as(client, truck.id, m3, confirm),
+      (truck.stage is not :measured | :waived, "not_measured"),
+    )
   } else {
-    @can_change(truck, @yards[0].measure(truck.id, m3), truck.stage != :awaiting, "not_awaiting")
+    (measure_as(client, truck.id, m3, confirm), (truck.stage != :awaiting, "not_awaiting"))
   }
 
+  if is_scaler and confirm == true {
+    expect reply.status() == 403
+    return
+  }
+
+  (least, most) = truck.likely_litres()
+  is_saved = @can_change(truck, reply, [
+    wrong_stage,
+    (litres > truck.kg * 10, "impossible_volume"),
+    (confirm != true and (litres < least or litres > most), "unlikely_volume"),
+  ])
   if is_saved {
     @model.trucks[at] = Truck { ..truck, stage: :measured, litres }
   }
@@ -125,7 +151,7 @@ fn Game.measure(edit self, at: Int, is_again: Bool) {
 fn Game.waive(edit self, at: Int) {
   truck = @model.trucks[at]
   reply = admin().post("/loads/{truck.id}/waive", why)
-  if @can_change(truck, reply, truck.stage is not :awaiting | :measured, "not_a_sample") {
+  if @can_change(truck, reply, [(truck.stage is not :awaiting | :measured, "not_a_sample")]) {
     @model.trucks[at].stage = :waived
   }
 }
@@ -133,7 +159,7 @@ fn Game.waive(edit self, at: Int) {
 fn Game.void_load(edit self, at: Int) {
   truck = @model.trucks[at]
   has_left = truck.counts() and @model.kg_on(truck.pile, truck.group) < truck.kg
-  if @can_change(truck, admin().post("/loads/{truck.id}/void", why), has_left, "not_in_pile") {
+  if @can_change(truck, admin().post("/loads/{truck.id}/void", why), [(has_left, "not_in_pile")]) {
     @model.trucks[at].is_void = true
   }
 }

@@ -58,6 +58,12 @@ pub data Truck {
 pub fn Truck.season(self) -> Int { terms[@group].season }
 pub fn Truck.counts(self) -> Bool { @stage != :recorded and not @is_void }
 
+// The least and the most litres that are accepted without being confirmed.
+pub fn Truck.likely_litres(self) -> (Int, Int) {
+  microlitres = @kg * terms[@group].fallback_millionths
+  (microlitres.ceil_div(2_000_000), microlitres / 500_000)
+}
+
 pub fn Truck.is_unfinished(self) -> Bool {
   not @is_void and (@stage == :recorded or @stage == :awaiting)
 }
