@@ -11,7 +11,6 @@ The spec is a short brief. These are the readings that the program follows until
 - **What sets the pay?** One rate for each group, in dollars per cubic metre, the same for all haulers.
 - **Does wood leave the yard?** The spec doesn't say, but stock that only grows is no use. Withdrawals are recorded by the weight that the wood had on delivery, with no allowance for drying.
 - **May a manager waive or replace a measurement after seeing it?** Yes, with a reason, which of the haulers only that load's can read. It moves the whole group's pay, and can put the group back on its fallback. Instead, it could need a second manager.
-- **Is any measurement too small?** No. If 0.05 m³ is typed for a 40 t load and that's the group's only sample, $1,000 of pay becomes $1 until it's remeasured. Instead, one that's far from the fallback could be refused.
 - **How is a closed season's load recorded again?** By opening that season, which meanwhile takes every new truck too, at its own rates. Instead, a manager could name a load's season.
 - **Can a season that was never opened be finalized?** Yes, and that can't be undone. Instead, one with no loads could be refused.
 
@@ -38,4 +37,6 @@ The spec is a short brief. These are the readings that the program follows until
 - Names and tickets have up to 100 characters, with no space at either end, and a reason has up to 1,000.
 - A new ticket, species, cutting area, pile or season is refused if its name has an invisible character, any space but a single plain one, or an accent that isn't composed (Unicode's NFC). Different characters that look alike, such as O and 0 or two kinds of hyphen, still make different names.
 - A truck weighs up to 500,000 kg, and a rate is up to $10,000 a cubic metre. A fallback or a measurement of over 10 m³ a tonne is refused as a slip.
+- A scaler who sends `"confirm": true` gets 403 whatever the volume, even a likely or an impossible one.
+- A measurement that's already saved counts, however far it is from the fallback.
 - Changes take turns, so the scale and changes to accounts wait while a pay run is being saved.

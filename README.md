@@ -50,11 +50,11 @@ Send a bearer token, and JSON bodies. `ADMIN_TOKEN` is the only token of account
 | `POST /piles` | operator | `name` |
 | `POST /loads` | operator | `ticket`, `species`, `cutting_area`, `hauler_id`, `pile_id` |
 | `POST /loads/:id/weight` | operator | `gross_kg`, `tare_kg`. The reply's `sample` is `awaiting` or `not_selected` |
-| `POST /loads/:id/measurement` | scaler | `m3`, for a load that's `awaiting` |
+| `POST /loads/:id/measurement` | scaler | `m3`, for a load that's `awaiting`. A manager may add `confirm` |
 | `GET /loads`, `/loads/:id`, `/loads/:id/corrections` | staff, its hauler | Filter by `season_id`, `group_id`, `hauler_id`, `pile_id`, `period`, `ticket` or `sample` |
 | `POST /loads/:id/void` | operator, until it's weighed | `reason`. The load no longer counts for anything |
 | `POST /loads/:id/waive` | | `reason`. Gives up a lost or spoiled sample. The load is still paid |
-| `POST /loads/:id/remeasure` | | `m3`, `reason`. Replaces a measurement or a waiver |
+| `POST /loads/:id/remeasure` | | `m3`, `reason`, and maybe `confirm`. Replaces a measurement or a waiver |
 | `POST /withdrawals` | operator | `pile_id`, `group_id`, `kg`, for wood that leaves a pile |
 | `POST /withdrawals/:id/void` | | Puts that wood back |
 | `GET /piles`, `/piles/:id`, `/stock`, `/withdrawals` | staff | One pile's stock, or the whole yard's. Filter withdrawals by `pile_id` |
@@ -66,6 +66,8 @@ Send a bearer token, and JSON bodies. `ADMIN_TOKEN` is the only token of account
 
 A ticket that an unvoided load has in any season, even a final one, gets 409 `ticket_taken`. So a yard whose ticket numbers start over needs a prefix, as in `2027-1042`.
 
+A measurement or remeasurement that's under half, or over double, the load's net tonnes times its group's fallback gets 422 `unlikely_volume`, even if the group has enough samples. If it's real, a manager sends it with `"confirm": true`. Anyone else who sends that gets 403. Over 10 m³ a tonne is 422 `impossible_volume`, and can't be confirmed.
+
 A list has up to 100 `items`. If it has a `next`, pass that as `?after=`. An error has an `error` message, and often a `code`. Send an `Idempotency-Key` header with a write, and a retry within a day gets the first reply. A request for a token is the exception, and always makes a new one.
 
 ## What's proved, and what isn't
@@ -73,6 +75,7 @@ A list has up to 100 `items`. If it has a `next`, pass that as `?after=`. An err
 For any totals within the limits:
 - A weighing draws one fresh random number, at the odds that it found for the load's group, and that alone decides the selection that it passes on to be saved. No other code uses that draw or that save.
 - A group with too few samples uses its fallback and is marked provisional. Any other uses its samples' ratio, to the nearest millionth. Statement lines and piles are worked out at that same ratio, and name the group that it came from.
+- A measurement is judged impossible just when it's over 10 m³ a tonne. Any other is judged likely just when it's from half to double the weight times the fallback, with no rounding. So if a volume is likely, it isn't once its decimal slips. Finding the fallback and refusing the request are only tested.
 - A weight's volume at a ratio is right to the nearest litre. A pile's volume is the sum of its groups', and it's provisional if any of them is. The same goes for the yard and its piles.
 - Whatever a hauler has been paid for a group, the next statement line's payment and adjustments bring that to what their weight is worth, to the nearest cent. The adjustments alone do the same for their earlier loads.
 - A payment is never negative, and a sample adjustment never goes against the way that the ratio moved. There's no void adjustment if what was paid is what the earlier loads were worth at the last ratio.

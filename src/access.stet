@@ -31,13 +31,14 @@ pub type Employee = verbs.HasRole<Login, 1>  // anyone but a hauler
 expect Int(Role.operator) == 2 and Int(Role.scaler) == 1
 
 // A scaler or a manager. An operator sets a sample's weight, so they don't set its volume too.
-pub check Scaler { pub id: Login }
+pub check Scaler { pub id: Login, pub is_manager: Bool }
 
 pub Scaler is verbs.Caller<Login> {
   checks = ["hauler", "operator"]
   fn admit(take by: SignedIn<Login>, _given: (), edit _tx: verbs.NoDatabase) -> Scaler {
-    if not (has_role(by, :scaler) or has_role(by, :manager)) { fail error.forbidden() }
-    Scaler { id: by.id }
+    is_manager = has_role(by, :manager)
+    if not (is_manager or has_role(by, :scaler)) { fail error.forbidden() }
+    Scaler { id: by.id, is_manager }
   }
 }
 

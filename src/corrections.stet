@@ -96,7 +96,7 @@ fn waive_sample(manager: Manager, edit tx: Tx, id: Int, why: Why) -> Load {
   correct(edit tx, turn, http.caller_of_staff(manager), load, :waive, why.reason, changes)
 }
 
-data Remeasurement is Json { m3: Measured, reason: Reason }
+data Remeasurement is Json { m3: Measured, reason: Reason, confirm: Bool = false }
 
 // This also undoes a waiver.
 fn remeasure(manager: Manager, edit tx: Tx, id: Int, new: Remeasurement) -> Load {
@@ -106,7 +106,7 @@ fn remeasure(manager: Manager, edit tx: Tx, id: Int, new: Remeasurement) -> Load
     fail error.conflict("That load hasn't been measured or waived.", code: "not_measured")
   }
 
-  samples.check_volume(load, new.m3)
+  samples.check_volume(edit tx, load, new.m3, new.confirm)
   by = http.caller_of_staff(manager)
   changes: Changes = "sample = 'measured', measured_m3 = {new.m3}, measured_by = {by.id.account}"
   correct(edit tx, turn, by, load, :remeasure, new.reason, changes)

@@ -1,6 +1,8 @@
 import keys
 import server/scenarios
-import ./helpers { add_person, admin, new_group, open_yard, test_keys, why, with_server }
+import ./helpers {
+  add_person, admin, measure_as, new_group, open_yard, test_keys, why, with_server,
+}
 
 with scenarios
 with Keys, keys.KeyChecks = test_keys()
@@ -47,7 +49,7 @@ test "a manager mends or waives a sample, and its hauler can see why" {
     yard = open_yard()
     pine = new_group(yard.season, "pine", one_in: 1)
     id = yard.deliver("T-1", yard.ann, 40_000, "pine")
-    _ = yard.measure(id, 5)
+    _ = measure_as(admin(), id, 5, confirm: true)
     mended = `{"m3":50,"reason":"a slip of the pen"}`
     expect yard.scaler.client.post("/loads/{id}/remeasure", mended).status() == 403
     expect admin().post("/loads/{id}/remeasure", mended.replace("50", "500")).status() == 422

@@ -43,7 +43,10 @@ test "only a selected load is measured, once, and by a scaler" {
 
     expect yard.measure(id, 0).status() == 400
     expect yard.measure(id, 400.001).text_at("code") == "impossible_volume"
-    expect tasks.map_index(2, _ => yard.measure(id, 400).status()).sorted() == [200, 409]
+    expect tasks.map_index(2, _ => yard.measure(id, 50).status()).sorted() == [200, 409]
+
+    lightest = yard.deliver("T-4", yard.ann, 40_000, "pine")
+    expect measure_as(admin(), lightest, 400, confirm: true).status() == 200
   })
 }
 

@@ -83,7 +83,7 @@ def work(n):
     }, n)
     path = f"/loads/{load['id']}"
     if call("POST", f"{path}/weight", {"gross_kg": 500_000, "tare_kg": 1}, n + 1)["sample"] == "awaiting":
-        call("POST", f"{path}/measurement", {"m3": 4999.99}, n)
+        call("POST", f"{path}/measurement", {"m3": 4999.99, "confirm": True}, n)
 
 
 def rounded(value):
