@@ -93,20 +93,31 @@ pub fn Yard.open(self) {
   expect admin().post("/seasons/{@season}/open", "").status() == 200
 }
 
+data NewLoad is Json {
+  ticket: Text,
+  species: Text,
+  cutting_area: Text = "CP-7",
+  hauler_id: Int,
+  pile_id: Int,
+  season_id: Int?,
+}
+
 pub fn Yard.record(
   self,
   ticket: Str,
   hauler: Person,
   species: Str = "spruce",
   pile: Int? = none,
+  season_id: Int? = none,
+  sender: TestClient? = none,
 ) -> Reply {
-  body = json.object()
-    .put("ticket", ticket)
-    .put("species", species)
-    .put("cutting_area", "CP-7")
-    .put("hauler_id", hauler.id)
-    .put("pile_id", pile else @pile)
-  @operator.client.post("/loads", body.finish())
+  body = NewLoad { ticket, species, hauler_id: hauler.id, pile_id: pile else @pile, season_id }
+  (sender else @operator.client).post("/loads", json.encode(body))
+}
+
+// A manager records a load of Ann's, and names this season.
+pub fn Yard.record_late(self, ticket: Str) -> Reply {
+  @record(ticket, @ann, season_id: @season, sender: admin())
 }
 
 pub fn Yard.weigh(self, load: Int, net_kg: Int) -> Reply {

@@ -166,12 +166,44 @@ test "a ticket isn't accepted in the next season until its load is voided" {
   })
 }
 
-test "a final season keeps its tickets" {
+test "a final season keeps its tickets, and takes no late load" {
   with_server(() => {
     Year { winter, summer, .. } = open_year()
     expect winter.measure(winter.deliver("T-1", winter.ann, 40_000), 50).status() == 200
     summer.open()
     expect winter.finalize().json_at("statements.0.owed") == "1000.00"
     expect refusal(summer.record("T-1", summer.ann)) == "409 ticket_taken"
+    expect refusal(winter.record_late("T-2")) == "409 season_final"
+  })
+}
+
+test "a manager enters a late load in a closed season, while trucks go to the open one" {
+  with_server(() => {
+    Year { winter, summer, .. } = open_year()
+    first = winter.deliver("T-1", winter.ann, 40_000)
+    expect winter.run_pay().json_at("statements.0.total") == "960.00"
+    summer.open()
+    expect admin().post("/loads/{first}/void", why).status() == 200
+
+    for season_id in [winter.season, summer.season, 99] {
+      expect winter.record("T-1", winter.ann, season_id: season_id).status() == 403
+    }
+
+    unknown = winter.record("T-1", winter.ann, season_id: 99, sender: admin())
+    expect refusal(unknown) == "422 unknown_season"
+    again = winter.record_late("T-1")
+    expect again.int_at("group_id") == winter.spruce and not again.contains("sample")
+    listed = admin().get("/seasons")
+    expect listed.text_at("items.0.status") == "closed"
+      and listed.text_at("items.1.status") == "open"
+    expect summer.record("T-2", summer.ann).int_at("season_id") == summer.season
+
+    id = again.int_at("id")
+    expect winter.weigh(id, 40_000).status() == 200 and winter.measure(id, 50).status() == 200
+    last = winter.finalize()
+    expect last.json_at("statements.0.amounts")
+      == `{"payment":1000.00,"sample_adjustment":0.00,"void_adjustment":-960.00}`
+    expect last.json_at("statements.0.owed") == "1000.00"
+    expect winter.sum_of("total", winter.ann) == 1000
   })
 }
