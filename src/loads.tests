@@ -207,3 +207,11 @@ test "a manager enters a late load in a closed season, while trucks go to the op
     expect winter.sum_of("total", winter.ann) == 1000
   })
 }
+
+test "a late load that's entered in several seasons at once goes into one" {
+  with_server(() => {
+    Year { winter, summer, fall } = open_year()
+    statuses = tasks.map([winter, summer, fall], yard => yard.record_late("T-1").status())
+    expect statuses.sorted() == [201, 409, 409]
+  })
+}

@@ -76,19 +76,30 @@ fn Game.can_change(self, truck: Truck, reply: Reply, refusals: [(Bool, Str)]) ->
   is_accepted(reply, all)
 }
 
-// Some loads come with an earlier one's ticket. Most are weighed at once, and the rest wait.
+// Some loads come with an earlier one's ticket, and for some a manager names the season. Most are
+// weighed at once, and the rest wait.
 fn Game.deliver(edit self) {
   (hauler, species, pile) = (@rng.below(2), @rng.below(2), @rng.below(2))
   ticket = if @rng.below(4) == 0 { @rng.below(@model.trucks.size + 1) } else { @model.trucks.size }
   typed = if @rng.below(2) == 0 { "T-{ticket}" } else { "t-{ticket}" }
-  reply = @yards[0].record(typed, @haulers[hauler], terms[species].species, @piles[pile])
+  named = if @rng.below(4) == 0 { some(@rng.below(2)) } else { none }
+  reply = @yards[0].record(
+    typed,
+    @haulers[hauler],
+    terms[species].species,
+    @piles[pile],
+    season_id: named.map(at => @yards[at].season),
+    sender: named.map(_ => admin()),
+  )
+  season: Int? = if named is some(at) { some(at) } else { @model.open_season }
   is_saved = is_accepted(reply, [
-    (@model.open_season is none, "no_open_season"),
+    (season is none, "no_open_season"),
+    (season is some(at) and @model.is_final[at], "season_final"),
     (@model.is_taken(ticket), "ticket_taken"),
   ])
   if not is_saved { return }
 
-  group = 2 * (@model.open_season else panic("it was accepted")) + species
+  group = 2 * (season else panic("it was accepted")) + species
   kg = 20_000 + @rng.below(30_000)
   @model.trucks.push(Truck { id: reply.int_at("id"), ticket, hauler, group, pile, kg })
   if @rng.below(4) > 0 { @weigh(@model.trucks.size - 1) }
@@ -196,6 +207,15 @@ fn Game.check_pile(self, pile: Int) {
 fn Game.open(edit self, season: Int) {
   reply = admin().post("/seasons/{@yards[season].season}/open", "")
   if is_accepted(reply, [(@model.is_final[season], "season_final")]) { @model.open_season = season }
+}
+
+fn Game.check_statuses(self) {
+  listed = admin().get("/seasons")
+  for season in 0..2 {
+    status = listed.text_at("items.{season}.status")
+    expect (status == "open") == (@model.open_season == season)
+    expect (status == "final") == @model.is_final[season]
+  }
 }
 
 fn cents_at(reply: Reply, path: Str) -> Int { dollars_at(reply, path).units }
@@ -324,6 +344,7 @@ fn Game.step(edit self) {
 fn Game.play(edit self, steps: Int) {
   for _ in 0..steps {
     @step()
+    @check_statuses()
     for pile in 0..2 { @check_pile(pile) }
     _ = @check_earnings(@rng.below(2), @rng.below(2))
   }

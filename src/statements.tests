@@ -236,6 +236,28 @@ test "a correction that races the last pay run is either in it or refused" {
   })
 }
 
+test "a late load that races the last pay run either holds it up or is refused" {
+  set_time_limit(5m)
+  with_server(() => {
+    yard = open_yard()
+    _ = yard.deliver("T-1", yard.ann, 40_000)
+    expect admin().post("/seasons/{yard.season}/close", "").status() == 200
+    replies = simulate(only: [], () => tasks.map_index(2, n => {
+      if n == 0 {
+        yard.record_late("T-2")
+      } else {
+        admin().post("/seasons/{yard.season}/finalize", "")
+      }
+    }))
+
+    if replies[0].status() == 201 {
+      expect replies[1].text_at("code") == "load_unfinished"
+    } else {
+      expect replies[0].text_at("code") == "season_final" and replies[1].status() == 201
+    }
+  })
+}
+
 test "a last pay run that meets a crash settles every hauler or none" {
   set_time_limit(5m)
   with_server(() => {
