@@ -11,13 +11,12 @@ The spec is a short brief. These are the readings that the program follows until
 - **What sets the pay?** One rate for each group, in dollars per cubic metre, the same for all haulers.
 - **Does wood leave the yard?** The spec doesn't say, but stock that only grows is no use. Withdrawals are recorded by the weight that the wood had on delivery, with no allowance for drying.
 - **May a manager waive or replace a measurement after seeing it?** Yes, with a reason, which of the haulers only that load's can read. It moves the whole group's pay, and can put the group back on its fallback. Instead, it could need a second manager.
-- **How is a closed season's load recorded again?** By opening that season, which meanwhile takes every new truck too, at its own rates. Instead, a manager could name a load's season.
 - **Can a season that was never opened be finalized?** Yes, and that can't be undone. Instead, one with no loads could be refused.
 
 ## Rules that must always hold
 1. Nobody can tell whether a load will be sampled until it has been weighed, beyond what they know of its group's odds. After that, neither its weight nor its selection changes.
 2. A group with too few samples uses its declared fallback ratio and is marked provisional. Any other uses the ratio of its samples.
-3. My payments plus my adjustments equal what I'm finally owed, to the cent.
+3. My payments plus my adjustments equal what I'm finally owed, to the cent, including for loads entered after the season closed.
 4. A statement that I've been given never changes, and once a season is final, neither does my pay for it.
 5. No load is paid twice, and none is left out.
 6. No other hauler sees my loads or my pay.
@@ -27,10 +26,10 @@ The spec is a short brief. These are the readings that the program follows until
 10. Until a load is weighed, nothing that a hauler, operator or scaler can read shows that its group's odds have changed.
 
 ## Other rules
-- A load belongs to the season that was open when it was recorded. It can be weighed and measured after that closes.
+- A load belongs to the season that was open when it was recorded, unless a manager named another, which may be one that was never opened. A `season_id` of null is like leaving it out. A load can be weighed and measured after its season closes.
 - An older database may have one ticket in several seasons. Those loads can still be weighed, measured, paid and voided, and the ticket is only free once all of them are void.
 - Tickets, species, cutting areas, and the names of seasons and piles are compared without regard to case, as far as the database's locale knows it.
-- A load's hauler, pile, group and weight can't be edited. To mend one, void it and record it again, which makes a new draw. If its season is closed, open that again first.
+- A load's hauler, pile, group and weight can't be edited. To mend one, void it and record it again, which makes a new draw. If its season is closed, a manager records it with that `season_id`.
 - A weighed load can't be voided if its pile holds less of its group than the load weighed. Void a withdrawal first, or record the replacement under another ticket.
 - Voiding a load that waits to be measured marks its sample as waived.
 - Everyone who's signed in sees each group's fallback, `min_samples`, rate and samples' totals, so that a hauler can check their pay. They aren't told whose loads those were.

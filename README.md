@@ -48,7 +48,7 @@ Send a bearer token, and JSON bodies. `ADMIN_TOKEN` is the only token of account
 | `PATCH /groups/:id` | | Any of the terms. While the group has weighed loads, only `sample_one_in` |
 | `GET /seasons`, `/groups`, `/groups/:id` | everyone | A group shows its samples' totals and its ratio, and only to a manager its `sample_one_in`. Filter by `season_id` |
 | `POST /piles` | operator | `name` |
-| `POST /loads` | operator | `ticket`, `species`, `cutting_area`, `hauler_id`, `pile_id` |
+| `POST /loads` | operator | `ticket`, `species`, `cutting_area`, `hauler_id`, `pile_id`. A manager may add `season_id` |
 | `POST /loads/:id/weight` | operator | `gross_kg`, `tare_kg`. The reply's `sample` is `awaiting` or `not_selected` |
 | `POST /loads/:id/measurement` | scaler | `m3`, for a load that's `awaiting`. A manager may add `confirm` |
 | `GET /loads`, `/loads/:id`, `/loads/:id/corrections` | staff, its hauler | Filter by `season_id`, `group_id`, `hauler_id`, `pile_id`, `period`, `ticket` or `sample` |
@@ -63,6 +63,8 @@ Send a bearer token, and JSON bodies. `ADMIN_TOKEN` is the only token of account
 | `GET /statements`, `/statements/:id` | its hauler | One statement has a line for each group. Filter by `season_id` or `hauler_id` |
 | `GET /seasons/:id/earnings/:hauler_id` | that hauler | What's owed at today's ratios, and what the next statement would add |
 | `GET /healthz` | anyone | |
+
+A load goes to the open season, unless a manager gives its `season_id`. That season may be open or closed, and stays as it is. An operator who names one gets 403, an unknown one gets 422 `unknown_season`, and a final one 409 `season_final`.
 
 A ticket that an unvoided load has in any season, even a final one, gets 409 `ticket_taken`. So a yard whose ticket numbers start over needs a prefix, as in `2027-1042`.
 

@@ -96,19 +96,36 @@ data NewLoad is Json {
   cutting_area: Label,
   hauler_id: Int,
   pile_id: Int,
+  season_id: Int? = none,  // Only a manager may name one.
+}
+
+// Returns the id of the season that takes a new load: the one that's named, or else the open one.
+fn choose_season(edit tx: Tx, turn: Turn, named: Int?) -> Int {
+  if named is some(id) {
+    season = seasons.find_changeable(edit tx, turn, id) catch error.Error { status: 404, .. } {
+      fail error.new(422, "There's no such season.", code: "unknown_season")
+    }
+
+    return season.id.value
+  }
+
+  tx.one<Int>("select id from {access.seasons()} where status = 'open'")
+    else fail error.conflict("No season is open.", code: "no_open_season")
 }
 
 fn record_load(operator: Operator, edit tx: Tx, new: NewLoad) -> Created<Load> {
-  turn = access.take_turn(edit tx, operator.caller.id)
-  season_id = tx.one<Int>("select id from {access.seasons()} where status = 'open'")
-    else fail error.conflict("No season is open.", code: "no_open_season")
+  if new.season_id is not none and not access.has_role(operator.caller, :manager) {
+    fail error.forbidden()
+  }
 
+  turn = access.take_turn(edit tx, operator.caller.id)
+  season_id = choose_season(edit tx, turn, new.season_id)
   group_id = tx.one<Int>("""
     select id from {access.groups()}
     where season_id = {season_id}
       and lower(species) = lower({new.species}) and lower(cutting_area) = lower({new.cutting_area})
     """)
-    else fail error.new(422, "The open season has no such group.", code: "unknown_group")
+    else fail error.new(422, "The season has no such group.", code: "unknown_group")
 
   hauler_id = tx.one<Int>("select id from {access.haulers()} where id = {new.hauler_id}")
     else fail error.new(422, "There's no such hauler.", code: "unknown_hauler")
