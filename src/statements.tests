@@ -3,8 +3,8 @@ import tasks
 import server/scenarios
 import ./conversion { CubicMetres }
 import ./helpers {
-  Yard, add_person, admin, group_body, is_refused, new_group, new_season, open_yard, test_keys, why,
-  with_server,
+  Yard, add_person, admin, group_body, is_refused, new_group, new_season, open_yard, open_year,
+  refusal, test_keys, why, with_server,
 }
 
 with scenarios
@@ -158,6 +158,23 @@ test "a season is final only once it's closed, and every load is weighed and mea
     last = admin().get("/statements/{yard.finalize().int_at("statements.0.id")}")
     expect last.text_at("status") == "final" and last.json_at("lines.0.provisional") == "true"
     expect last.json_at("total") == "0.00" and last.json_at("owed") == "960.00"
+  })
+}
+
+test "an empty season can't be finalized, but one whose only load is void can" {
+  with_server(() => {
+    year = open_year()
+    fall = year.fall
+    path = "/seasons/{fall.season}/finalize"
+    expect year.winter.record("W-1", fall.ann).status() == 201
+    expect refusal(admin().post(path, "")) == "409 season_empty"
+    fall.open()
+    expect refusal(admin().post(path, "")) == "409 season_open"
+
+    id = fall.record("T-1", fall.ann).int_at("id")
+    expect admin().post("/loads/{id}/void", why).status() == 200
+    expect fall.finalize().int_at("statements.size") == 0
+    expect refusal(admin().post(path, "")) == "409 season_final"
   })
 }
 
