@@ -472,5 +472,12 @@ pub Migrations is db.Schema {
             and other.voided_at is null)
         """,
     ),
+
+    // Finalizing can't be undone, so a wrong id mustn't end a season that has yet to begin.
+    db_rules.on_update(
+      "final_season_has_a_load",
+      "season",
+      "new.status <> 'final' or exists (select 1 from load where load.season_id = new.id)",
+    ),
   ]
 }

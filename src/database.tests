@@ -392,3 +392,21 @@ test "an older build's twins are still measured and paid" {
     expect summer.finalize().json_at("statements.0.owed") == "1250.00"
   })
 }
+
+test "no write makes an empty season final, and one from an older build stays so" {
+  old_rows: Sql = "insert into season (name, status) values ('Spring', 'final')"
+  test_db.run(main.main, Migrations.steps[..46], inserts: [old_rows], () => {
+    Year { winter, summer, fall } = open_year()
+    expect winter.record("T-1", winter.ann).status() == 201
+    summer.open()
+    expect summer.run_pay().status() == 201
+    for id in [summer.season, fall.season] {
+      expect is_refused(
+        "final_season_has_a_load",
+        "update season set status = 'final' where id = {id}",
+      )
+    }
+
+    expect refusal(admin().post("/seasons/1/finalize", "")) == "409 season_final"
+  })
+}
