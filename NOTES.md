@@ -11,7 +11,6 @@ The spec is a short brief. These are the readings that the program follows until
 - **What sets the pay?** One rate for each group, in dollars per cubic metre, the same for all haulers.
 - **Does wood leave the yard?** The spec doesn't say, but stock that only grows is no use. Withdrawals are recorded by the weight that the wood had on delivery, with no allowance for drying.
 - **May a manager waive or replace a measurement after seeing it?** Yes, with a reason, which of the haulers only that load's can read. It moves the whole group's pay, and can put the group back on its fallback. Instead, it could need a second manager.
-- **Can a season that was never opened be finalized?** Yes, and that can't be undone. Instead, one with no loads could be refused.
 
 ## Rules that must always hold
 1. Nobody can tell whether a load will be sampled until it has been weighed, beyond what they know of its group's odds. After that, neither its weight nor its selection changes.
@@ -38,4 +37,5 @@ The spec is a short brief. These are the readings that the program follows until
 - A truck weighs up to 500,000 kg, and a rate is up to $10,000 a cubic metre. A fallback or a measurement of over 10 m³ a tonne is refused as a slip.
 - A scaler who sends `"confirm": true` gets 403 whatever the volume, even a likely or an impossible one.
 - A measurement that's already saved counts, however far it is from the fallback.
+- An empty season that an older build finalized stays final.
 - Changes take turns, so the scale and changes to accounts wait while a pay run is being saved.

@@ -59,7 +59,7 @@ Send a bearer token, and JSON bodies. `ADMIN_TOKEN` is the only token of account
 | `POST /withdrawals/:id/void` | | Puts that wood back |
 | `GET /piles`, `/piles/:id`, `/stock`, `/withdrawals` | staff | One pile's stock, or the whole yard's. Filter withdrawals by `pile_id` |
 | `POST /seasons/:id/pay-runs` | | Ends the pay `period`, and issues statements for it |
-| `POST /seasons/:id/finalize` | | The last pay run, once the season is closed and no load waits to be weighed or measured |
+| `POST /seasons/:id/finalize` | | The last pay run, once the season is closed and no load waits to be weighed or measured. A season that never had a load, even a voided one, gets 409 `season_empty` |
 | `GET /statements`, `/statements/:id` | its hauler | One statement has a line for each group. Filter by `season_id` or `hauler_id` |
 | `GET /seasons/:id/earnings/:hauler_id` | that hauler | What's owed at today's ratios, and what the next statement would add |
 | `GET /healthz` | anyone | |
@@ -92,7 +92,7 @@ These are checked at run time, whichever route makes the write, and a write that
 - **Tickets.** A new load never has the ticket of a load that isn't void, in any season.
 - **Terms.** A group's fallback, `min_samples` and rate don't change while it has weighed loads that aren't void.
 - **Statements.** A statement and its lines are only written by the transaction that ends their pay period, and are never changed, added to or deleted. Its amounts are the sums of its lines', and its `owed` equals the hauler's payments plus adjustments for the season. A line's `owed` is its weight times its ratio and rate.
-- **Settling.** A season only becomes final if no load waits to be weighed or measured, and each hauler's payments plus adjustments equal what their loads are worth, to the cent. The database works that out afresh from the loads and samples.
+- **Settling.** A season only becomes final if a load was recorded in it, no load waits to be weighed or measured, and each hauler's payments plus adjustments equal what their loads are worth, to the cent. The database works that out afresh from the loads and samples.
 - **Final seasons.** One never reopens, takes no new load, group or statement, and its loads and groups are never edited.
 - **Piles.** No withdrawal or void leaves a pile with less than nothing of a group.
 - **The admin.** Account 1 has no stored token.

@@ -71,6 +71,10 @@ fn finalize(manager: Manager, edit tx: Tx, id: Int) -> Created<PayRun> {
     fail error.conflict("Close the season first.", code: "season_open")
   }
 
+  if tx.one<Int>("select id from {turn.loads()} where season_id = {id} limit 1") is none {
+    fail error.conflict("No load was ever recorded in that season.", code: "season_empty")
+  }
+
   unfinished = tx.one<Int>("""
     select id from {turn.loads()}
     where season_id = {id} and voided_at is null and (sample is null or sample = 'awaiting')
