@@ -1,16 +1,7 @@
 # Notes
 
 ## Open questions
-The spec is a short brief. These are the readings that the program follows until the owner says otherwise.
-
-- **Can a season be settled while a group still has too few samples?** Yes. The final pay uses the fallback ratio, and the group stays marked provisional, so that it's clear the ratio was never measured.
-- **Is a sampled load paid by its own measured volume?** No. Every load goes by its group's ratio, so a hauler is paid the same whichever truck was picked.
-- **When is a load "weighed"?** When both its gross and its tare weight are in. A tare that came after the selection could be bent on sample loads, so a yard that weighs trucks out has to send each truck's known tare.
-- **May a hauler infer how busy the others are?** Yes. Loads and statements are numbered in order, so the gaps show how many went to others, though not whose they were or what they held. A sample's weight and volume show in its group's totals, and so what it's worth. Hiding those would take random ids, and haulers could no longer check a ratio.
-- **What is a "payment"?** What a statement grants for loads that no earlier statement covered. The service moves no money. If a statement's total is negative, the hauler owes it back, and collecting it is the company's job.
-- **What sets the pay?** One rate for each group, in dollars per cubic metre, the same for all haulers.
-- **Does wood leave the yard?** The spec doesn't say, but stock that only grows is no use. Withdrawals are recorded by the weight that the wood had on delivery, with no allowance for drying.
-- **May a manager waive or replace a measurement after seeing it?** Yes, with a reason, which of the haulers only that load's can read. It moves the whole group's pay, and can put the group back on its fallback. Instead, it could need a second manager.
+None.
 
 ## Rules that must always hold
 1. Nobody can tell whether a load will be sampled until it has been weighed, beyond what they know of its group's odds. After that, neither its weight nor its selection changes.
@@ -25,6 +16,14 @@ The spec is a short brief. These are the readings that the program follows until
 10. Until a load is weighed, nothing that a hauler, operator or scaler can read shows that its group's odds have changed.
 
 ## Other rules
+- A season can be settled while a group has too few samples. The final pay uses the fallback, and the group stays marked provisional.
+- A sampled load is paid by its group's ratio like any other, and not by its own measured volume.
+- A load is weighed once both its gross and its tare weight are in. So a yard that weighs trucks out has to send each truck's known tare.
+- A hauler can infer how many loads and statements went to others from the gaps in their numbers, though not whose they were. A group's totals can show a sample's weight and volume, and so what it's worth.
+- The service moves no money. A payment is what a statement grants for loads that no earlier one covered. If a statement's total is negative, collecting it is the company's job.
+- A group has one rate, in dollars per cubic metre, for all haulers.
+- A withdrawal goes by the weight that the wood had on delivery, with no allowance for drying.
+- One manager can waive or replace a measurement, with a reason, which of the haulers only that load's can read. That moves the whole group's pay, and can put the group back on its fallback.
 - A load belongs to the season that was open when it was recorded, unless a manager named another, which may be one that was never opened. A `season_id` of null is like leaving it out. A load can be weighed and measured after its season closes.
 - An older database may have one ticket in several seasons. Those loads can still be weighed, measured, paid and voided, and the ticket is only free once all of them are void.
 - Tickets, species, cutting areas, and the names of seasons and piles are compared without regard to case, as far as the database's locale knows it.
