@@ -155,13 +155,20 @@ test "until a load is weighed, only a manager can tell that its odds have change
       _ = yard.deliver("T-2", yard.ann, 40_000)
       expect yard.run_pay().status() == 201 and yard.withdraw(pine, 1000).status() == 201
       expect yard.record("T-3", yard.ann).status() == 201
+      outsiders = [yard.ann.client, yard.operator.client, yard.scaler.client]
       _ = worlds.secretly(
         owner: admin(),
-        outsiders: [yard.ann.client, yard.operator.client, yard.scaler.client],
+        outsiders: outsiders,
         () => admin().patch("/groups/{yard.spruce}", `{"sample_one_in":1}`),
       )
 
       expect yard.record("T-4", yard.ann).status() == 201
+
+      // two_worlds can't make up this request by itself.
+      for outsider in outsiders {
+        expect outsider.post("/seasons/{yard.season}/finalize", "").status() == 403
+      }
+
       worlds.also_get(["/seasons/{yard.season}/earnings/{yard.ann.id}", "/loads?sample=awaiting"])
     },
     except: ["POST /loads/:id/weight"],
