@@ -479,5 +479,65 @@ pub Migrations is db.Schema {
       "season",
       "new.status <> 'final' or exists (select 1 from load where load.season_id = new.id)",
     ),
+
+    // A load may get its gross weight and its selection first, and its tare later. `in_yard` isn't
+    // a generated column, since adding one would rewrite the table. An older build would show a
+    // hauler the selection of a load that's in the yard, so it mustn't start.
+    db.step(
+      "weigh_trucks_in",
+      """
+        alter table load
+          add truck text,
+          add weighed_in_at timestamptz,
+          add weighed_in_by bigint references account,
+          add in_yard boolean not null default false,
+          drop constraint selected_when_weighed,
+          add constraint selected_when_weighed check (
+            (gross_kg is null) = (sample is null)
+              and num_nulls(weighed_at, weighed_by, tare_kg) in (0, 3)
+              and (gross_kg is null) = (weighed_at is null and weighed_in_at is null)),
+          add constraint weighed_in_on_a_truck
+            check (num_nulls(weighed_in_at, weighed_in_by, truck) in (0, 3)),
+          add constraint has_gross_weight check (gross_kg > 0),
+          add constraint in_yard_until_out_or_void
+            check (in_yard = (gross_kg is not null and tare_kg is null and voided_at is null)),
+          add constraint sample_waits_for_tare check (
+            tare_kg is not null or sample in ('not_selected', 'awaiting')
+              or (sample = 'waived' and voided_at is not null));
+        create unique index truck_has_one_load_in_yard on load (hauler_id, lower(truck))
+          where in_yard;
+        create index load_by_truck on load (lower(truck), id) where truck is not null
+        """,
+    ).block_rollback(),
+
+    // These are weighing_is_final, terms_are_fixed_by_loads and final_loads_are_finished, for a
+    // load that has no tare yet.
+    db_rules.on_update(
+      "weigh_in_is_final",
+      "load",
+      """
+        old.gross_kg is null or (
+          (new.gross_kg, new.truck, new.weighed_in_at, new.weighed_in_by)
+            is not distinct from (old.gross_kg, old.truck, old.weighed_in_at, old.weighed_in_by)
+          and (new.sample = 'not_selected') = (old.sample = 'not_selected'))
+        """,
+    ),
+    db_rules.on_update(
+      "terms_are_fixed_by_yard",
+      "wood_group",
+      """
+        (new.fallback_m3_per_tonne, new.min_samples, new.dollars_per_m3)
+            = (old.fallback_m3_per_tonne, old.min_samples, old.dollars_per_m3)
+          or not exists (select 1 from load where load.group_id = old.id and load.in_yard)
+        """,
+    ),
+    db_rules.on_update(
+      "final_season_has_empty_yard",
+      "season",
+      """
+        new.status <> 'final'
+          or not exists (select 1 from load where load.season_id = new.id and load.in_yard)
+        """,
+    ),
   ]
 }

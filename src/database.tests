@@ -410,3 +410,84 @@ test "no write makes an empty season final, and one from an older build stays so
     expect refusal(admin().post("/seasons/1/finalize", "")) == "409 season_final"
   })
 }
+
+fn weighing_in(id: Int, truck: Str, sample: Str) -> sql.Statement {
+  """
+    update load set weighed_in_at = now(), weighed_in_by = 1, truck = {truck}, gross_kg = 58000,
+      sample = {sample}, in_yard = true
+    where id = {id}
+    """
+}
+
+// Load 1 is in the yard on K7, and wasn't selected. Load 2 is there on K8, and was. Load 3 is only
+// recorded.
+fn yard_with_trucks() -> Yard {
+  yard = open_yard()
+  for n in 1..=3 { expect yard.record("T-{n}", yard.ann).int_at("id") == n }
+  with db.Pool = db.new_pool(), db.Db = test_db.of_scene() {
+    _ = db.execute(weighing_in(1, "K7", "not_selected"))
+    _ = db.execute(weighing_in(2, "K8", "awaiting"))
+  }
+
+  yard
+}
+
+fn refuses_change(rule: Str, id: Int, changes: sql.Fragment<Yard>) -> Bool {
+  is_refused(rule, "update load set {changes} where id = {id}")
+}
+
+test "a weigh-in is saved whole, and for a truck that isn't in the yard" {
+  with_server(() => {
+    _ = yard_with_trucks()
+    expect refuses_change(
+      "selected_when_weighed",
+      3,
+      "gross_kg = 58000, sample = 'awaiting', in_yard = true",
+    )
+    expect refuses_change(
+      "selected_when_weighed",
+      3,
+      "weighed_in_at = now(), weighed_in_by = 1, truck = 'K9'",
+    )
+    expect refuses_change("selected_when_weighed", 1, "sample = null")
+    expect refuses_change("weighed_in_on_a_truck", 1, "truck = null")
+    expect refuses_change("has_gross_weight", 1, "gross_kg = 0")
+    expect refuses_change("in_yard_until_out_or_void", 1, "in_yard = false")
+    expect refuses_change("in_yard_until_out_or_void", 1, "voided_at = now()")
+    expect refuses_change("in_yard_until_out_or_void", 3, "in_yard = true")
+    expect is_refused("truck_has_one_load_in_yard", weighing_in(3, "k7", "awaiting"))
+  })
+}
+
+test "a load in the yard keeps its weigh-in, and can't be measured, waived or paid" {
+  with_server(() => {
+    _ = yard_with_trucks()
+    expect refuses_change("weigh_in_is_final", 1, "gross_kg = 58001")
+    expect refuses_change("weigh_in_is_final", 1, "truck = 'K9'")
+    expect refuses_change("weigh_in_is_final", 1, "weighed_in_by = 2")
+    expect refuses_change("weigh_in_is_final", 1, "sample = 'awaiting'")
+    expect refuses_change("weigh_in_is_final", 2, "sample = 'not_selected'")
+    expect refuses_change("weigh_in_is_final", 2, """
+      weighed_in_at = null, weighed_in_by = null, truck = null, gross_kg = null, sample = null,
+      in_yard = false
+      """)
+    expect refuses_change("sample_waits_for_tare", 2, "sample = 'measured', measured_m3 = 50")
+    expect refuses_change("sample_waits_for_tare", 2, "sample = 'waived'")
+    expect refuses_change("paid_when_weighed", 1, "period = 1")
+  })
+}
+
+test "no write changes the terms of a load in the yard, or makes its season final" {
+  with_server(() => {
+    _ = yard_with_trucks()
+    expect is_refused("terms_are_fixed_by_yard", "update wood_group set dollars_per_m3 = 1")
+    expect is_refused("terms_are_fixed_by_yard", "update wood_group set min_samples = 1")
+    expect is_refused("terms_are_fixed_by_yard", "update wood_group set fallback_m3_per_tonne = 1")
+
+    with db.Pool = db.new_pool(), db.Db = test_db.of_scene() {
+      _ = db.execute("update load set voided_at = now(), in_yard = false where id > 1")
+    }
+
+    expect is_refused("final_season_has_empty_yard", "update season set status = 'final'")
+  })
+}
