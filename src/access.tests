@@ -1,11 +1,14 @@
+import json
 import keys
 import server/access_test { Customer }
 import server/request_search
-import server/scenarios { anonymous }
+import server/scenarios { Reply, anonymous }
 import server/two_worlds
 import ./helpers {
-  Yard, add_person, admin, new_group, new_pile, new_season, open_yard, test_keys, why, with_server,
+  Yard, add_person, admin, measure_as, new_group, new_pile, new_season, open_yard, test_keys, why,
+  with_server,
 }
+import ./loads { Sample }
 
 with scenarios
 with Keys, keys.KeyChecks = test_keys()
@@ -32,6 +35,7 @@ fn set_up_hauler(name: Str) -> Customer {
   _ = admin().post("/loads/{yard.deliver("{name}-2", hauler, 30_000)}/waive", why)
   _ = yard.run_pay()
   _ = yard.withdraw(yard.spruce, 1000)
+  _ = yard.arrive("{name}-3", "{name}'s truck")
   for path in ["/loads", "/statements"] {
     _ = hauler.client.get("{path}?after={hauler.client.get("{path}?limit=1").text_at("next")}")
   }
@@ -53,7 +57,8 @@ fn set_up_hauler(name: Str) -> Customer {
     refused: [
       (
         operator.client,
-        "POST PATCH DELETE /* except /piles /withdrawals /loads /loads/:id/weight /loads/:id/void",
+        "POST PATCH DELETE /* except /piles /withdrawals /loads /loads/:id/weight /loads/:id/void"
+          + " /loads/:id/weigh-in",
       ),
       (scaler.client, "POST PATCH DELETE /* except /loads/:id/measurement"),
       (operator.client, "/statements/*"),
@@ -171,6 +176,44 @@ test "until a load is weighed, only a manager can tell that its odds have change
 
       worlds.also_get(["/seasons/{yard.season}/earnings/{yard.ann.id}", "/loads?sample=awaiting"])
     },
-    except: ["POST /loads/:id/weight"],
+    except: ["POST /loads/:id/weight", "POST /loads/:id/weigh-in"],
   )
+}
+
+// Weighs in loads at these odds, which decide their selection, and then puts the odds back.
+fn weigh_in_at_odds(yard: Yard, loads: [Int], one_in: Int) -> Reply {
+  path = "/groups/{yard.spruce}"
+  expect admin().patch(path, json.object().put("sample_one_in", one_in).finish()).status() == 200
+  for id in loads {
+    expect (yard.weigh_in(id, "K{id}").text_at("sample") == "awaiting") == (one_in == 1)
+  }
+
+  admin().patch(path, `{"sample_one_in":2}`)
+}
+
+test "a hauler can't tell the selection of a load that has no tare" {
+  set_time_limit(10m)
+  two_worlds.run(with_server, worlds => {
+    yard = open_yard()
+    _ = yard.deliver("T-1", yard.ann, 40_000)
+    id = yard.record("T-2", yard.ann).int_at("id")
+    voided = yard.record("T-3", yard.ann).int_at("id")
+    _ = worlds.secretly_either(
+      owner: yard.scaler.client,
+      outsiders: [yard.ann.client],
+      () => weigh_in_at_odds(yard, [id, voided], 1),
+      () => weigh_in_at_odds(yard, [id, voided], 1_000_000),
+    )
+
+    expect admin().post("/loads/{voided}/void", why).status() == 200
+
+    // two_worlds can't make up this request by itself.
+    expect measure_as(yard.ann.client, id, 50).status() == 403
+
+    expect yard.run_pay().status() == 201
+    worlds.also_get(["/seasons/{yard.season}/earnings/{yard.ann.id}"])
+    for sample in Sample.all {
+      worlds.also_get(["/loads?sample={sample.name}", "/loads?sample={sample.name}&limit=1"])
+    }
+  })
 }

@@ -70,16 +70,19 @@ fn correct(
 data Why is Json { reason: Reason }
 
 // The load no longer counts as stock, as a sample or for pay, and its ticket can be entered again.
-// Once it's weighed, that takes a manager, or an operator could enter it afresh for another draw.
+// Once it has had its draw, that takes a manager, or an operator could enter it afresh for another.
 fn void_load(operator: Operator, edit tx: Tx, id: Int, why: Why) -> Load {
   turn = access.take_turn(edit tx, operator.caller.id)
   load = loads.find_changeable(edit tx, turn, id)
+  if load.gross_kg is not none and not access.has_role(operator.caller, :manager) {
+    fail error.forbidden()
+  }
+
   if load.net_kg is some(net_kg) {
-    if not access.has_role(operator.caller, :manager) { fail error.forbidden() }
     stock.check_holds(edit tx, turn, load.pile_id, load.group_id, net_kg)
   }
 
-  var changes: Changes = "voided_at = now()"
+  var changes: Changes = "voided_at = now(), in_yard = false"
   if load.sample == :awaiting { changes.add("sample = 'waived'") }
   correct(edit tx, turn, operator.caller, load, :void, why.reason, changes)
 }
@@ -87,7 +90,7 @@ fn void_load(operator: Operator, edit tx: Tx, id: Int, why: Why) -> Load {
 // For a sample that was lost or spoiled. The load is still stock, and is still paid for.
 fn waive_sample(manager: Manager, edit tx: Tx, id: Int, why: Why) -> Load {
   turn = access.take_turn(edit tx, manager.id)
-  load = loads.find_changeable(edit tx, turn, id)
+  load = samples.find_measurable(edit tx, turn, id)
   if load.sample != :awaiting and load.sample != :measured {
     fail error.conflict("That load isn't a sample.", code: "not_a_sample")
   }
@@ -101,7 +104,7 @@ data Remeasurement is Json { m3: Measured, reason: Reason, confirm: Bool = false
 // This also undoes a waiver.
 fn remeasure(manager: Manager, edit tx: Tx, id: Int, new: Remeasurement) -> Load {
   turn = access.take_turn(edit tx, manager.id)
-  load = loads.find_changeable(edit tx, turn, id)
+  load = samples.find_measurable(edit tx, turn, id)
   if load.sample != :measured and load.sample != :waived {
     fail error.conflict("That load hasn't been measured or waived.", code: "not_measured")
   }

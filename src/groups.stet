@@ -9,7 +9,7 @@ import server/owned
 import server/row
 import server/row_ids { Id }
 import server/verbs { Verbs }
-import ./access { Groups, Login, Manager }
+import ./access { Groups, Login, Manager, Turn }
 import ./conversion { Conversion, MinSamples, Ratio, Samples }
 import ./label { UniqueLabel }
 import ./pay { Rate }
@@ -146,7 +146,7 @@ fn change_terms(manager: Manager, edit tx: Tx, id: Int, patch: http.Patch<Terms>
   declared = row.required(tx.one<Terms>("select * from {access.groups()} where id = {id}"))
   new = patch.applied_to(declared)
   changes_pay = new != Terms { ..declared, sample_one_in: new.sample_one_in }
-  if changes_pay and has_loads(edit tx, id) {
+  if changes_pay and has_loads(edit tx, turn, id) {
     fail error.conflict("Loads have been weighed on these terms.", code: "terms_fixed")
   }
 
@@ -159,6 +159,10 @@ fn change_terms(manager: Manager, edit tx: Tx, id: Int, patch: http.Patch<Terms>
   Declared { group: Flat(saved), sample_one_in: new.sample_one_in }
 }
 
-fn has_loads(edit tx: Tx, id: Int) -> Bool {
-  tx.one<Int>("select id from {access.counted_loads()} where group_id = {id} limit 1") is not none
+fn has_loads(edit tx: Tx, turn: Turn, id: Int) -> Bool {
+  tx.one<Int>("""
+    select id from {turn.loads()}
+    where group_id = {id} and gross_kg is not null and voided_at is null limit 1
+    """)
+    is not none
 }

@@ -139,6 +139,18 @@ pub fn Yard.deliver(
   id
 }
 
+pub fn Yard.weigh_in(self, load: Int, truck: Str = "K7", gross_kg: Int = 58_000) -> Reply {
+  body = json.object().put("gross_kg", gross_kg).put("truck", truck).finish()
+  @operator.client.post("/loads/{load}/weigh-in", body)
+}
+
+// Records a load of Ann's, weighs it in at 58,000 kg, and returns its id.
+pub fn Yard.arrive(self, ticket: Str, truck: Str = "K7") -> Int {
+  id = @record(ticket, @ann).int_at("id")
+  expect @weigh_in(id, truck).status() == 200
+  id
+}
+
 pub fn Yard.measure(self, load: Int, m3: CubicMetres) -> Reply {
   measure_as(@scaler.client, load, m3)
 }

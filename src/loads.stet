@@ -36,14 +36,22 @@ pub data Load {
   recorded_at: Moment,
   recorded_by: Int,
 
-  // These are none until the load is weighed.
+  // These are only for a load that's weighed in two steps.
+  truck: Text?,
+  weighed_in_at: Moment?,
+  weighed_in_by: Int?,
+  in_yard: Bool,  // It has been weighed in, and not yet weighed out or voided.
+
+  // These two are saved together.
+  gross_kg: Int?,
+  sample: Sample?,
+
+  // These are none until the load has its tare too.
   weighed_at: Moment?,
   weighed_by: Int?,
-  gross_kg: Int?,
   tare_kg: Int?,
   net_kg: TruckKg?,
-  sample: Sample?,
-  period: Int?,  // The pay period that it was weighed in, whose statement pays for it.
+  period: Int?,  // The pay period that it got its tare in, whose statement pays for it.
 
   measured_m3: CubicMetres?,
   measured_by: Int?,
@@ -64,6 +72,31 @@ pub fn find_changeable(edit tx: Tx, turn: Turn, id: Int) -> Load {
   load
 }
 
+// Finds a load that can take a gross weight, and so has had no draw.
+pub fn find_unweighed(edit tx: Tx, turn: Turn, id: Int) -> Load {
+  load = find_changeable(edit tx, turn, id)
+  if load.gross_kg is not none {
+    fail error.conflict("That load has been weighed.", code: "already_weighed")
+  }
+
+  load
+}
+
+// A driver who knew that their load was a sample could leave heavy, and raise its group's ratio.
+fn Load.view(take self, user: SignedIn<Login>) -> Load {
+  claim if access.has_role(user, :hauler) and (old self).tare_kg is none {
+    result == Load { ..old self, sample: none }
+  } else {
+    result == old self
+  }
+
+  if access.has_role(user, :hauler) and @tare_kg is none {
+    Load { ..self, sample: none }
+  } else {
+    self
+  }
+}
+
 data Filter is http.Query {
   season_id: Int? = none,
   group_id: Int? = none,
@@ -71,6 +104,8 @@ data Filter is http.Query {
   pile_id: Int? = none,
   period: Int? = none,
   ticket: Label? = none,
+  truck: Label? = none,
+  in_yard: Bool? = none,
   sample: Sample? = none,
 }
 
@@ -82,12 +117,24 @@ fn list_loads(user: SignedIn<Login>, filter: Filter, paging: owned.Wanted<100>) 
   if filter.pile_id is some(id) { rows = rows.where("pile_id = {id}") }
   if filter.period is some(period) { rows = rows.where("period = {period}") }
   if filter.ticket is some(ticket) { rows = rows.where("lower(ticket) = lower({ticket})") }
-  if filter.sample is some(sample) { rows = rows.where("sample = {sample}") }
-  db.page<Load>(rows, "id", paging.page())
+  if filter.truck is some(truck) { rows = rows.where("lower(truck) = lower({truck})") }
+  if filter.in_yard is some(in_yard) {
+    rows = rows.where(if in_yard { "in_yard" } else { "not in_yard" })
+  }
+
+  if filter.sample is some(sample) {
+    rows = rows.where("sample = {sample}")
+
+    // A match would give away what `view` hides.
+    if access.has_role(user, :hauler) { rows = rows.where("tare_kg is not null") }
+  }
+
+  page = db.page<Load>(rows, "id", paging.page())
+  Page { items: page.items.map(load => load.view(user)), next: page.next }
 }
 
 fn show_load(user: SignedIn<Login>, id: Int) -> Load {
-  error.found(db.find<Load>(access.loads_seen_by(user), id))
+  error.found(db.find<Load>(access.loads_seen_by(user), id)).view(user)
 }
 
 data NewLoad is Json {
@@ -156,7 +203,7 @@ data Weight is Json { gross_kg: TruckKg, tare_kg: TruckKg }
 
 // Each draw is independent: with a fixed interval or a quota for each block of loads, a driver who
 // counted trucks could tell that theirs was next.
-fn draw(one_in: OneIn) -> Sample {
+pub fn draw(one_in: OneIn) -> Sample {
   // One fresh random number decides it, and just one of its `one_in` values selects the load.
   claim Random.below.calls.size == 1
   claim any Random.below(limit) returned number {
@@ -185,16 +232,12 @@ fn weigh_load(operator: Operator, edit tx: Tx, id: Int, weight: Weight) -> Load 
   }
 
   turn = access.take_turn(edit tx, operator.caller.id)
-  load = find_changeable(edit tx, turn, id)
-  if load.weighed_at is not none {
-    fail error.conflict("That load has been weighed.", code: "already_weighed")
-  }
-
+  load = find_unweighed(edit tx, turn, id)
   sample = draw(find_odds(edit tx, load.group_id))
   save_weight(edit tx, turn, operator, load, weight, sample)
 }
 
-fn find_odds(edit tx: Tx, group_id: Int) -> OneIn {
+pub fn find_odds(edit tx: Tx, group_id: Int) -> OneIn {
   row.required(tx.one<OneIn>("select sample_one_in from {access.groups()} where id = {group_id}"))
 }
 

@@ -5,7 +5,7 @@ import server/db { Tx }
 import server/http
 import server/row
 import server/verbs { Verbs }
-import ./access { Login, Scaler }
+import ./access { Login, Scaler, Turn }
 import ./conversion { CubicMetres, Ratio }
 import ./groups { Group }
 import ./loads { Load, TruckKg }
@@ -41,8 +41,18 @@ claim every small: Measured, large: Measured, net_kg: TruckKg, fallback: Ratio {
   }
 }
 
+// Finds a load whose sample may be measured or waived, if it is one.
+pub fn find_measurable(edit tx: Tx, turn: Turn, id: Int) -> Load {
+  load = loads.find_changeable(edit tx, turn, id)
+  if load.in_yard {
+    fail error.conflict("That load hasn't been weighed out.", code: "in_yard")
+  }
+
+  load
+}
+
 pub fn check_volume(edit tx: Tx, load: Load, m3: Measured, is_confirmed: Bool) {
-  net_kg = load.net_kg else panic("a selected load has been weighed")
+  net_kg = load.net_kg else panic("a sample that isn't void or in the yard has a tare")
   group = row.required(tx.find<Group>(access.groups(), load.group_id))
   match judge(m3, net_kg, group.fallback_m3_per_tonne) {
     :impossible =>
@@ -63,7 +73,7 @@ fn measure_load(scaler: Scaler, edit tx: Tx, id: Int, measurement: Measurement) 
   if measurement.confirm and not scaler.is_manager { fail error.forbidden() }
 
   turn = access.take_turn(edit tx, scaler.id)
-  load = loads.find_changeable(edit tx, turn, id)
+  load = find_measurable(edit tx, turn, id)
   if load.sample != :awaiting {
     fail error.conflict("That load isn't waiting to be measured.", code: "not_awaiting")
   }

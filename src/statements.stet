@@ -77,7 +77,7 @@ fn finalize(manager: Manager, edit tx: Tx, id: Int) -> Created<PayRun> {
 
   unfinished = tx.one<Int>("""
     select id from {turn.loads()}
-    where season_id = {id} and voided_at is null and (sample is null or sample = 'awaiting')
+    where season_id = {id} and voided_at is null and (tare_kg is null or sample = 'awaiting')
     order by id limit 1
     """)
   if unfinished is some(load_id) {

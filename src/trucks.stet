@@ -1,0 +1,59 @@
+// Weighing a load in two steps: its truck comes in full, and leaves empty.
+import error
+import json { Json }
+import server/db { Tx }
+import server/http
+import server/row
+import server/verbs { Verbs }
+import ./access { Login, Operator, Turn }
+import ./label { UniqueLabel }
+import ./loads { Load, Sample, TruckKg }
+
+pub fn add_routes(edit router: http.Router<Login>) {
+  router.change("POST /loads/:id/weigh-in", weigh_in)
+}
+
+data Arrival is Json { gross_kg: TruckKg, truck: UniqueLabel }
+
+// As in loads.weigh_load, the selection doesn't exist until it's saved with the gross weight.
+fn weigh_in(operator: Operator, edit tx: Tx, id: Int, arrival: Arrival) -> Load {
+  // What's saved is the result of this request's only draw, at the odds of the load's own group.
+  claim loads.draw.calls.size <= 1
+  claim before save_gross(load: weighed, sample: saved) {
+    any loads.find_odds(_, group_id) returned one_in {
+      group_id == weighed.group_id and loads.draw(one_in) returned saved
+    }
+  }
+
+  // The caller is shown the load as it was saved, and never a draw that wasn't.
+  claim if succeeds { last save_gross returned saved and saved == result }
+
+  turn = access.take_turn(edit tx, operator.caller.id)
+  load = loads.find_unweighed(edit tx, turn, id)
+  other = tx.one<Int>("""
+    select id from {turn.loads()}
+    where in_yard and hauler_id = {load.hauler_id} and lower(truck) = lower({arrival.truck})
+    """)
+  if other is some(load_id) {
+    fail error.conflict("That truck is in the yard with load {load_id}.", code: "truck_in_yard")
+  }
+
+  sample = loads.draw(loads.find_odds(edit tx, load.group_id))
+  save_gross(edit tx, turn, operator, load, arrival, sample)
+}
+
+fn save_gross(
+  edit tx: Tx,
+  turn: Turn,
+  operator: Operator,
+  load: Load,
+  arrival: Arrival,
+  sample: Sample,
+) -> Load {
+  row.required(tx.execute_one<Load>("""
+    update {turn.loads()}
+    set weighed_in_at = now(), weighed_in_by = {operator.caller.id.account}, in_yard = true,
+      truck = {arrival.truck}, gross_kg = {arrival.gross_kg}, sample = {sample}
+    where id = {load.id} returning *
+    """))
+}

@@ -1,0 +1,124 @@
+import keys
+import tasks
+import server/scenarios { Reply }
+import ./helpers {
+  Yard, add_person, admin, open_yard, open_year, refusal, remeasure_as, test_keys, why, with_server,
+}
+
+with scenarios
+with Keys, keys.KeyChecks = test_keys()
+
+// Whether a load has none of these fields.
+fn lacks(load: Reply, fields: [Str]) -> Bool {
+  expect load.status() == 200
+  not fields.any(field => load.body.contains("\"{field}\":"))
+}
+
+fn ids(list: Reply) -> List<Int> {
+  List.filled_by(list.int_at("items.size"), i => list.int_at("items.{i}.id"))
+}
+
+test "weighing in draws the selection, and leaves the load in the yard" {
+  with_server(() => {
+    yard = open_year().winter
+    recorded = yard.record("T-1", yard.ann)
+    id = recorded.int_at("id")
+    expect recorded.json_at("in_yard") == "false"
+
+    shown = yard.weigh_in(id)
+    expect shown.text_at("sample") == "awaiting" and shown.json_at("in_yard") == "true"
+    expect shown.int_at("gross_kg") == 58_000 and shown.text_at("truck") == "K7"
+    expect shown.int_at("weighed_in_by") == yard.operator.id and shown.contains("weighed_in_at")
+    expect lacks(shown, ["net_kg", "period", "tare_kg", "weighed_at", "weighed_by"])
+
+    weighed = yard.deliver("T-2", yard.ann, 40_000)
+    expect lacks(admin().get("/loads/{weighed}"), ["truck", "weighed_in_at"])
+    expect refusal(yard.weigh_in(weighed)) == "409 already_weighed"
+    for viewer in [yard.scaler.client, yard.ann.client] {
+      expect ids(viewer.get("/loads?in_yard=true")) == [id]
+      expect ids(viewer.get("/loads?in_yard=false")) == [weighed]
+      expect ids(viewer.get("/loads?truck=k7")) == [id]
+      expect ids(viewer.get("/loads?truck=K8")).is_empty()
+    }
+  })
+}
+
+test "a weigh-in has the limits of any weighing" {
+  with_server(() => {
+    yard = open_year().winter
+    id = yard.record("T-1", yard.ann).int_at("id")
+    for gross_kg in [-1, 0, 500_001] {
+      expect yard.weigh_in(id, gross_kg: gross_kg).status() == 400
+    }
+
+    for truck in ["", " K7", "K7\u{200b}", "K  7"] {
+      expect yard.weigh_in(id, truck).status() == 400
+    }
+
+    expect yard.weigh_in(99).status() == 404
+    expect admin().post("/loads/{id}/void", why).status() == 200
+    expect refusal(yard.weigh_in(id)) == "409 load_voided"
+    expect yard.finalize().status() == 201
+    expect refusal(yard.weigh_in(id)) == "409 season_final"
+  })
+}
+
+test "of weighings that come at once, a load takes one, and a truck brings one load" {
+  with_server(() => {
+    yard = open_year().winter
+    for n in 1..=4 { expect yard.record("T-{n}", yard.ann).int_at("id") == n }
+    one_load = tasks.map_index(3, n => {
+      if n == 0 { yard.weigh(1, 40_000).status() } else { yard.weigh_in(1, "L{n}").status() }
+    })
+
+    one_truck = tasks.map([2, 3, 4], id => yard.weigh_in(id).status())
+    expect one_load.sorted() == [200, 409, 409] and one_truck.sorted() == [200, 409, 409]
+  })
+}
+
+test "staff see the selection of a load in the yard, and its hauler doesn't" {
+  with_server(() => {
+    yard = open_year().winter
+    id = yard.arrive("T-1")
+    for staff in [yard.scaler.client, yard.operator.client, admin()] {
+      expect ids(staff.get("/loads?sample=awaiting")) == [id]
+      expect staff.get("/loads/{id}").text_at("sample") == "awaiting"
+    }
+
+    shown = yard.ann.client.get("/loads/{id}")
+    expect shown.int_at("gross_kg") == 58_000 and lacks(shown, ["sample"])
+    expect yard.ann.client.get("/loads").json_at("items.0") == shown.body
+    for sample in Sample.all {
+      expect ids(yard.ann.client.get("/loads?sample={sample.name}")).is_empty()
+    }
+  })
+}
+
+test "a load in the yard isn't measured or waived, whether or not it was selected" {
+  with_server(() => {
+    yard = open_year().winter
+    selected = yard.arrive("T-1")
+    expect admin().patch("/groups/{yard.spruce}", `{"sample_one_in":1000000}`).status() == 200
+    for id in [selected, yard.arrive("T-2", "K8")] {
+      expect refusal(yard.measure(id, 50)) == "409 in_yard"
+      expect refusal(remeasure_as(admin(), id, 50)) == "409 in_yard"
+      expect refusal(admin().post("/loads/{id}/waive", why)) == "409 in_yard"
+    }
+  })
+}
+
+test "a load in the yard holds its terms and its season until a manager voids it" {
+  with_server(() => {
+    yard = open_yard()
+    id = yard.arrive("T-1")
+    (group, rate) = ("/groups/{yard.spruce}", `{"dollars_per_m3":25}`)
+    expect refusal(admin().patch(group, rate)) == "409 terms_fixed"
+    expect refusal(yard.finalize()) == "409 load_unfinished"
+    expect yard.operator.client.post("/loads/{id}/void", why).status() == 403
+
+    voided = admin().post("/loads/{id}/void", why)
+    expect voided.json_at("in_yard") == "false" and voided.int_at("gross_kg") == 58_000
+    expect admin().patch(group, rate).status() == 200
+    expect yard.finalize().int_at("statements.size") == 0
+  })
+}
