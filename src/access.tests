@@ -33,9 +33,11 @@ fn set_up_hauler(name: Str) -> Customer {
   _ = yard.measure(measured, 48)
   _ = admin().post("/loads/{measured}/remeasure", "\{\"m3\":48,\"reason\":\"{name} asked\"}")
   _ = admin().post("/loads/{yard.deliver("{name}-2", hauler, 30_000)}/waive", why)
+  in_two_steps = yard.arrive("{name}-3", "{name}'s truck")
+  _ = yard.weigh_out(in_two_steps, 18_000)
+  _ = yard.measure(in_two_steps, 48)
   _ = yard.run_pay()
   _ = yard.withdraw(yard.spruce, 1000)
-  _ = yard.arrive("{name}-3", "{name}'s truck")
   for path in ["/loads", "/statements"] {
     _ = hauler.client.get("{path}?after={hauler.client.get("{path}?limit=1").text_at("next")}")
   }
@@ -58,7 +60,7 @@ fn set_up_hauler(name: Str) -> Customer {
       (
         operator.client,
         "POST PATCH DELETE /* except /piles /withdrawals /loads /loads/:id/weight /loads/:id/void"
-          + " /loads/:id/weigh-in",
+          + " /loads/:id/weigh-in /loads/:id/weigh-out",
       ),
       (scaler.client, "POST PATCH DELETE /* except /loads/:id/measurement"),
       (operator.client, "/statements/*"),
@@ -93,6 +95,16 @@ test "staff can't do one another's jobs" {
     expect yard.operator.client.post("/loads/{id}/weight", weight).status() == 200
     for other in [yard.operator.client, yard.scaler.client] {
       expect other.post("/loads/{id}/waive", why).status() == 403
+    }
+
+    next = yard.record("T-2", yard.ann).int_at("id")
+    for (path, body) in [
+      ("/loads/{next}/weigh-in", `{"gross_kg":58000,"truck":"K7"}`),
+      ("/loads/{next}/weigh-out", `{"tare_kg":18000}`),
+    ] {
+      expect yard.scaler.client.post(path, body).status() == 403
+      expect yard.ann.client.post(path, body).status() == 403
+      expect yard.operator.client.post(path, body).status() == 200
     }
   })
 }
@@ -160,6 +172,7 @@ test "until a load is weighed, only a manager can tell that its odds have change
       _ = yard.deliver("T-2", yard.ann, 40_000)
       expect yard.run_pay().status() == 201 and yard.withdraw(pine, 1000).status() == 201
       expect yard.record("T-3", yard.ann).status() == 201
+      in_yard = yard.arrive("T-5")
       outsiders = [yard.ann.client, yard.operator.client, yard.scaler.client]
       _ = worlds.secretly(
         owner: admin(),
@@ -169,11 +182,14 @@ test "until a load is weighed, only a manager can tell that its odds have change
 
       expect yard.record("T-4", yard.ann).status() == 201
 
-      // two_worlds can't make up this request by itself.
+      // two_worlds can't make up these requests by itself.
       for outsider in outsiders {
         expect outsider.post("/seasons/{yard.season}/finalize", "").status() == 403
       }
 
+      tare = `{"tare_kg":18000}`
+      expect outsiders.map(outsider => outsider.post("/loads/{in_yard}/weigh-out", tare).status())
+        == [403, 200, 403]
       worlds.also_get(["/seasons/{yard.season}/earnings/{yard.ann.id}", "/loads?sample=awaiting"])
     },
     except: ["POST /loads/:id/weight", "POST /loads/:id/weigh-in"],

@@ -539,5 +539,28 @@ pub Migrations is db.Schema {
           or not exists (select 1 from load where load.season_id = new.id and load.in_yard)
         """,
     ),
+
+    // `weigh_out_number` gives the order of weighing out. `weighed_at` can't, since it's when the
+    // transaction began, by a clock that may be set back.
+    db.step(
+      "weigh_trucks_out",
+      """
+        create sequence weigh_out_numbers;
+        alter table load
+          add tare_source text check (tare_source in ('scale', 'usual')),
+          add weigh_out_number bigint,
+          add constraint weighed_out_with_a_source check (
+            num_nulls(tare_source, weigh_out_number)
+              = case when truck is not null and tare_kg is not null then 0 else 2 end)
+        """,
+    ),
+    db_rules.on_update(
+      "weigh_out_is_final",
+      "load",
+      """
+        old.tare_source is null
+          or (new.tare_source, new.weigh_out_number) = (old.tare_source, old.weigh_out_number)
+        """,
+    ),
   ]
 }

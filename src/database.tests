@@ -491,3 +491,23 @@ test "no write changes the terms of a load in the yard, or makes its season fina
     expect is_refused("final_season_has_empty_yard", "update season set status = 'final'")
   })
 }
+
+test "a weigh-out is saved whole, in the period that's under way, and stays as it is" {
+  with_server(() => {
+    yard = yard_with_trucks()
+    expect refuses_change(
+      "weighed_out_with_a_source",
+      1,
+      "weighed_at = now(), weighed_by = 1, tare_kg = 18000, period = 1, in_yard = false",
+    )
+    expect refuses_change("weighed_in_current_period", 1, """
+      weighed_at = now(), weighed_by = 1, tare_kg = 18000, period = 2, in_yard = false,
+      tare_source = 'scale', weigh_out_number = 1
+      """)
+
+    expect yard.weigh_out(1, 18_000).status() == 200 and yard.weigh(3, 40_000).status() == 200
+    expect refuses_change("weighing_is_final", 1, "tare_kg = 18001")
+    expect refuses_change("weigh_out_is_final", 1, "weigh_out_number = 99")
+    expect refuses_change("weighed_out_with_a_source", 3, "tare_source = 'scale'")
+  })
+}

@@ -151,6 +151,10 @@ pub fn Yard.arrive(self, ticket: Str, truck: Str = "K7") -> Int {
   id
 }
 
+pub fn Yard.weigh_out(self, load: Int, tare_kg: Int) -> Reply {
+  @operator.client.post("/loads/{load}/weigh-out", json.object().put("tare_kg", tare_kg).finish())
+}
+
 pub fn Yard.measure(self, load: Int, m3: CubicMetres) -> Reply {
   measure_as(@scaler.client, load, m3)
 }

@@ -26,6 +26,10 @@ pub type Sample = not_selected | awaiting | measured | waived
 pub Sample is Json
 pub Sample is Row
 
+pub type TareSource = scale | usual
+pub TareSource is Json
+pub TareSource is Row
+
 pub data Load {
   id: Id<Loads>,
   ticket: Text,
@@ -40,6 +44,7 @@ pub data Load {
   truck: Text?,
   weighed_in_at: Moment?,
   weighed_in_by: Int?,
+  tare_source: TareSource?,
   in_yard: Bool,  // It has been weighed in, and not yet weighed out or voided.
 
   // These two are saved together.
@@ -201,6 +206,12 @@ pub type TruckKg = Int where 1 <= it <= 500_000
 
 data Weight is Json { gross_kg: TruckKg, tare_kg: TruckKg }
 
+pub fn check_net_weight(gross_kg: Int, tare_kg: Int) {
+  if tare_kg >= gross_kg {
+    fail error.bad_request("The tare has to be less than the gross weight.", code: "no_net_weight")
+  }
+}
+
 // Each draw is independent: with a fixed interval or a quota for each block of loads, a driver who
 // counted trucks could tell that theirs was next.
 pub fn draw(one_in: OneIn) -> Sample {
@@ -227,10 +238,7 @@ fn weigh_load(operator: Operator, edit tx: Tx, id: Int, weight: Weight) -> Load 
   // The caller is shown the load as it was saved, and never a draw that wasn't.
   claim if succeeds { last save_weight returned saved and saved == result }
 
-  if weight.tare_kg >= weight.gross_kg {
-    fail error.bad_request("The tare has to be less than the gross weight.", code: "no_net_weight")
-  }
-
+  check_net_weight(weight.gross_kg, weight.tare_kg)
   turn = access.take_turn(edit tx, operator.caller.id)
   load = find_unweighed(edit tx, turn, id)
   sample = draw(find_odds(edit tx, load.group_id))

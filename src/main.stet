@@ -42,6 +42,7 @@ claim before access.take_turn(_, _) inside db.change {
 claim never uses loads.draw except [loads.weigh_load, trucks.weigh_in]
 claim never uses loads.save_weight except [loads.weigh_load]
 claim never uses trucks.save_gross except [trucks.weigh_in]
+claim never uses trucks.save_tare except [trucks.weigh_out]
 
 fn add_routes(edit router: http.Router<Login>) {
   accounts.add_routes(edit router)

@@ -7,10 +7,11 @@ import server/row
 import server/verbs { Verbs }
 import ./access { Login, Operator, Turn }
 import ./label { UniqueLabel }
-import ./loads { Load, Sample, TruckKg }
+import ./loads { Load, Sample, TareSource, TruckKg }
 
 pub fn add_routes(edit router: http.Router<Login>) {
   router.change("POST /loads/:id/weigh-in", weigh_in)
+  router.change("POST /loads/:id/weigh-out", weigh_out)
 }
 
 data Arrival is Json { gross_kg: TruckKg, truck: UniqueLabel }
@@ -54,6 +55,39 @@ fn save_gross(
     update {turn.loads()}
     set weighed_in_at = now(), weighed_in_by = {operator.caller.id.account}, in_yard = true,
       truck = {arrival.truck}, gross_kg = {arrival.gross_kg}, sample = {sample}
+    where id = {load.id} returning *
+    """))
+}
+
+data Departure is Json { tare_kg: TruckKg }
+
+fn weigh_out(operator: Operator, edit tx: Tx, id: Int, departure: Departure) -> Load {
+  turn = access.take_turn(edit tx, operator.caller.id)
+  load = loads.find_changeable(edit tx, turn, id)
+  gross_kg = load.gross_kg
+    else fail error.conflict("That load hasn't been weighed in.", code: "not_weighed_in")
+
+  if load.tare_kg is not none {
+    fail error.conflict("That load has been weighed.", code: "already_weighed")
+  }
+
+  loads.check_net_weight(gross_kg, departure.tare_kg)
+  save_tare(edit tx, turn, operator, load, departure.tare_kg, :scale)
+}
+
+fn save_tare(
+  edit tx: Tx,
+  turn: Turn,
+  operator: Operator,
+  load: Load,
+  tare_kg: TruckKg,
+  source: TareSource,
+) -> Load {
+  row.required(tx.execute_one<Load>("""
+    update {turn.loads()}
+    set weighed_at = now(), weighed_by = {operator.caller.id.account}, in_yard = false,
+      tare_kg = {tare_kg}, tare_source = {source}, weigh_out_number = nextval('weigh_out_numbers'),
+      period = (select s.period from {access.seasons()} s where s.id = {load.season_id})
     where id = {load.id} returning *
     """))
 }

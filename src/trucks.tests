@@ -32,7 +32,7 @@ test "weighing in draws the selection, and leaves the load in the yard" {
     expect lacks(shown, ["net_kg", "period", "tare_kg", "weighed_at", "weighed_by"])
 
     weighed = yard.deliver("T-2", yard.ann, 40_000)
-    expect lacks(admin().get("/loads/{weighed}"), ["truck", "weighed_in_at"])
+    expect lacks(admin().get("/loads/{weighed}"), ["truck", "weighed_in_at", "tare_source"])
     expect refusal(yard.weigh_in(weighed)) == "409 already_weighed"
     for viewer in [yard.scaler.client, yard.ann.client] {
       expect ids(viewer.get("/loads?in_yard=true")) == [id]
@@ -43,23 +43,26 @@ test "weighing in draws the selection, and leaves the load in the yard" {
   })
 }
 
-test "a weigh-in has the limits of any weighing" {
+test "weighing in or out has the limits of any weighing" {
   with_server(() => {
     yard = open_year().winter
     id = yard.record("T-1", yard.ann).int_at("id")
-    for gross_kg in [-1, 0, 500_001] {
-      expect yard.weigh_in(id, gross_kg: gross_kg).status() == 400
+    for kg in [-1, 0, 500_001] {
+      expect yard.weigh_in(id, gross_kg: kg).status() == 400
+      expect yard.weigh_out(id, kg).status() == 400
     }
 
     for truck in ["", " K7", "K7\u{200b}", "K  7"] {
       expect yard.weigh_in(id, truck).status() == 400
     }
 
-    expect yard.weigh_in(99).status() == 404
+    expect yard.weigh_in(99).status() == 404 and yard.weigh_out(99, 18_000).status() == 404
     expect admin().post("/loads/{id}/void", why).status() == 200
     expect refusal(yard.weigh_in(id)) == "409 load_voided"
+    expect refusal(yard.weigh_out(id, 18_000)) == "409 load_voided"
     expect yard.finalize().status() == 201
     expect refusal(yard.weigh_in(id)) == "409 season_final"
+    expect refusal(yard.weigh_out(id, 18_000)) == "409 season_final"
   })
 }
 
@@ -91,6 +94,15 @@ test "staff see the selection of a load in the yard, and its hauler doesn't" {
     for sample in Sample.all {
       expect ids(yard.ann.client.get("/loads?sample={sample.name}")).is_empty()
     }
+
+    expect yard.weigh_out(id, 18_000).status() == 200
+    expect yard.ann.client.get("/loads/{id}").text_at("sample") == "awaiting"
+    expect ids(yard.ann.client.get("/loads?sample=awaiting")) == [id]
+
+    voided = yard.arrive("T-2")
+    expect admin().post("/loads/{voided}/void", why).status() == 200
+    expect lacks(yard.ann.client.get("/loads/{voided}"), ["sample"])
+    expect ids(yard.ann.client.get("/loads?sample=waived")).is_empty()
   })
 }
 
@@ -120,5 +132,58 @@ test "a load in the yard holds its terms and its season until a manager voids it
     expect voided.json_at("in_yard") == "false" and voided.int_at("gross_kg") == 58_000
     expect admin().patch(group, rate).status() == 200
     expect yard.finalize().int_at("statements.size") == 0
+  })
+}
+
+test "a load counts for stock and pay once it's weighed out" {
+  with_server(() => {
+    yard = open_year().winter
+    id = yard.arrive("T-1")
+    expect admin().get("/stock").int_at("piles.size") == 0
+    expect yard.run_pay().int_at("statements.size") == 0
+
+    shown = yard.weigh_out(id, 18_000)
+    expect shown.int_at("net_kg") == 40_000 and shown.int_at("period") == 2
+    expect shown.text_at("tare_source") == "scale" and shown.json_at("in_yard") == "false"
+    expect shown.int_at("weighed_by") == yard.operator.id and shown.contains("weighed_at")
+    expect admin().get("/stock").json_at("m3") == "48.000"
+    expect yard.run_pay().json_at("statements.0.total") == "960.00"
+    expect yard.measure(id, 50).status() == 200
+    expect yard.run_pay().json_at("statements.0.amounts.sample_adjustment") == "40.00"
+  })
+}
+
+test "a load is weighed in once and then out once, on a truck that's free" {
+  with_server(() => {
+    yard = open_year().winter
+    first = yard.record("T-1", yard.ann).int_at("id")
+    expect refusal(yard.weigh_out(first, 18_000)) == "409 not_weighed_in"
+    expect yard.weigh_in(first).status() == 200
+    expect refusal(yard.weigh_in(first)) == "409 already_weighed"
+    expect refusal(yard.weigh(first, 40_000)) == "409 already_weighed"
+
+    second = yard.record("T-2", yard.ann).int_at("id")
+    expect refusal(yard.weigh_in(second, "k7")) == "409 truck_in_yard"
+    expect lacks(admin().get("/loads/{second}"), ["sample"])
+    expect yard.weigh_in(yard.record("T-3", add_person("bo", "hauler")).int_at("id")).status()
+      == 200
+
+    expect admin().post("/loads/{first}/void", why).status() == 200
+    expect yard.weigh_in(second, "k7").status() == 200
+    expect refusal(yard.weigh_out(second, 58_000)) == "400 no_net_weight"
+    expect yard.weigh_out(second, 18_000).status() == 200
+    expect refusal(yard.weigh_out(second, 18_000)) == "409 already_weighed"
+  })
+}
+
+test "weigh-outs that race a pay run save one tare, which is paid once" {
+  with_server(() => {
+    yard = open_yard()
+    id = yard.arrive("T-1")
+    replies =
+      tasks.map_index(3, n => if n == 1 { yard.run_pay() } else { yard.weigh_out(id, 18_000) })
+    expect replies.map(reply => reply.status()).sorted() == [200, 201, 409]
+    expect yard.finalize().status() == 201
+    expect yard.sum_of("amounts.payment", yard.ann) == 960 and yard.sum_of("total", yard.ann) == 960
   })
 }

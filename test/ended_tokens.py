@@ -37,6 +37,10 @@ WRITES = [
     ("POST", "/withdrawals/1/void", None),
     ("POST", "/seasons/1/pay-runs", None),
     ("POST", "/loads/1/void", {"reason": "a slip"}),
+    ("POST", "/loads", {"ticket": "T-2", **WOOD, "hauler_id": 2, "pile_id": 1}),
+    ("POST", "/loads/2/weigh-in", {"gross_kg": 58_000, "truck": "K7"}),
+    ("POST", "/loads/2/weigh-out", {"tare_kg": 18_000}),
+    ("POST", "/loads/2/measurement", {"m3": 50}),
     ("POST", "/seasons/1/close", None),
     ("POST", "/seasons/1/finalize", None),
 ]
