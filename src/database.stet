@@ -562,5 +562,20 @@ pub Migrations is db.Schema {
           or (new.tare_source, new.weigh_out_number) = (old.tare_source, old.weigh_out_number)
         """,
     ),
+    db.step(
+      "fix_usual_tares",
+      """
+        alter table load
+          add usual_tare_kg bigint check (usual_tare_kg > 0),
+          add constraint usual_tare_is_a_trucks check (usual_tare_kg is null or truck is not null);
+        create index scale_tares on load (hauler_id, lower(truck), weigh_out_number)
+          where tare_source = 'scale' and voided_at is null
+        """,
+    ),
+    db_rules.on_update(
+      "usual_tare_is_final",
+      "load",
+      "old.gross_kg is null or new.usual_tare_kg is not distinct from old.usual_tare_kg",
+    ),
   ]
 }

@@ -511,3 +511,14 @@ test "a weigh-out is saved whole, in the period that's under way, and stays as i
     expect refuses_change("weighed_out_with_a_source", 3, "tare_source = 'scale'")
   })
 }
+
+test "a usual tare is only fixed at a weigh-in" {
+  with_server(() => {
+    yard = yard_with_trucks()
+    expect refuses_change("usual_tare_is_a_trucks", 3, "usual_tare_kg = 18000")
+    expect refuses_change("usual_tare_is_final", 1, "usual_tare_kg = 18000")
+    expect yard.weigh_out(1, 18_000).status() == 200 and yard.weigh_in(3).status() == 200
+    expect refuses_change("usual_tare_is_final", 3, "usual_tare_kg = 19000")
+    expect refuses_change("usual_tare_is_final", 3, "usual_tare_kg = null")
+  })
+}

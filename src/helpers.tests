@@ -192,6 +192,12 @@ pub fn refusal(reply: Reply) -> Text {
   "{reply.status()} {reply.text_at("code")}"
 }
 
+// Whether a load has none of these fields.
+pub fn lacks(load: Reply, fields: [Str]) -> Bool {
+  expect load.status() == 200
+  not fields.any(field => load.body.contains("\"{field}\":"))
+}
+
 pub fn dollars_at(reply: Reply, path: Str) -> Dollars {
   Dollars.read(reply.json_at(path)) else panic("that isn't an amount")
 }

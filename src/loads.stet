@@ -44,6 +44,7 @@ pub data Load {
   truck: Text?,
   weighed_in_at: Moment?,
   weighed_in_by: Int?,
+  usual_tare_kg: TruckKg?,  // As it stood at the weigh-in.
   tare_source: TareSource?,
   in_yard: Bool,  // It has been weighed in, and not yet weighed out or voided.
 

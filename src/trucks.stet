@@ -8,6 +8,7 @@ import server/verbs { Verbs }
 import ./access { Login, Operator, Turn }
 import ./label { UniqueLabel }
 import ./loads { Load, Sample, TareSource, TruckKg }
+import ./tares
 
 pub fn add_routes(edit router: http.Router<Login>) {
   router.change("POST /loads/:id/weigh-in", weigh_in)
@@ -39,8 +40,9 @@ fn weigh_in(operator: Operator, edit tx: Tx, id: Int, arrival: Arrival) -> Load 
     fail error.conflict("That truck is in the yard with load {load_id}.", code: "truck_in_yard")
   }
 
+  usual_tare_kg = tares.find_usual(edit tx, turn, load.hauler_id, arrival.truck)
   sample = loads.draw(loads.find_odds(edit tx, load.group_id))
-  save_gross(edit tx, turn, operator, load, arrival, sample)
+  save_gross(edit tx, turn, operator, load, arrival, usual_tare_kg, sample)
 }
 
 fn save_gross(
@@ -49,12 +51,14 @@ fn save_gross(
   operator: Operator,
   load: Load,
   arrival: Arrival,
+  usual_tare_kg: TruckKg?,
   sample: Sample,
 ) -> Load {
   row.required(tx.execute_one<Load>("""
     update {turn.loads()}
     set weighed_in_at = now(), weighed_in_by = {operator.caller.id.account}, in_yard = true,
-      truck = {arrival.truck}, gross_kg = {arrival.gross_kg}, sample = {sample}
+      truck = {arrival.truck}, gross_kg = {arrival.gross_kg}, usual_tare_kg = {usual_tare_kg},
+      sample = {sample}
     where id = {load.id} returning *
     """))
 }

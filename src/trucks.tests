@@ -2,17 +2,12 @@ import keys
 import tasks
 import server/scenarios { Reply }
 import ./helpers {
-  Yard, add_person, admin, open_yard, open_year, refusal, remeasure_as, test_keys, why, with_server,
+  Yard, add_person, admin, lacks, open_yard, open_year, refusal, remeasure_as, test_keys, why,
+  with_server,
 }
 
 with scenarios
 with Keys, keys.KeyChecks = test_keys()
-
-// Whether a load has none of these fields.
-fn lacks(load: Reply, fields: [Str]) -> Bool {
-  expect load.status() == 200
-  not fields.any(field => load.body.contains("\"{field}\":"))
-}
 
 fn ids(list: Reply) -> List<Int> {
   List.filled_by(list.int_at("items.size"), i => list.int_at("items.{i}.id"))
@@ -29,7 +24,9 @@ test "weighing in draws the selection, and leaves the load in the yard" {
     expect shown.text_at("sample") == "awaiting" and shown.json_at("in_yard") == "true"
     expect shown.int_at("gross_kg") == 58_000 and shown.text_at("truck") == "K7"
     expect shown.int_at("weighed_in_by") == yard.operator.id and shown.contains("weighed_in_at")
-    expect lacks(shown, ["net_kg", "period", "tare_kg", "weighed_at", "weighed_by"])
+    expect lacks(shown, [
+      "net_kg", "period", "tare_kg", "weighed_at", "weighed_by", "usual_tare_kg",
+    ])
 
     weighed = yard.deliver("T-2", yard.ann, 40_000)
     expect lacks(admin().get("/loads/{weighed}"), ["truck", "weighed_in_at", "tare_source"])

@@ -1,0 +1,33 @@
+// What a truck usually weighs empty. A driver who spots a sample could leave heavy, which would
+// raise the whole group's ratio.
+import server/db { Tx }
+import ./access { Turn }
+import ./loads { TruckKg }
+
+// Returns none for a truck that has no scale tare yet.
+pub fn find_usual(edit tx: Tx, turn: Turn, hauler_id: Int, truck: Str) -> TruckKg? {
+  median(tx.all<TruckKg>("""
+    select tare_kg from {turn.loads()}
+    where hauler_id = {hauler_id} and lower(truck) = lower({truck})
+      and tare_source = 'scale' and voided_at is null
+    order by weigh_out_number desc limit 5
+    """))
+}
+
+// Of an even count, it's the lower middle one.
+fn median(tares: [TruckKg]) -> TruckKg? {
+  claim (result is none) == tares.is_empty()
+
+  // It's one of the tares, with under half of them below it, and at most half above.
+  claim if result is some(middle) {
+    tares.has(middle)
+      and 2 * tares.count(tare => tare < middle) < tares.size
+      and 2 * tares.count(tare => tare > middle) <= tares.size
+  }
+
+  if tares.is_empty() { return none }
+  tares.sorted()[(tares.size - 1) / 2]
+}
+
+expect median([18_400, 18_000]) == 18_000 and median([9, 1, 9, 1, 5]) == 5
+expect median([7, 7, 1, 7]) == 7 and median([]) is none
