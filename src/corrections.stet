@@ -20,11 +20,11 @@ pub fn add_routes(edit router: http.Router<Login>) {
   router.change("POST /loads/:id/remeasure", remeasure)
 }
 
-type Action = void | waive | remeasure
-Action is Json
-Action is Row
+pub type Action = void | waive | remeasure | confirm_tare
+pub Action is Json
+pub Action is Row
 
-type Reason = Text
+pub type Reason = Text
   where not it.is_blank() and it.char_count() <= 1000, "must be 1 to 1000 characters"
 
 data Correction is Json, Row {
@@ -46,6 +46,13 @@ fn list_corrections(
   tx.page<Correction>(access.corrections().where("load_id = {id}"), "id", paging.page())
 }
 
+pub fn log(edit tx: Tx, turn: Turn, by: SignedIn<Login>, load: Load, action: Action, reason: Str) {
+  tx.execute("""
+    insert into {turn.corrections()} (load_id, action, reason, m3_before, made_by)
+    values ({load.id}, {action}, {reason}, {load.measured_m3}, {by.id.account})
+    """)
+}
+
 type Changes = sql.Assign<access.Loads, sql.Everyone>
 
 // Logs a correction and makes it.
@@ -58,10 +65,7 @@ fn correct(
   reason: Str,
   changes: Changes,
 ) -> Load {
-  tx.execute("""
-    insert into {turn.corrections()} (load_id, action, reason, m3_before, made_by)
-    values ({load.id}, {action}, {reason}, {load.measured_m3}, {by.id.account})
-    """)
+  log(edit tx, turn, by, load, action, reason)
   row.required(
     tx.execute_one<Load>("update {turn.loads()} set {changes} where id = {load.id} returning *")
   )

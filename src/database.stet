@@ -5,6 +5,15 @@ import server/idempotency_sql
 
 pub type Migrations {}
 
+// Two steps have this condition, so it can't be edited either.
+const tare_is_accounted_for: Literal = """
+  new.tare_kg is null or new.usual_tare_kg is null or abs(new.tare_kg - new.usual_tare_kg) <= 500
+    or exists (
+      select 1 from correction join account on account.id = correction.made_by
+      where correction.load_id = new.id and correction.action = 'confirm_tare'
+        and account.role = 'manager' and btrim(correction.reason) <> '')
+  """
+
 // At startup the server runs any of these that it hasn't run before. To change a table, add a step
 // at the end, and never edit one that has run.
 pub Migrations is db.Schema {
@@ -577,5 +586,9 @@ pub Migrations is db.Schema {
       "load",
       "old.gross_kg is null or new.usual_tare_kg is not distinct from old.usual_tare_kg",
     ),
+
+    // The log is only added to, so nothing but a write to the load can break this.
+    db_rules.on_update("odd_tare_is_confirmed", "load", tare_is_accounted_for),
+    db_rules.on_insert("new_odd_tare_is_confirmed", "load", tare_is_accounted_for),
   ]
 }

@@ -522,3 +522,50 @@ test "a usual tare is only fixed at a weigh-in" {
     expect refuses_change("usual_tare_is_final", 3, "usual_tare_kg = null")
   })
 }
+
+fn refuses_tare(id: Int, tare_kg: Int) -> Bool {
+  refuses_change("odd_tare_is_confirmed", id, """
+    weighed_at = now(), weighed_by = 1, tare_kg = {tare_kg}, period = 1, in_yard = false,
+    tare_source = 'scale', weigh_out_number = 99
+    """)
+}
+
+fn log_by_hand(load: Int, action: Str, reason: Str, by: Int) {
+  with db.Pool = db.new_pool(), db.Db = test_db.of_scene() {
+    _ = db.execute("""
+      insert into correction (load_id, action, reason, made_by)
+      values ({load}, {action}, {reason}, {by})
+      """)
+  }
+}
+
+test "no write saves an unlikely tare without a manager's reason in that load's log" {
+  with_server(() => {
+    yard = open_yard()
+    first = yard.arrive("T-1")
+    expect yard.weigh_out(first, 18_000).status() == 200
+    expect is_refused(
+      "new_odd_tare_is_confirmed",
+      """
+        insert into load (ticket, season_id, group_id, hauler_id, pile_id, recorded_by, weighed_at,
+          weighed_by, gross_kg, tare_kg, sample, period, truck, weighed_in_at, weighed_in_by,
+          tare_source, weigh_out_number, usual_tare_kg)
+        select 'copy', season_id, group_id, hauler_id, pile_id, recorded_by, weighed_at,
+          weighed_by, gross_kg, tare_kg, sample, period, truck, weighed_in_at, weighed_in_by,
+          tare_source, 99, 17499
+        from load
+        """,
+    )
+
+    id = yard.arrive("T-2")
+    log_by_hand(first, "confirm_tare", "ice", 1)
+    log_by_hand(id, "confirm_tare", "ice", yard.operator.id)
+    log_by_hand(id, "confirm_tare", " ", 1)
+    log_by_hand(id, "waive", "ice", 1)
+    expect refuses_tare(id, 18_501) and refuses_tare(id, 17_499)
+
+    log_by_hand(id, "confirm_tare", "ice", 1)
+    expect not refuses_tare(id, 18_501)
+    expect admin().get("/loads/{id}").int_at("tare_kg") == 18_501
+  })
+}

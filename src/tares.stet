@@ -31,3 +31,13 @@ fn median(tares: [TruckKg]) -> TruckKg? {
 
 expect median([18_400, 18_000]) == 18_000 and median([9, 1, 9, 1, 5]) == 5
 expect median([7, 7, 1, 7]) == 7 and median([]) is none
+
+const max_difference_kg = 500
+
+// A truck with no usual tare goes unchecked.
+pub fn is_likely(tare_kg: TruckKg, usual_kg: TruckKg?) -> Bool {
+  claim result == if usual_kg is some(kg) { kg - 500 <= tare_kg <= kg + 500 } else { true }
+
+  usual = usual_kg else return true
+  (tare_kg - usual).abs() <= max_difference_kg
+}

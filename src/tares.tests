@@ -31,6 +31,10 @@ test "the usual tare is the median of the last five that were weighed out" {
     expect yard.fix_usual(t7) == 18_400
     expect admin().post("/loads/{t6}/void", why).status() == 200
     expect admin().get("/loads/{t7}").int_at("usual_tare_kg") == 18_400
+    for tare_kg in [18_901, 17_899] {
+      expect refusal(yard.weigh_out(t7, tare_kg)) == "422 unlikely_tare"
+    }
+
     expect yard.weigh_out(t7, 18_900).status() == 200
     expect yard.fix_usual(t8) == 18_400
   })
@@ -56,5 +60,50 @@ test "a load is weighed out into its closed season, and its truck's tare carries
     expect winter.finalize().json_at("statements.0.total") == "960.00"
     expect summer.fix_usual(next, "k7") == 18_000
     expect summer.fix_usual(summer.record("T-3", summer.ann).int_at("id"), "K8") is none
+  })
+}
+
+test "only a manager can confirm an unlikely tare, and the hauler reads why" {
+  with_server(() => {
+    yard = open_year().winter
+    expect yard.weigh_out(yard.arrive("T-1"), 18_000).status() == 200
+    id = yard.arrive("T-2")
+    (path, operator) = ("/loads/{id}/weigh-out", yard.operator.client)
+    before = admin().get("/loads/{id}").body
+    for sender in [operator, admin()] {
+      expect refusal(sender.post(path, `{"tare_kg":19000}`)) == "422 unlikely_tare"
+      expect refusal(sender.post(path, `{"tare_kg":19000,"confirm":false}`)) == "422 unlikely_tare"
+      expect refusal(sender.post(path, `{"tare_kg":58000}`)) == "400 no_net_weight"
+      expect sender.post(path, `{"tare_kg":18000,"reason":"ice"}`).status() == 400
+      expect sender.post(path, `{"tare_kg":19000,"confirm":false,"reason":"ice"}`).status() == 400
+    }
+
+    confirmed = `{"tare_kg":19000,"confirm":true,"reason":"ice on the trailer"}`
+    expect operator.post(path, confirmed).status() == 403
+    expect operator.post(path, `{"tare_kg":18000,"confirm":true}`).status() == 403
+    expect admin().post(path, `{"tare_kg":19000,"confirm":true}`).status() == 400
+    expect admin().post(path, `{"tare_kg":19000,"confirm":true,"reason":" "}`).status() == 400
+    expect refusal(admin().post(path, confirmed.replace("19000", "58000"))) == "400 no_net_weight"
+    expect admin().get("/loads/{id}").body == before
+    expect admin().get("/loads/{id}/corrections").int_at("items.size") == 0
+
+    expect admin().post(path, confirmed).int_at("net_kg") == 39_000
+    log = yard.ann.client.get("/loads/{id}/corrections")
+    expect log.int_at("items.size") == 1 and log.text_at("items.0.action") == "confirm_tare"
+    expect log.text_at("items.0.reason") == "ice on the trailer"
+    expect yard.run_pay().json_at("statements.0.total") == "1896.00"
+  })
+}
+
+test "every confirmed tare is logged, and enters later medians" {
+  with_server(() => {
+    yard = open_year().winter
+    id = yard.arrive("T-1")
+    confirmed = `{"tare_kg":19000,"confirm":true,"reason":"a new trailer"}`
+    expect admin().post("/loads/{id}/weigh-out", confirmed).text_at("tare_source") == "scale"
+    expect admin().get("/loads/{id}/corrections").text_at("items.0.action") == "confirm_tare"
+
+    next = yard.record("T-2", yard.ann).int_at("id")
+    expect yard.fix_usual(next) == 19_000 and yard.weigh_out(next, 18_500).status() == 200
   })
 }

@@ -6,6 +6,7 @@ import server/http
 import server/row
 import server/verbs { Verbs }
 import ./access { Login, Operator, Turn }
+import ./corrections { Reason }
 import ./label { UniqueLabel }
 import ./loads { Load, Sample, TareSource, TruckKg }
 import ./tares
@@ -63,9 +64,22 @@ fn save_gross(
     """))
 }
 
-data Departure is Json { tare_kg: TruckKg }
+data Departure is Json { tare_kg: TruckKg, confirm: Bool = false, reason: Reason? = none }
 
 fn weigh_out(operator: Operator, edit tx: Tx, id: Int, departure: Departure) -> Load {
+  // A tare that's far from the usual one is only saved with a manager's reason in the load's log.
+  claim before save_tare(load: weighed, tare_kg: saved) {
+    if weighed.usual_tare_kg is some(usual) and not (usual - 500 <= saved <= usual + 500) {
+      access.has_role(operator.caller, :manager)
+        and corrections.log(load: weighed, action: :confirm_tare) returned _
+    }
+  }
+
+  if departure.confirm and not access.has_role(operator.caller, :manager) { fail error.forbidden() }
+  if departure.confirm != (departure.reason is not none) {
+    fail error.bad_request("Send `confirm` and `reason` together, or neither.")
+  }
+
   turn = access.take_turn(edit tx, operator.caller.id)
   load = loads.find_changeable(edit tx, turn, id)
   gross_kg = load.gross_kg
@@ -76,6 +90,16 @@ fn weigh_out(operator: Operator, edit tx: Tx, id: Int, departure: Departure) -> 
   }
 
   loads.check_net_weight(gross_kg, departure.tare_kg)
+  if departure.reason is some(reason) {
+    corrections.log(edit tx, turn, operator.caller, load, :confirm_tare, reason)
+  } else if not tares.is_likely(departure.tare_kg, load.usual_tare_kg) {
+    fail error.new(
+      422,
+      "That's over 500 kg from the truck's usual tare. A manager can confirm it, with a reason.",
+      code: "unlikely_tare",
+    )
+  }
+
   save_tare(edit tx, turn, operator, load, departure.tare_kg, :scale)
 }
 
