@@ -590,5 +590,12 @@ pub Migrations is db.Schema {
     // The log is only added to, so nothing but a write to the load can break this.
     db_rules.on_update("odd_tare_is_confirmed", "load", tare_is_accounted_for),
     db_rules.on_insert("new_odd_tare_is_confirmed", "load", tare_is_accounted_for),
+    db.step(
+      "use_usual_tares",
+      """
+        alter table load add constraint usual_source_has_usual_tare
+          check (tare_source <> 'usual' or tare_kg is not distinct from usual_tare_kg)
+        """,
+    ),
   ]
 }

@@ -508,6 +508,7 @@ test "a weigh-out is saved whole, in the period that's under way, and stays as i
     expect yard.weigh_out(1, 18_000).status() == 200 and yard.weigh(3, 40_000).status() == 200
     expect refuses_change("weighing_is_final", 1, "tare_kg = 18001")
     expect refuses_change("weigh_out_is_final", 1, "weigh_out_number = 99")
+    expect refuses_change("usual_source_has_usual_tare", 1, "tare_source = 'usual'")
     expect refuses_change("weighed_out_with_a_source", 3, "tare_source = 'scale'")
   })
 }
@@ -520,6 +521,8 @@ test "a usual tare is only fixed at a weigh-in" {
     expect yard.weigh_out(1, 18_000).status() == 200 and yard.weigh_in(3).status() == 200
     expect refuses_change("usual_tare_is_final", 3, "usual_tare_kg = 19000")
     expect refuses_change("usual_tare_is_final", 3, "usual_tare_kg = null")
+    expect yard.weigh_out(3, 18_000).status() == 200
+    expect refuses_change("weigh_out_is_final", 3, "tare_source = 'usual'")
   })
 }
 

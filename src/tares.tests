@@ -1,6 +1,8 @@
 import keys
 import server/scenarios
-import ./helpers { Yard, add_person, admin, lacks, open_year, refusal, test_keys, why, with_server }
+import ./helpers {
+  Yard, add_person, admin, lacks, open_yard, open_year, refusal, test_keys, why, with_server,
+}
 
 with scenarios
 with Keys, keys.KeyChecks = test_keys()
@@ -105,5 +107,47 @@ test "every confirmed tare is logged, and enters later medians" {
 
     next = yard.record("T-2", yard.ann).int_at("id")
     expect yard.fix_usual(next) == 19_000 and yard.weigh_out(next, 18_500).status() == 200
+  })
+}
+
+const use_usual: Str = `{"use_usual":true}`
+
+test "a truck that left unweighed gets its usual tare, which enters no later median" {
+  with_server(() => {
+    yard = open_year().winter
+    operator = yard.operator.client
+    first = yard.arrive("T-1")
+    expect refusal(operator.post("/loads/{first}/weigh-out", use_usual)) == "409 no_usual_tare"
+    expect yard.weigh_out(first, 18_000).status() == 200
+    expect yard.weigh_out(yard.arrive("T-2"), 18_400).status() == 200
+
+    path = "/loads/{yard.arrive("T-3")}/weigh-out"
+    for body in [`{}`, `{"use_usual":false}`, `{"use_usual":true,"tare_kg":18000}`] {
+      expect operator.post(path, body).status() == 400
+    }
+
+    shown = operator.post(path, use_usual)
+    expect shown.int_at("tare_kg") == 18_000 and shown.text_at("tare_source") == "usual"
+
+    scaled = `{"tare_kg":18400,"use_usual":false,"confirm":false}`
+    expect operator.post("/loads/{yard.arrive("T-4")}/weigh-out", scaled).status() == 200
+    expect yard.fix_usual(yard.record("T-5", yard.ann).int_at("id")) == 18_400
+    expect yard.fix_usual(yard.record("T-6", add_person("bo", "hauler")).int_at("id")) is none
+  })
+}
+
+test "a usual tare has to leave a net weight, and is logged if it's confirmed" {
+  with_server(() => {
+    yard = open_yard()
+    expect yard.weigh_out(yard.arrive("T-1"), 18_000).status() == 200
+    light = yard.record("T-2", yard.ann).int_at("id")
+    expect yard.weigh_in(light, gross_kg: 18_000).status() == 200
+    expect refusal(admin().post("/loads/{light}/weigh-out", use_usual)) == "400 no_net_weight"
+    expect yard.weigh_out(light, 17_999).int_at("net_kg") == 1
+
+    id = yard.arrive("T-3")
+    confirmed = `{"use_usual":true,"confirm":true,"reason":"the scale was down"}`
+    expect admin().post("/loads/{id}/weigh-out", confirmed).int_at("tare_kg") == 17_999
+    expect admin().get("/loads/{id}/corrections").text_at("items.0.action") == "confirm_tare"
   })
 }

@@ -64,7 +64,20 @@ fn save_gross(
     """))
 }
 
-data Departure is Json { tare_kg: TruckKg, confirm: Bool = false, reason: Reason? = none }
+data Departure is Json {
+  tare_kg: TruckKg? = none,
+  use_usual: Bool = false,  // For a truck that left without crossing the scale.
+  confirm: Bool = false,
+  reason: Reason? = none,
+}
+
+fn choose_tare(departure: Departure, load: Load) -> (TruckKg, TareSource) {
+  if departure.tare_kg is some(tare_kg) { return (tare_kg, :scale) }
+  usual_kg = load.usual_tare_kg
+    else fail error.conflict("That truck has no usual tare.", code: "no_usual_tare")
+
+  (usual_kg, :usual)
+}
 
 fn weigh_out(operator: Operator, edit tx: Tx, id: Int, departure: Departure) -> Load {
   // A tare that's far from the usual one is only saved with a manager's reason in the load's log.
@@ -80,6 +93,10 @@ fn weigh_out(operator: Operator, edit tx: Tx, id: Int, departure: Departure) -> 
     fail error.bad_request("Send `confirm` and `reason` together, or neither.")
   }
 
+  if departure.use_usual == (departure.tare_kg is not none) {
+    fail error.bad_request("Send either `tare_kg` or `use_usual`.")
+  }
+
   turn = access.take_turn(edit tx, operator.caller.id)
   load = loads.find_changeable(edit tx, turn, id)
   gross_kg = load.gross_kg
@@ -89,10 +106,11 @@ fn weigh_out(operator: Operator, edit tx: Tx, id: Int, departure: Departure) -> 
     fail error.conflict("That load has been weighed.", code: "already_weighed")
   }
 
-  loads.check_net_weight(gross_kg, departure.tare_kg)
+  (tare_kg, source) = choose_tare(departure, load)
+  loads.check_net_weight(gross_kg, tare_kg)
   if departure.reason is some(reason) {
     corrections.log(edit tx, turn, operator.caller, load, :confirm_tare, reason)
-  } else if not tares.is_likely(departure.tare_kg, load.usual_tare_kg) {
+  } else if not tares.is_likely(tare_kg, load.usual_tare_kg) {
     fail error.new(
       422,
       "That's over 500 kg from the truck's usual tare. A manager can confirm it, with a reason.",
@@ -100,7 +118,7 @@ fn weigh_out(operator: Operator, edit tx: Tx, id: Int, departure: Departure) -> 
     )
   }
 
-  save_tare(edit tx, turn, operator, load, departure.tare_kg, :scale)
+  save_tare(edit tx, turn, operator, load, tare_kg, source)
 }
 
 fn save_tare(
