@@ -2,12 +2,12 @@
 import keys
 import sql
 import server/db { Schema }
-import server/scenarios
+import server/scenarios { anonymous }
 import server/test_db
 import ./conversion { Millionths }
 import ./helpers {
-  Yard, Year, add_person, admin, is_refused, new_group, new_pile, open_yard, open_year, refusal,
-  test_keys, why, with_server,
+  Person, Yard, Year, add_person, admin, is_refused, lacks, new_group, new_pile, open_yard,
+  open_year, refusal, test_keys, why, with_server,
 }
 import ./main
 import ./pay { Amounts, Dollars }
@@ -570,5 +570,44 @@ test "no write saves an unlikely tare without a manager's reason in that load's 
     log_by_hand(id, "confirm_tare", "ice", 1)
     expect not refuses_tare(id, 18_501)
     expect admin().get("/loads/{id}").int_at("tare_kg") == 18_501
+  })
+}
+
+test "a database from before trucks were weighed in reads as it did, and goes on paying" {
+  old_rows: Sql = """
+    insert into account (name, role) values ('ann', 'hauler');
+    insert into pile (name) values ('North');
+    insert into season (name, status) values ('Winter', 'open');
+    insert into wood_group values (default, 1, 'spruce', 'CP-7', 1.2, 1, 20, 1);
+    insert into load (ticket, season_id, group_id, hauler_id, pile_id, recorded_at, recorded_by)
+    values ('T-1', 1, 1, 2, 1, '2027-01-04 08:00Z', 1), ('T-2', 1, 1, 2, 1, '2027-01-04 09:00Z', 1);
+    update load set weighed_at = '2027-01-04 08:05Z', weighed_by = 1, gross_kg = 58000,
+      tare_kg = 18000, sample = 'awaiting', period = 1
+    where id = 1;
+    do $$ begin
+      insert into statement (
+        season_id, hauler_id, period, payment, sample_adjustment, void_adjustment, owed)
+      values (1, 2, 1, 960, 0, 0, 960);
+      insert into statement_line
+      values (1, 1, 'spruce', 'CP-7', 40000, 40000, 1.2, true, 48, 20, 960, 960, 0, 0);
+      update season set period = 2;
+    end $$
+    """
+  test_db.run(main.main, Migrations.steps[..48], inserts: [old_rows], () => {
+    expect admin().get("/loads/1").body
+      == `{"id":1,"ticket":"T-1","season_id":1,"group_id":1,"hauler_id":2,"pile_id":1,`
+        + `"recorded_at":"2027-01-04T08:00:00.000Z","recorded_by":1,"in_yard":false,`
+        + `"gross_kg":58000,"sample":"awaiting","weighed_at":"2027-01-04T08:05:00.000Z",`
+        + `"weighed_by":1,"tare_kg":18000,"net_kg":40000,"period":1}`
+
+    (operator, scaler) = (add_person("olga", "operator"), add_person("sam", "scaler"))
+    ann = Person { id: 2, client: anonymous() }
+    yard = Yard { season: 1, spruce: 1, pile: 1, operator, scaler, ann }
+    expect refusal(yard.weigh_out(1, 18_000)) == "409 already_weighed"
+    expect lacks(yard.weigh_in(2), ["usual_tare_kg"]) and yard.weigh_out(2, 18_000).status() == 200
+    _ = yard.deliver("T-3", ann, 40_000)
+    run = yard.run_pay()
+    expect run.json_at("statements.0.total") == "1920.00"
+    expect run.json_at("statements.0.owed") == "2880.00"
   })
 }
