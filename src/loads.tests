@@ -138,6 +138,36 @@ test "a load is selected by a random number that's drawn as it's weighed" {
   })
 }
 
+test "a load that's weighed in two steps gets one draw, as it's weighed in" {
+  with_server(() => {
+    yard = open_yard()
+    _ = new_group(yard.season, "pine", one_in: 3)
+    for n in 0..20 {
+      id = yard.record("T-{n}", yard.ann, "pine").int_at("id")
+      shown = yard.weigh_in(id).text_at("sample")
+      expect shown == if draws()[n] == 0 { "awaiting" } else { "not_selected" }
+      expect yard.weigh_in(id).status() == 409 and yard.weigh(id, 40_000).status() == 409
+      expect yard.weigh_out(id, 18_000).text_at("sample") == shown and draws().size == n + 1
+    }
+
+    expect draws().has(0) and draws().any(number => number > 0)
+  })
+}
+
+test "a retried weigh-in gets the same selection, even if a reply is lost" {
+  with_server(() => {
+    yard = open_yard()
+    _ = new_group(yard.season, "pine", one_in: 2)
+    id = yard.record("T-1", yard.ann, "pine").int_at("id")
+    scale = yard.operator.client.with_header("idempotency-key", "k")
+    (path, body) = ("/loads/{id}/weigh-in", `{"gross_kg":58000,"truck":"K7"}`)
+    first = simulate(only: [:lost_reply], () => scale.post(path, body))
+    retry = scale.post(path, body)
+    expect retry.status() == 200 and retry.body == admin().get("/loads/{id}").body
+    if first.end is :status(200) { expect retry.body == first.body }
+  })
+}
+
 test "a ticket isn't paid again for an invisible difference" {
   with_server(() => {
     yard = open_yard()

@@ -7,10 +7,10 @@ import random
 import server/scenarios { Reply }
 import ./conversion { CubicMetres, Millionths }
 import ./helpers {
-  Person, Yard, add_person, admin, dollars_at, measure_as, new_pile, new_season, open_yard,
+  Person, Yard, add_person, admin, dollars_at, lacks, measure_as, new_pile, new_season, open_yard,
   remeasure_as, test_keys, why, with_server,
 }
-import ./model { Entry, Model, Stage, Taken, Truck, rounded, terms }
+import ./model { Entry, Model, ScaleTare, Stage, Taken, Truck, Visit, rounded, terms }
 import ./pay { Dollars }
 
 with scenarios
@@ -77,7 +77,7 @@ fn Game.can_change(self, truck: Truck, reply: Reply, refusals: [(Bool, Str)]) ->
 }
 
 // Some loads come with an earlier one's ticket, and for some a manager names the season. Most are
-// weighed at once, and the rest wait.
+// weighed at once, in one step or two, and the rest wait.
 fn Game.deliver(edit self) {
   (hauler, species, pile) = (@rng.below(2), @rng.below(2), @rng.below(2))
   ticket = if @rng.below(4) == 0 { @rng.below(@model.trucks.size + 1) } else { @model.trucks.size }
@@ -102,7 +102,19 @@ fn Game.deliver(edit self) {
   group = 2 * (season else panic("it was accepted")) + species
   kg = 20_000 + @rng.below(30_000)
   @model.trucks.push(Truck { id: reply.int_at("id"), ticket, hauler, group, pile, kg })
-  if @rng.below(4) > 0 { @weigh(@model.trucks.size - 1) }
+  at = @model.trucks.size - 1
+  match @rng.below(8) {
+    0..=1 => {}
+    2..=3 => @weigh(at)
+    else => {
+      @weigh_in(at)
+      if @rng.below(4) > 0 { @weigh_out(at) }
+    }
+  }
+}
+
+fn drawn(reply: Reply) -> Stage {
+  if reply.text_at("sample") == "awaiting" { :awaiting } else { :not_selected }
 }
 
 fn Game.weigh(edit self, at: Int) {
@@ -110,12 +122,66 @@ fn Game.weigh(edit self, at: Int) {
   reply = @yards[0].weigh(truck.id, truck.kg)
   if @can_change(truck, reply, [(truck.stage != :recorded, "already_weighed")]) {
     expect reply.int_at("period") == @model.periods[truck.season()]
-    @model.trucks[at].stage = if reply.text_at("sample") == "awaiting" {
-      :awaiting
-    } else {
-      :not_selected
-    }
+    @model.trucks[at].stage = drawn(reply)
   }
+}
+
+// Each hauler has two trucks, and mostly sends the first.
+fn Game.weigh_in(edit self, at: Int) {
+  truck = @model.trucks[at]
+  (name, gross_kg) = (@rng.below(4) / 3, truck.kg + 18_000)
+  typed = if @rng.below(2) == 0 { "K{name}" } else { "k{name}" }
+  reply = @yards[0].weigh_in(truck.id, typed, gross_kg)
+  is_saved = @can_change(truck, reply, [
+    (truck.stage != :recorded, "already_weighed"),
+    (@model.has_in_yard(truck.hauler, name), "truck_in_yard"),
+  ])
+  if not is_saved { return }
+
+  usual_tare_kg = @model.usual_tare(truck.hauler, name)
+  if usual_tare_kg is some(kg) {
+    expect reply.int_at("usual_tare_kg") == kg
+  } else {
+    expect lacks(reply, ["usual_tare_kg"])
+  }
+
+  visit = Visit { name, gross_kg, usual_tare_kg }
+  @model.trucks[at] = Truck { ..truck, stage: drawn(reply), visit }
+}
+
+// Half of the tares are ordinary. The rest are at a limit, just past one, or the gross weight.
+fn Game.draw_tare(edit self, truck: Truck) -> Int {
+  usual = truck.visit?.usual_tare_kg else 18_000
+  odd = [usual - 501, usual - 500, usual + 500, usual + 501, truck.kg + 18_000]
+  if @rng.below(2) == 0 { usual - 400 + @rng.below(800) } else { odd[@rng.below(odd.size)] }
+}
+
+fn Game.weigh_out(edit self, at: Int) {
+  truck = @model.trucks[at]
+  (uses_usual, is_confirmed) = (@rng.below(6) == 0, @rng.below(4) == 0)
+  (scaled, usual) = (@draw_tare(truck), truck.visit?.usual_tare_kg)
+  var body = json.object().put("use_usual", uses_usual).put("confirm", is_confirmed)
+  if not uses_usual { body = body.put("tare_kg", scaled) }
+  if is_confirmed { body = body.put("reason", "mud") }
+  reply = admin().post("/loads/{truck.id}/weigh-out", body.finish())
+
+  tare_kg = if uses_usual { usual else 0 } else { scaled }
+  net_kg = (truck.visit?.gross_kg else 0) - tare_kg
+  is_saved = @can_change(truck, reply, [
+    (truck.stage == :recorded, "not_weighed_in"),
+    (not truck.is_in_yard(), "already_weighed"),
+    (uses_usual and usual is none, "no_usual_tare"),
+    (net_kg <= 0, "no_net_weight"),
+    (not is_confirmed and usual is some(kg) and (tare_kg - kg).abs() > 500, "unlikely_tare"),
+  ])
+  if not is_saved { return }
+
+  expect reply.int_at("period") == @model.periods[truck.season()] and drawn(reply) == truck.stage
+  expect admin().get("/loads/{truck.id}/corrections").int_at("items.size")
+    == if is_confirmed { 1 } else { 0 }
+  visit = truck.visit.map(visit => Visit { ..visit, is_out: true })
+  @model.trucks[at] = Truck { ..truck, kg: net_kg, visit }
+  if not uses_usual { @model.scale_tares.push(ScaleTare { at, kg: tare_kg }) }
 }
 
 // Half of the volumes are ordinary. The rest are at a limit, just past one, or have a slipped
@@ -150,6 +216,7 @@ fn Game.measure(edit self, at: Int, is_again: Bool) {
 
   (least, most) = truck.likely_litres()
   is_saved = @can_change(truck, reply, [
+    (truck.is_in_yard(), "in_yard"),
     wrong_stage,
     (litres > truck.kg * 10, "impossible_volume"),
     (confirm != true and (litres < least or litres > most), "unlikely_volume"),
@@ -162,7 +229,10 @@ fn Game.measure(edit self, at: Int, is_again: Bool) {
 fn Game.waive(edit self, at: Int) {
   truck = @model.trucks[at]
   reply = admin().post("/loads/{truck.id}/waive", why)
-  if @can_change(truck, reply, [(truck.stage is not :awaiting | :measured, "not_a_sample")]) {
+  if @can_change(truck, reply, [
+    (truck.is_in_yard(), "in_yard"),
+    (truck.stage is not :awaiting | :measured, "not_a_sample"),
+  ]) {
     @model.trucks[at].stage = :waived
   }
 }
@@ -301,6 +371,7 @@ fn Game.settle(edit self, season: Int) {
       match (@model.trucks[at].stage, @rng.below(3)) {
         (_, 0) => @void_load(at)
         (:recorded, _) => @weigh(at)
+        (_, _) if @model.trucks[at].is_in_yard() => @weigh_out(at)
         (_, 1) => @waive(at)
         else => @measure(at, is_again: false)
       }
@@ -314,9 +385,11 @@ fn Game.settle(edit self, season: Int) {
 // ## The game
 
 // Usually picks a load at this stage, so that most requests are accepted.
-fn Game.pick(edit self, stage: Stage) -> Int {
+fn Game.pick(edit self, stage: Stage) -> Int { @pick_where(truck => truck.stage == stage) }
+
+fn Game.pick_where(edit self, suits: fn(Truck) -> Bool) -> Int {
   all = List.filled_by(@model.trucks.size, at => at)
-  suited = all.filter(at => @model.trucks[at].stage == stage and not @model.trucks[at].is_void)
+  suited = all.filter(at => suits(@model.trucks[at]) and not @model.trucks[at].is_void)
   if suited.is_empty() or @rng.below(4) == 0 {
     @rng.below(all.size)
   } else {
@@ -327,7 +400,7 @@ fn Game.pick(edit self, stage: Stage) -> Int {
 fn Game.step(edit self) {
   if @model.trucks.is_empty() { return @deliver() }
   (at, season) = (@rng.below(@model.trucks.size), @rng.below(2))
-  match @rng.below(24) {
+  match @rng.below(28) {
     0..=7 => @deliver()
     8..=9 => @weigh(@pick(:recorded))
     10..=12 => @measure(@pick(:awaiting), is_again: false)
@@ -337,6 +410,8 @@ fn Game.step(edit self) {
     17 => @withdraw(@model.trucks[at].pile, @model.trucks[at].group)
     18 => @void_withdrawal()
     19..=20 => @open(season)
+    21 => @weigh_in(@pick(:recorded))
+    22..=24 => @weigh_out(@pick_where(truck => truck.is_in_yard()))
     else => @run_pay(season)
   }
 }
@@ -355,10 +430,10 @@ test "stock, pay and refusals agree with a plain model, through two seasons" {
   seed = each(1, 2, 3, 4, 5, 6)
   with_server(() => {
     var game = Game(u64(seed))
-    game.play(140)
+    game.play(170)
     first = game.rng.below(2)
     game.settle(first)
-    game.play(40)
+    game.play(50)
     game.settle(1 - first)
     for id, body in game.issued { expect admin().get("/statements/{id}").body == body }
   })

@@ -53,10 +53,17 @@ pub data Truck {
   litres: Int = 0,
   is_void: Bool = false,
   is_stated: Bool = false,
+  visit: Visit? = none,  // If it was weighed in.
 }
 
+pub data Visit { name: Int, gross_kg: Int, usual_tare_kg: Int?, is_out: Bool = false }
+
+// A tare from the scale, and the position of its load.
+pub data ScaleTare { at: Int, kg: Int }
+
 pub fn Truck.season(self) -> Int { terms[@group].season }
-pub fn Truck.counts(self) -> Bool { @stage != :recorded and not @is_void }
+pub fn Truck.is_in_yard(self) -> Bool { @visit?.is_out == false and not @is_void }
+pub fn Truck.counts(self) -> Bool { @stage != :recorded and not @is_in_yard() and not @is_void }
 
 // The least and the most litres that are accepted without being confirmed.
 pub fn Truck.likely_litres(self) -> (Int, Int) {
@@ -65,7 +72,7 @@ pub fn Truck.likely_litres(self) -> (Int, Int) {
 }
 
 pub fn Truck.is_unfinished(self) -> Bool {
-  not @is_void and (@stage == :recorded or @stage == :awaiting)
+  not @is_void and (@stage == :recorded or @stage == :awaiting or @is_in_yard())
 }
 
 pub data Taken { id: Int, pile: Int, group: Int, kg: Int, is_void: Bool = false }
@@ -85,6 +92,7 @@ pub data Entry {
 
 pub data Model {
   trucks: List<Truck> = [],
+  scale_tares: List<ScaleTare> = [],  // In order of weighing out.
   taken: List<Taken> = [],
   last_entries: Map<(Int, Int), Entry> = Map(),  // By hauler and group.
   open_season: Int? = none,
@@ -96,6 +104,21 @@ pub fn rounded(top: Int, bottom: Int) -> Int { (2 * top + bottom) / (2 * bottom)
 
 pub fn Model.is_taken(self, ticket: Int) -> Bool {
   @trucks.any(truck => truck.ticket == ticket and not truck.is_void)
+}
+
+pub fn Model.has_in_yard(self, hauler: Int, name: Int) -> Bool {
+  @trucks.any(truck => truck.is_in_yard() and truck.hauler == hauler and truck.visit?.name == name)
+}
+
+// The lightest of the last five tares that at least half of them don't exceed.
+pub fn Model.usual_tare(self, hauler: Int, name: Int) -> Int? {
+  all = @scale_tares.filter(tare => {
+    truck = @trucks[tare.at]
+    truck.hauler == hauler and truck.visit?.name == name and not truck.is_void
+  })
+
+  last = all.last_items(5).map(tare => tare.kg)
+  last.filter(kg => 2 * last.count(other => other <= kg) >= last.size).min()
 }
 
 fn Model.samples(self, group: Int) -> List<Truck> {
