@@ -13,6 +13,7 @@ from fractions import Fraction
 TOKEN = "an-admin-token-for-this-script"
 PORTS = [int(os.environ["PORT"]), int(os.environ["PORT"]) + 1]
 HAULERS, GROUPS, PILES, LOADS = 100, 60, 40, 200_000
+TRUCK = "K" * 100  # Each hauler has a truck of this name.
 
 
 def call(method, path, body=None, copy=0):
@@ -61,16 +62,28 @@ def set_up():
             "sample_one_in": 2,
         })
 
-    # Most of the season's loads go straight into the database, to keep this quick.
+    # Most of the season's loads go straight into the database, to keep this quick. Half were
+    # weighed in two steps.
     sql(f"""
         insert into load (ticket, season_id, group_id, hauler_id, pile_id, recorded_by, weighed_at,
-          weighed_by, gross_kg, tare_kg, period, sample, measured_m3)
+          weighed_by, gross_kg, tare_kg, period, sample, measured_m3,
+          truck, weighed_in_at, weighed_in_by, tare_source, weigh_out_number)
         select 'old-' || n, 1, 1 + n % {GROUPS}, 2 + n / {GROUPS} % {HAULERS}, 1 + n / 7 % {PILES},
           1, now(), 1, 50000 + n % 9973, 18000, 1,
           case when n % 101 = 0 then 'measured' else 'not_selected' end,
-          case when n % 101 = 0 then 40 + n % 997 / 100.0 end
-        from generate_series(1, {LOADS}) n;
+          case when n % 101 = 0 then 40 + n % 997 / 100.0 end,
+          visit.*
+        from generate_series(1, {LOADS}) n left join lateral (
+          select '{TRUCK}', now(), 1, 'scale', nextval('weigh_out_numbers') where n % 2 = 0) visit on true;
         analyze load""")
+
+
+def weigh_in_and_out(path, n):
+    arrived = call("POST", f"{path}/weigh-in", {"gross_kg": 500_000, "truck": TRUCK}, n + 1)
+    assert arrived["usual_tare_kg"] == 18_000
+    left = call("POST", f"{path}/weigh-out", {"tare_kg": 1, "confirm": True, "reason": "x" * 1000}, n)
+    assert left["sample"] == arrived["sample"]
+    return left
 
 
 def work(n):
@@ -82,7 +95,11 @@ def work(n):
         "hauler_id": 2 + n % HAULERS, "pile_id": 1 + n % PILES,
     }, n)
     path = f"/loads/{load['id']}"
-    if call("POST", f"{path}/weight", {"gross_kg": 500_000, "tare_kg": 1}, n + 1)["sample"] == "awaiting":
+    if n < HAULERS:  # So no two of these share a truck.
+        weighed = weigh_in_and_out(path, n)
+    else:
+        weighed = call("POST", f"{path}/weight", {"gross_kg": 500_000, "tare_kg": 1}, n + 1)
+    if weighed["sample"] == "awaiting":
         call("POST", f"{path}/measurement", {"m3": 4999.99, "confirm": True}, n)
 
 
@@ -109,10 +126,12 @@ def check():
     set_up()
     timed("POST", "/seasons/1/pay-runs")
     with ThreadPoolExecutor(8) as pool:
-        list(pool.map(work, range(160)))
+        list(pool.map(work, range(HAULERS + 160)))
 
     [[all_kg]] = sql("select sum(net_kg) from load")
     assert timed("GET", "/stock")["kg"] == int(all_kg)
+    assert timed("GET", "/loads?in_yard=true")["items"] == []
+    assert len(timed("GET", f"/loads?truck={TRUCK.lower()}")["items"]) == 100
     timed("GET", "/groups")
     timed("GET", "/seasons/1/earnings/2")
     call("POST", "/seasons/1/close")
