@@ -597,5 +597,8 @@ pub Migrations is db.Schema {
           check (tare_source <> 'usual' or tare_kg is not distinct from usual_tare_kg)
         """,
     ),
+
+    // Without this, listing the yard reads every load until Postgres next analyzes the table.
+    db.step("index_loads_in_yard", "create index load_in_yard on load (id) where in_yard"),
   ]
 }
