@@ -3,7 +3,7 @@
 An HTTP service on Postgres that turns truck weights into timber volume. Every log truck is weighed, and the service picks a few at random to be measured. Those samples set the ratio of cubic metres to tonnes for each *group*, which is one species from one cutting area in one season. The ratio gives the volume of each pile and the pay of each hauler, and both are revised as samples come in.
 
 ## Running it
-Build it with `stet build`, which writes tmp/main. It needs Postgres 14 or later, and creates its own tables. Several copies can share a database.
+Build it with `stet build`, which writes tmp/main. It needs Postgres 14 or later, and creates its own tables. Several copies can share a database. A build from before trucks were weighed in would show haulers their selections too soon, so stop every such copy before you upgrade. It won't start again afterward.
 
     export ADMIN_TOKEN=$(openssl rand -hex 16)
     kit/bin/with-database tmp/main &
@@ -28,7 +28,8 @@ Here's one load, from the scale to its final statement:
     api /seasons/1/finalize '{}'                                  # an adjustment of 40.00, and 1000.00 owed
 
 ## How the numbers are worked out
-- **Selection.** When a load's weight is saved, it has a one in `sample_one_in` chance of being selected, whatever happened to earlier loads. Only managers see those odds. They are trusted with them, and can change them at any time, even to 1. Others can still estimate them from past loads.
+- **Selection.** When a load's gross weight is saved, it has a one in `sample_one_in` chance of being selected, whatever happened to earlier loads. Only managers see those odds. They are trusted with them, and can change them at any time, even to 1. Others can still estimate them from past loads.
+- **Usual tare.** The median of the truck's last five scale tares on unvoided loads, by order of weighing out, or of as many as it has. With an even count, it's the lower middle one. It's fixed at the weigh-in. A truck is known by its hauler and its name, across seasons. **A truck with no scale tare has no usual tare, and goes unchecked.** That's so on its first visit, or under a new name. A load that's sent to `/weight` has no truck, and goes unchecked too.
 - **Ratio.** The samples' total volume over their total net weight, to six places. With fewer than `min_samples`, it's the declared fallback, and the group, its piles and its statement lines are marked `provisional`.
 - **Stock.** For each group on a pile, the weight that's left times the ratio, to the litre.
 - **Pay.** For each group, the hauler's total weight times the ratio times the rate, rounded once to the cent. Halves round up.
@@ -45,21 +46,23 @@ Send a bearer token, and JSON bodies. `ADMIN_TOKEN` is the only token of account
 | `POST /seasons` | | `name`. It starts closed |
 | `POST /seasons/:id/open`, `/close` | | New loads go to the open season. Opening one closes the last |
 | `POST /groups` | | `season_id`, `species`, `cutting_area`, and the terms: `fallback_m3_per_tonne`, `min_samples`, `dollars_per_m3`, `sample_one_in` |
-| `PATCH /groups/:id` | | Any of the terms. While the group has weighed loads, only `sample_one_in` |
+| `PATCH /groups/:id` | | Any of the terms. While the group has loads that are weighed or in the yard, only `sample_one_in` |
 | `GET /seasons`, `/groups`, `/groups/:id` | everyone | A group shows its samples' totals and its ratio, and only to a manager its `sample_one_in`. Filter by `season_id` |
 | `POST /piles` | operator | `name` |
 | `POST /loads` | operator | `ticket`, `species`, `cutting_area`, `hauler_id`, `pile_id`. A manager may add `season_id` |
-| `POST /loads/:id/weight` | operator | `gross_kg`, `tare_kg`. The reply's `sample` is `awaiting` or `not_selected` |
+| `POST /loads/:id/weight` | operator | `gross_kg` and `tare_kg` at once. The reply's `sample` is `awaiting` or `not_selected` |
+| `POST /loads/:id/weigh-in` | operator | `gross_kg`, `truck`. The reply has `sample`, and any `usual_tare_kg` |
+| `POST /loads/:id/weigh-out` | operator | `tare_kg`, or else `"use_usual": true`. A manager may add `confirm` with a `reason` |
 | `POST /loads/:id/measurement` | scaler | `m3`, for a load that's `awaiting`. A manager may add `confirm` |
-| `GET /loads`, `/loads/:id`, `/loads/:id/corrections` | staff, its hauler | Filter by `season_id`, `group_id`, `hauler_id`, `pile_id`, `period`, `ticket` or `sample` |
-| `POST /loads/:id/void` | operator, until it's weighed | `reason`. The load no longer counts for anything |
+| `GET /loads`, `/loads/:id`, `/loads/:id/corrections` | staff, its hauler | Filter by `season_id`, `group_id`, `hauler_id`, `pile_id`, `period`, `ticket`, `truck`, `in_yard` or `sample` |
+| `POST /loads/:id/void` | operator, until it has a gross weight | `reason`. The load no longer counts for anything |
 | `POST /loads/:id/waive` | | `reason`. Gives up a lost or spoiled sample. The load is still paid |
 | `POST /loads/:id/remeasure` | | `m3`, `reason`, and maybe `confirm`. Replaces a measurement or a waiver |
 | `POST /withdrawals` | operator | `pile_id`, `group_id`, `kg`, for wood that leaves a pile |
 | `POST /withdrawals/:id/void` | | Puts that wood back |
 | `GET /piles`, `/piles/:id`, `/stock`, `/withdrawals` | staff | One pile's stock, or the whole yard's. Filter withdrawals by `pile_id` |
 | `POST /seasons/:id/pay-runs` | | Ends the pay `period`, and issues statements for it |
-| `POST /seasons/:id/finalize` | | The last pay run, once the season is closed and no load waits to be weighed or measured. A season that never had a load, even a voided one, gets 409 `season_empty` |
+| `POST /seasons/:id/finalize` | | The last pay run, once the season is closed and no load waits to be weighed, weighed out or measured. A season that never had a load, even a voided one, gets 409 `season_empty` |
 | `GET /statements`, `/statements/:id` | its hauler | One statement has a line for each group. Filter by `season_id` or `hauler_id` |
 | `GET /seasons/:id/earnings/:hauler_id` | that hauler | What's owed at today's ratios, and what the next statement would add |
 | `GET /healthz` | anyone | |
@@ -68,6 +71,10 @@ A load goes to the open season, unless a manager gives its `season_id`. That sea
 
 A ticket that an unvoided load has in any season, even a final one, gets 409 `ticket_taken`. So a yard whose ticket numbers start over needs a prefix, as in `2027-1042`.
 
+From its weigh-in until it's weighed out or voided, a load is `in_yard`. It adds nothing to stock or pay, and measuring, remeasuring or waiving it gets 409 `in_yard`. Staff see its `sample` at once, and its hauler only once it's weighed out. Weighing in gets 409 `already_weighed` if the load has a gross weight, or else 409 `truck_in_yard` if the truck is there with another load. Weighing out gets 409 `not_weighed_in` if it has no gross weight, and 409 `already_weighed` if it has a tare. The load is paid in the period that it's weighed out in.
+
+A tare that's more than 500 kg above or below the load's `usual_tare_kg` gets 422 `unlikely_tare`. If it's real, a manager sends it with `"confirm": true` and a `reason`, which is logged among the load's corrections as `confirm_tare`. Anyone else who confirms gets 403. `use_usual` is for a truck that left without crossing the scale, and gets 409 `no_usual_tare` if it has none. The load's `tare_source` is then `usual`, and otherwise `scale`. Only scale tares, confirmed ones included, enter later medians.
+
 A measurement or remeasurement that's under half, or over double, the load's net tonnes times its group's fallback gets 422 `unlikely_volume`, even if the group has enough samples. If it's real, a manager sends it with `"confirm": true`. Anyone else who sends that gets 403. Over 10 m³ a tonne is 422 `impossible_volume`, and can't be confirmed.
 
 A list has up to 100 `items`. If it has a `next`, pass that as `?after=`. An error has an `error` message, and often a `code`. Send an `Idempotency-Key` header with a write, and a retry within a day gets the first reply. A request for a token is the exception, and always makes a new one.
@@ -75,7 +82,10 @@ A list has up to 100 `items`. If it has a `next`, pass that as `?after=`. An err
 ## What's proved, and what isn't
 ### Proved
 For any totals within the limits:
-- A weighing draws one fresh random number, at the odds that it found for the load's group, and that alone decides the selection that it passes on to be saved. No other code uses that draw or that save.
+- A weighing or a weigh-in draws one fresh random number, at the odds that it found for the load's group, and that alone decides the selection that it passes on to be saved. No other code uses that draw or those saves.
+- A hauler's view of a load that has no tare has no selection. That each route shows that view, and that no filter gives the selection away, is only tested.
+- The usual tare is the median of the tares that were found, or the lower middle one. Finding the truck's last five is only tested.
+- A tare is judged likely just when it's within 500 kg of the usual one, or there's none. A weigh-out only passes any other on to be saved if its caller is a manager, and it has logged a `confirm_tare` for that load.
 - A group with too few samples uses its fallback and is marked provisional. Any other uses its samples' ratio, to the nearest millionth. Statement lines and piles are worked out at that same ratio, and name the group that it came from.
 - A measurement is judged impossible just when it's over 10 m³ a tonne. Any other is judged likely just when it's from half to double the weight times the fallback, with no rounding. So if a volume is likely, it isn't once its decimal slips. Finding the fallback and refusing the request are only tested.
 - A weight's volume at a ratio is right to the nearest litre. A pile's volume is the sum of its groups', and it's provisional if any of them is. The same goes for the yard and its piles.
@@ -88,20 +98,21 @@ The proofs stop at SQL. Finding a group's odds, adding up weights, samples and e
 
 ### Checked by the database
 These are checked at run time, whichever route makes the write, and a write that breaks one is rolled back. They're in src/database.stet.
-- **Loads.** A load has no selection until it has a weight, and neither changes afterward. It's never deleted, moved to another hauler, pile or group, or changed once it's void. It's weighed into the pay period that's under way in its own season, and stays there. The log of corrections is only added to.
+- **Loads.** A load has no selection until it has a gross weight, and neither changes afterward, nor does its tare. It's never deleted, moved to another hauler, pile or group, or changed once it's void. It gets its tare in the pay period that's under way in its own season, and stays there. The log of corrections is only added to.
+- **Trucks.** A truck is in the yard with one load at most, which isn't measured or paid, and is only waived by being voided. A load's truck, usual tare and `tare_source` never change. Its tare is within 500 kg of its usual tare, unless its log has a manager's `confirm_tare` with a reason, and equals it if its source is `usual`.
 - **Tickets.** A new load never has the ticket of a load that isn't void, in any season.
-- **Terms.** A group's fallback, `min_samples` and rate don't change while it has weighed loads that aren't void.
+- **Terms.** A group's fallback, `min_samples` and rate don't change while it has unvoided loads with a gross weight.
 - **Statements.** A statement and its lines are only written by the transaction that ends their pay period, and are never changed, added to or deleted. Its amounts are the sums of its lines', and its `owed` equals the hauler's payments plus adjustments for the season. A line's `owed` is its weight times its ratio and rate.
-- **Settling.** A season only becomes final if a load was recorded in it, no load waits to be weighed or measured, and each hauler's payments plus adjustments equal what their loads are worth, to the cent. The database works that out afresh from the loads and samples.
+- **Settling.** A season only becomes final if a load was recorded in it, no load waits to be weighed, weighed out or measured, and each hauler's payments plus adjustments equal what their loads are worth, to the cent. The database works that out afresh from the loads and samples.
 - **Final seasons.** One never reopens, takes no new load, group or statement, and its loads and groups are never edited.
 - **Piles.** No withdrawal or void leaves a pile with less than nothing of a group.
 - **The admin.** Account 1 has no stored token.
 
 ### Only tested
-- That a provisional statement agrees with the loads and samples, that each hauler who should get a statement does, and that each amount is under the right heading. Random requests in two overlapping seasons are compared with a plain model, along with every pile and refusal.
+- That a provisional statement agrees with the loads and samples, that each hauler who should get a statement does, and that each amount is under the right heading. Random requests in two overlapping seasons are compared with a plain model, along with every pile, usual tare and refusal.
 - That a valid request is accepted, and that the selection which was drawn is the one that's saved.
 - Who may see and do what, and that no reply to a hauler depends on the weight of another's unsampled load, on the pay for it, or on whose load a sample was. NOTES.md says what a hauler can still infer.
-- That no reply to a hauler, operator or scaler depends on a group's odds until a load is weighed at them.
+- That no reply to a hauler, operator or scaler depends on a group's odds until a load is weighed or weighed in at them, and that no reply to a hauler depends on the selection of a load that has no tare.
 - That a ticket or a name isn't accepted twice for a difference that can't be seen.
 - That a change is refused if its token ended while it waited. That's checked on every change, as it takes the yard's lock.
 - Races, retries and crashes. test/busy_season.py runs 200,000 loads on two copies of the server.
