@@ -7,7 +7,7 @@ None.
 1. A load gets one draw. Beyond what they know of its group's odds, nobody can tell its result before the gross weight is saved, nor its hauler before the tare is. Neither the draw nor a saved weight ever changes.
 2. A group with too few samples uses its declared fallback ratio and is marked provisional. Any other uses the ratio of its samples.
 3. My payments plus my adjustments equal what I'm finally owed, to the cent, however my loads were weighed, and including loads entered after the season closed.
-4. A statement that I've been given never changes, and once a season is final, neither does my pay for it.
+4. A statement that I've been given never changes, nor does its list of loads, and once a season is final, neither does my pay for it.
 5. No load is paid twice, and none is left out.
 6. No other hauler sees my loads or my pay.
 7. A pile never gives out more wood than was put on it.
@@ -15,6 +15,8 @@ None.
 9. No new load gets a ticket that an unvoided load has, in any season.
 10. Nothing that an operator or a scaler can read shows that a group's odds have changed until a load has its gross weight, and nothing that a hauler can read until one has its tare.
 11. Unless a manager gave a logged reason, a tare is within 500 kg of any usual tare fixed at weigh-in.
+12. My statement lists nobody's loads but mine.
+13. No load is listed on two statements.
 
 ## Other rules
 - A season can be settled while a group has too few samples. The final pay uses the fallback, and the group stays marked provisional.
@@ -26,6 +28,8 @@ None.
 - `use_usual` gets 400 `no_net_weight` if the usual tare isn't under the gross weight. A manager may confirm a weigh-out that didn't need it, even with `use_usual`, and that's logged too.
 - A hauler can infer how many loads and statements went to others from the gaps in their numbers, though not whose they were. A group's totals can show a sample's weight and volume, and so what it's worth.
 - The service moves no money. A payment is what a statement grants for loads that no earlier one covered. If a statement's total is negative, collecting it is the company's job.
+- A listed load's `m3` is at the ratio on that statement's line, whatever samples come later.
+- A load that's voided after its pay run stays on that statement's list, with no mark. The statement that takes its pay back doesn't list it. If it's recorded again, that's a new load, so its ticket can be on two statements.
 - A group has one rate, in dollars per cubic metre, for all haulers.
 - A withdrawal goes by the weight that the wood had on delivery, with no allowance for drying.
 - One manager can waive or replace a measurement, with a reason, which of the haulers only that load's can read. That moves the whole group's pay, and can put the group back on its fallback.
