@@ -214,6 +214,11 @@ pub fn Payee.haulers(self) -> sql.Rows<Accounts> {
   if @only_hauler is some(id) { haulers().where("id = {id}") } else { haulers() }
 }
 
+pub fn Payee.loads(self) -> sql.Rows<Loads> {
+  rows = Loads.rows().read_only()
+  if @only_hauler is some(id) { rows.where("hauler_id = {id}") } else { rows }
+}
+
 pub fn Payee.statements(self) -> sql.Rows<Statements> {
   if @only_hauler is some(id) {
     all_statements().where("hauler_id = {id}")

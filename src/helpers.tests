@@ -208,6 +208,14 @@ pub fn Yard.sum_of(self, field: Str, hauler: Person) -> Dollars {
   List.filled_by(listed.int_at("items.size"), i => dollars_at(listed, "items.{i}.{field}")).sum()
 }
 
+// Returns a statement's loads, each as in "T-1 48.000", with its ticket and its volume.
+pub fn tickets_on(statement: Reply) -> List<Text> {
+  List.filled_by(
+    statement.int_at("loads.size"),
+    i => "{statement.text_at("loads.{i}.ticket")} {statement.json_at("loads.{i}.m3")}",
+  )
+}
+
 pub const why: Str = `{"reason":"entered by mistake"}`
 
 // Whether the database refuses a write by this rule, as it should whichever route were to send it.

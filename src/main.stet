@@ -31,6 +31,7 @@ claim before access.take_turn(_, _) inside db.change {
       and access.groups never called
       and access.piles never called
       and access.loads_seen_by never called
+      and access.Payee.loads never called
       and access.counted_loads never called
       and access.withdrawals never called
       and access.corrections never called

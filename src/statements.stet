@@ -9,7 +9,9 @@ import server/owned
 import server/row
 import server/verbs { Verbs }
 import ./access { Login, Manager, Payee, Turn }
+import ./conversion { CubicMetres, Ratio }
 import ./earnings { Line }
+import ./loads { TruckKg }
 import ./pay { Amounts, Dollars }
 import ./seasons { Season }
 
@@ -45,14 +47,68 @@ fn list_statements(payee: Payee, filter: Filter, paging: owned.Wanted<100>) -> P
   db.page<Statement>(rows, "id", paging.page())
 }
 
-data Itemized is Json { statement: Flat<Statement>, lines: List<Line> }
+// What a hauler checks against a scale ticket. None of it changes once the load has its tare.
+data Trip is Json, Row {
+  id: Int,
+  ticket: Text,
+  group_id: Int,
+  weighed_at: Moment,
+  net_kg: TruckKg,
+  truck: Text?,
+}
+
+// The ratio is the one on the statement's line, so later samples don't move it.
+data PaidLoad is Row { trip: Trip, m3_per_tonne: Ratio }
+
+data ListedLoad is Json { trip: Flat<Trip>, m3: CubicMetres }
+
+fn ListedLoad.new(paid: PaidLoad) -> ListedLoad {
+  // It shows the load as it was found, and its exact volume to the nearest litre. Halves round up.
+  claim result.trip.value == paid.trip
+  claim -500_000
+    < result.m3.units * 1_000_000 - paid.trip.net_kg * paid.m3_per_tonne.units
+    <= 500_000
+
+  ListedLoad {
+    trip: Flat(copy paid.trip),
+    m3: conversion.volume(paid.trip.net_kg, paid.m3_per_tonne),
+  }
+}
+
+// A statement pays for its hauler's loads of its period, less any that were void by its pay run.
+// Timestamps can't say which those were, since each is when a transaction began, and not when it
+// had its turn. But the log has the voids in order, and a line has the weight that it paid for. So
+// take a group's loads that still count, and then its voided ones from the last void back, until
+// they make up the line's `new_kg`. Every load weighs something, so only one place to stop fits.
+fn find_paid_loads(edit tx: Tx, payee: Payee, statement: Statement) -> List<PaidLoad> {
+  tx.all<PaidLoad>("""
+    select hauled.*, line.m3_per_tonne
+    from (
+      select l.id, l.ticket, l.group_id, l.weighed_at, l.net_kg, l.truck,
+        sum(l.net_kg) over (
+          partition by l.group_id
+          order by l.voided_at is not null, case when l.voided_at is not null then (
+            select max(c.id) from {access.corrections()} c
+            where c.load_id = l.id and c.action = 'void') end desc) as kg_so_far
+      from {payee.loads()} l
+      where l.hauler_id = {statement.hauler_id} and l.season_id = {statement.season_id}
+        and l.period = {statement.period}) hauled
+    join {access.statement_lines()} line
+      on line.statement_id = {statement.id} and line.group_id = hauled.group_id
+    where hauled.kg_so_far <= line.new_kg
+    order by hauled.id
+    """)
+}
+
+data Itemized is Json { statement: Flat<Statement>, lines: List<Line>, loads: List<ListedLoad> }
 
 fn show_statement(payee: Payee, edit tx: Tx, id: Int) -> Itemized {
   statement = error.found(tx.find<Statement>(payee.statements(), id))
   lines = tx.all<Line>(
     "select * from {access.statement_lines()} where statement_id = {id} order by group_id"
   )
-  Itemized { statement: Flat(statement), lines }
+  listed = find_paid_loads(edit tx, payee, statement).map(paid => ListedLoad(paid))
+  Itemized { statement: Flat(statement), lines, loads: listed }
 }
 
 data PayRun is Json { period: Int, statements: List<Statement> }
