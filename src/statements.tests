@@ -3,8 +3,8 @@ import tasks
 import server/scenarios { Reply }
 import ./conversion { CubicMetres }
 import ./helpers {
-  Yard, add_person, admin, group_body, is_refused, lacks, new_group, new_season, open_yard,
-  open_year, refusal, test_keys, tickets_on, why, with_server,
+  Yard, Year, add_person, admin, dollars_at, group_body, is_refused, lacks, new_group, new_season,
+  open_yard, open_year, refusal, test_keys, tickets_on, why, with_server,
 }
 
 with scenarios
@@ -471,5 +471,75 @@ test "a load that's voided after its pay run stays on that statement, and is on 
     expect second.json_at("amounts.void_adjustment") == "-2880.00"
     expect tickets_on(second) == ["T-1 36.000"] and second.int_at("loads.0.id") == again
     expect yard.read(run).body == first.body
+  })
+}
+
+test "later samples don't move a listed volume, and an adjustment lists no loads" {
+  with_server(() => {
+    yard = yard_with_pine()
+    id = yard.deliver("T-1", yard.ann, 40_000)
+    run = yard.run_pay()
+    expect yard.measure(id, 50).status() == 200
+    adjusted = yard.read(yard.run_pay())
+    expect adjusted.json_at("total") == "40.00" and adjusted.json_at("loads") == "[]"
+
+    _ = yard.deliver("T-2", yard.ann, 40_000)
+    expect tickets_on(yard.read(yard.run_pay())) == ["T-2 50.000"]
+    expect tickets_on(yard.read(run)) == ["T-1 48.000"]
+  })
+}
+
+test "a statement lists its own season's loads, even on the final one" {
+  with_server(() => {
+    Year { winter, summer, .. } = open_year()
+    summer.open()
+    _ = summer.deliver("S-1", summer.ann, 40_000)
+    late = winter.record_late("W-1").int_at("id")
+    expect winter.weigh(late, 40_000).status() == 200 and winter.measure(late, 50).status() == 200
+    expect tickets_on(winter.read(winter.finalize())) == ["W-1 50.000"]
+    expect tickets_on(summer.read(summer.run_pay())) == ["S-1 48.000"]
+  })
+}
+
+test "a clock that's set back doesn't change which voided loads are listed" {
+  with_server(() => {
+    yard = yard_with_pine()
+    ids = List.filled_by(2, at => yard.deliver("T-{at + 1}", yard.ann, 40_000))
+    void(ids[0])
+    scenarios.move_clock(-1h)
+    run = yard.run_pay()
+    scenarios.move_clock(-1h)
+    void(ids[1])
+    voided_at = ids.map(id => admin().get("/loads/{id}").text_at("voided_at"))
+    expect voided_at[1] < run.text_at("statements.0.issued_at") < voided_at[0]
+    expect tickets_on(yard.read(run)) == ["T-2 48.000"]
+  })
+}
+
+// Each load is worth a different power of two times $240, so a payment says which it was for.
+test "when voids and a weighing race a pay run, each load is listed just where it was paid" {
+  set_time_limit(5m)
+  with_server(() => {
+    yard = yard_with_pine()
+    ids = List.filled_by(3, at => yard.deliver("T-{at}", yard.ann, 10_000 << at))
+    late = yard.record("T-3", yard.ann).int_at("id")
+    statuses = simulate(only: [], () => tasks.map_index(4, n => match n {
+      0 => yard.run_pay().status()
+      3 => yard.weigh(late, 80_000).status()
+      else => admin().post("/loads/{ids[n]}/void", why).status()
+    }))
+
+    expect statuses == [201, 200, 200, 200] and yard.run_pay().status() == 201
+    var listed = List<Text>()
+    for id in 1..=admin().get("/statements").int_at("items.size") {
+      shown = yard.ann.client.get("/statements/{id}")
+      shares = dollars_at(shown, "amounts.payment").units / 24_000
+      paid = [0, 1, 2, 3].filter(at => (shares >> at) % 2 == 1)
+      expect tickets_on(shown) == paid.map(at => "T-{at} {12 << at}.000")
+      listed.extend(tickets_on(shown))
+    }
+
+    expect Set.of(listed).size == listed.size
+    expect listed.has("T-0 12.000") and listed.has("T-3 96.000")
   })
 }
