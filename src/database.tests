@@ -7,7 +7,7 @@ import server/test_db
 import ./conversion { Millionths }
 import ./helpers {
   Person, Yard, Year, add_person, admin, is_refused, lacks, new_group, new_pile, open_yard,
-  open_year, refusal, test_keys, why, with_server,
+  open_year, refusal, test_keys, tickets_on, why, with_server,
 }
 import ./main
 import ./pay { Amounts, Dollars }
@@ -609,5 +609,54 @@ test "a database from before trucks were weighed in reads as it did, and goes on
     run = yard.run_pay()
     expect run.json_at("statements.0.total") == "1920.00"
     expect run.json_at("statements.0.owed") == "2880.00"
+  })
+}
+
+// What an older build wrote as it weighed 40 t, and then as a pay run paid for them.
+const old_weighing: Sql = """
+  insert into load (ticket, season_id, group_id, hauler_id, pile_id, recorded_by, weighed_at,
+    weighed_by, gross_kg, tare_kg, sample, period)
+  select 'T-' || period, 1, 1, 2, 1, 1, '2027-01-04 08:05Z', 1, 58000, 18000, 'awaiting', period
+  from season
+  """
+
+const old_pay_run: Sql = """
+  do $$ begin
+    insert into statement (
+      season_id, hauler_id, period, issued_at, payment, sample_adjustment, void_adjustment, owed)
+    select 1, 2, period, '2027-01-04 09:00Z', 960, 0, 0, 960 * period from season;
+    insert into statement_line
+    select period, 1, 'spruce', 'CP-7', 40000 * period, 40000, 1.2, true, 48 * period, 20,
+      960 * period, 960, 0, 0
+    from season;
+    update season set period = period + 1;
+  end $$
+  """
+
+test "statements from before they listed loads list them too, and otherwise read as they did" {
+  old_yard: Sql = """
+    insert into account (name, role) values ('ann', 'hauler');
+    insert into pile (name) values ('North');
+    insert into season (name, status) values ('Winter', 'open');
+    insert into wood_group values (default, 1, 'spruce', 'CP-7', 1.2, 1, 20, 1)
+    """
+  old_rows = [old_yard, old_weighing, old_pay_run, old_weighing, old_pay_run]
+  test_db.run(main.main, Migrations.steps[..60], inserts: old_rows, () => {
+    second = admin().get("/statements/2")
+    expect second.body
+      == `{"id":2,"season_id":1,"hauler_id":2,"period":2,"status":"provisional",`
+        + `"issued_at":"2027-01-04T09:00:00.000Z",`
+        + `"amounts":{"payment":960.00,"sample_adjustment":0.00,"void_adjustment":0.00},`
+        + `"total":960.00,"owed":1920.00,`
+        + `"lines":[{"group_id":1,"species":"spruce","cutting_area":"CP-7","kg":80000,"new_kg":40000,`
+        + `"m3_per_tonne":1.200000,"provisional":true,"m3":96.000,"dollars_per_m3":20.00,`
+        + `"owed":1920.00,`
+        + `"amounts":{"payment":960.00,"sample_adjustment":0.00,"void_adjustment":0.00}}],`
+        + `"loads":[{"id":2,"ticket":"T-2","group_id":1,"weighed_at":"2027-01-04T08:05:00.000Z",`
+        + `"net_kg":40000,"m3":48.000}]}`
+    expect tickets_on(admin().get("/statements/1")) == ["T-1 48.000"]
+
+    expect admin().post("/loads/2/void", why).status() == 200
+    expect admin().get("/statements/2").body == second.body
   })
 }
