@@ -10,7 +10,7 @@ import ./helpers {
   Person, Yard, add_person, admin, dollars_at, lacks, measure_as, new_pile, new_season, open_yard,
   remeasure_as, test_keys, why, with_server,
 }
-import ./model { Entry, Model, ScaleTare, Stage, Taken, Truck, Visit, rounded, terms }
+import ./model { Entry, Listed, Model, ScaleTare, Stage, Taken, Truck, Visit, rounded, terms }
 import ./pay { Dollars }
 
 with scenarios
@@ -24,6 +24,7 @@ data Game {
   rng: random.Rng,
   model: Model = Model {},
   issued: Map<Int, Text> = Map(),  // Each statement as it was first shown, by its id.
+  listed: Set<Int> = Set(),        // The ids of the loads on those.
 }
 
 fn declare_group(season_id: Int, group: Int) -> Int {
@@ -313,6 +314,25 @@ fn Game.check_lines(self, shown: Reply, amounts: Str, entries: [Entry]) {
   expect cents_at(shown, "{amounts}.void_adjustment") == entries.sum(entry => entry.void_adjustment)
 }
 
+fn Game.check_loads(edit self, shown: Reply, person: Person, expected: [Listed]) {
+  found = List.filled_by(shown.int_at("loads.size"), i => Listed {
+    id: shown.int_at("loads.{i}.id"),
+    group: @groups.find(shown.int_at("loads.{i}.group_id")) else panic("that isn't a group"),
+    kg: shown.int_at("loads.{i}.net_kg"),
+    litres: (CubicMetres.read(shown.json_at("loads.{i}.m3"))
+      else panic("that isn't a volume")).units,
+  })
+
+  expect found == expected
+
+  // Whatever the model says, no load is someone else's, or was on an earlier statement.
+  for load in found {
+    expect admin().get("/loads/{load.id}").int_at("hauler_id") == person.id
+    expect not @listed.has(load.id)
+    @listed.add(load.id)
+  }
+}
+
 fn Game.check_earnings(self, hauler: Int, season: Int) -> Reply {
   person = @haulers[hauler]
   shown = person.client.get("/seasons/{@yards[season].season}/earnings/{person.id}")
@@ -341,12 +361,14 @@ fn Game.finalize(edit self, season: Int) {
 
 fn Game.check_pay_run(edit self, run: Reply, season: Int, is_final: Bool) {
   expect run.int_at("period") == @model.periods[season]
+  due = List.filled_by(2, hauler => @model.next_listed(hauler, season))
   statements = @model.run_pay(season, is_final)
   expect run.int_at("statements.size") == statements.size
   for at, hauler in statements.keys() {
     id = run.int_at("statements.{at}.id")
     shown = @haulers[hauler].client.get("/statements/{id}")
     @check_lines(shown, "amounts", statements.get(hauler) else panic("it's a key"))
+    @check_loads(shown, @haulers[hauler], due[hauler])
     expect shown.text_at("status") == if is_final { "final" } else { "provisional" }
     @issued[id] = shown.body
   }
@@ -436,5 +458,6 @@ test "stock, pay and refusals agree with a plain model, through two seasons" {
     game.play(50)
     game.settle(1 - first)
     for id, body in game.issued { expect admin().get("/statements/{id}").body == body }
+    expect game.model.trucks.all(truck => not truck.counts() or game.listed.has(truck.id))
   })
 }

@@ -176,6 +176,22 @@ pub fn Model.next_entries(self, hauler: Int, season: Int) -> List<Entry> {
     .filter_map(group => @next_entry(hauler, group))
 }
 
+// A load on a statement's list.
+pub data Listed { id: Int, group: Int, kg: Int, litres: Int }
+
+// The loads that the hauler's next statement would pay for, in the order that they were recorded.
+pub fn Model.next_listed(self, hauler: Int, season: Int) -> List<Listed> {
+  @trucks
+    .filter(truck => truck.hauler == hauler and truck.season() == season)
+    .filter(truck => truck.counts() and not truck.is_stated)
+    .map(truck => Listed {
+      id: truck.id,
+      group: truck.group,
+      kg: truck.kg,
+      litres: rounded(truck.kg * @millionths(truck.group), 1_000_000),
+    })
+}
+
 // Returns the lines of each statement that the pay run should issue, by hauler.
 pub fn Model.run_pay(edit self, season: Int, is_final: Bool) -> Map<Int, List<Entry>> {
   var statements = Map<Int, List<Entry>>()
