@@ -3,6 +3,7 @@ import error
 import format { Flat }
 import json { Json }
 import sql { Row }
+import system
 import server/db { Page, Tx }
 import server/http { Created }
 import server/owned
@@ -17,7 +18,12 @@ import ./seasons { Season }
 
 pub fn add_routes(edit router: http.Router<Login>) {
   router.read("GET /statements", list_statements)
-  router.query("GET /statements/:id", show_statement)
+
+  // Its reply has all of the statement's loads, however many there are.
+  router.with(http.Options { cpu: 10s, memory: system.no_limit }, group => {
+    group.query("GET /statements/:id", show_statement)
+  })
+
   router.change("POST /seasons/:id/pay-runs", run_pay)
   router.change("POST /seasons/:id/finalize", finalize)
 }
@@ -85,14 +91,13 @@ fn find_paid_loads(edit tx: Tx, payee: Payee, statement: Statement) -> List<Paid
     select hauled.*, line.m3_per_tonne
     from (
       select l.id, l.ticket, l.group_id, l.weighed_at, l.net_kg, l.truck,
-        sum(l.net_kg) over (
-          partition by l.group_id
-          order by l.voided_at is not null, case when l.voided_at is not null then (
-            select max(c.id) from {access.corrections()} c
-            where c.load_id = l.id and c.action = 'void') end desc) as kg_so_far
+        sum(l.net_kg) over (partition by l.group_id order by l.voided_at is not null, c.id desc)
+          as kg_so_far
       from {payee.loads()} l
+        left join {access.corrections()} c on c.load_id = l.id and c.action = 'void'
       where l.hauler_id = {statement.hauler_id} and l.season_id = {statement.season_id}
-        and l.period = {statement.period}) hauled
+        and l.period = {statement.period}
+        and l.net_kg is not null and l.weighed_at is not null) hauled
     join {access.statement_lines()} line
       on line.statement_id = {statement.id} and line.group_id = hauled.group_id
     where hauled.kg_so_far <= line.new_kg

@@ -122,6 +122,17 @@ def cents_owed():
     return owed
 
 
+def check_lists():
+    """Each load is listed once, and on a statement of its own hauler's."""
+    listed = [
+        (load["id"], int(hauler))
+        for statement, hauler in sql("select id, hauler_id from statement")
+        for load in call("GET", f"/statements/{statement}", copy=int(statement))["loads"]
+    ]
+    hauled = sql("select id, hauler_id from load order by id")
+    assert sorted(listed) == [(int(load), int(hauler)) for load, hauler in hauled]
+
+
 def check():
     set_up()
     timed("POST", "/seasons/1/pay-runs")
@@ -143,6 +154,7 @@ def check():
         statements = call("GET", f"/statements?hauler_id={hauler}", copy=hauler)["items"]
         assert sum(sum(each["amounts"].values()) for each in statements) * 100 == cents
     assert sql("select sum(new_kg) from statement_line") == [[all_kg]]
+    check_lists()
 
 
 with open("servers.log", "w") as log:
