@@ -63,7 +63,7 @@ Send a bearer token, and JSON bodies. `ADMIN_TOKEN` is the only token of account
 | `GET /piles`, `/piles/:id`, `/stock`, `/withdrawals` | staff | One pile's stock, or the whole yard's. Filter withdrawals by `pile_id` |
 | `POST /seasons/:id/pay-runs` | | Ends the pay `period`, and issues statements for it |
 | `POST /seasons/:id/finalize` | | The last pay run, once the season is closed and no load waits to be weighed, weighed out or measured. A season that never had a load, even a voided one, gets 409 `season_empty` |
-| `GET /statements`, `/statements/:id` | its hauler | One statement has a line for each group. Filter by `season_id` or `hauler_id` |
+| `GET /statements`, `/statements/:id` | its hauler | One statement has a line for each group, and lists its `loads`. Filter by `season_id` or `hauler_id` |
 | `GET /seasons/:id/earnings/:hauler_id` | that hauler | What's owed at today's ratios, and what the next statement would add |
 | `GET /healthz` | anyone | |
 
@@ -77,7 +77,9 @@ A tare that's more than 500 kg above or below the load's `usual_tare_kg` gets 42
 
 A measurement or remeasurement that's under half, or over double, the load's net tonnes times its group's fallback gets 422 `unlikely_volume`, even if the group has enough samples. If it's real, a manager sends it with `"confirm": true`. Anyone else who sends that gets 403. Over 10 m³ a tonne is 422 `impossible_volume`, and can't be confirmed.
 
-A list has up to 100 `items`. If it has a `next`, pass that as `?after=`. An error has an `error` message, and often a `code`. Send an `Idempotency-Key` header with a write, and a retry within a day gets the first reply. A request for a token is the exception, and always makes a new one.
+`GET /statements/:id` has `loads`, which are those that its `payment` is for, by load number. They all come in that one reply, and the list is empty if there are none. Each has its `id`, `ticket`, `group_id`, `weighed_at`, `net_kg`, any `truck`, and `m3`. That's its net weight times the ratio on the statement's line for its group, to the litre with halves up, even if the load was measured. Each is rounded by itself, so they needn't add up exactly to the line's volume. A line is also for the season so far, and the listed weights add up to its `new_kg`. A load has no dollars, since pay is rounded once for each group. The list never changes, even if a load on it is voided later. Statements from before there were lists have them too.
+
+Any other list has up to 100 `items`. If it has a `next`, pass that as `?after=`. An error has an `error` message, and often a `code`. Send an `Idempotency-Key` header with a write, and a retry within a day gets the first reply. A request for a token is the exception, and always makes a new one.
 
 ## What's proved, and what isn't
 ### Proved
@@ -89,6 +91,7 @@ For any totals within the limits:
 - A group with too few samples uses its fallback and is marked provisional. Any other uses its samples' ratio, to the nearest millionth. Statement lines and piles are worked out at that same ratio, and name the group that it came from.
 - A measurement is judged impossible just when it's over 10 m³ a tonne. Any other is judged likely just when it's from half to double the weight times the fallback, with no rounding. So if a volume is likely, it isn't once its decimal slips. Finding the fallback and refusing the request are only tested.
 - A weight's volume at a ratio is right to the nearest litre. A pile's volume is the sum of its groups', and it's provisional if any of them is. The same goes for the yard and its piles.
+- A load that's listed on a statement shows its weight times the ratio that was found for it, to the nearest litre. Finding the loads and that ratio is only tested.
 - Whatever a hauler has been paid for a group, the next statement line's payment and adjustments bring that to what their weight is worth, to the nearest cent. The adjustments alone do the same for their earlier loads.
 - A payment is never negative, and a sample adjustment never goes against the way that the ratio moved. There's no void adjustment if what was paid is what the earlier loads were worth at the last ratio.
 - Adding up lines loses no cent, and moves none to another heading. A line that doesn't call for a statement has no new load, and no money either way.
@@ -110,9 +113,10 @@ These are checked at run time, whichever route makes the write, and a write that
 
 ### Only tested
 - That a provisional statement agrees with the loads and samples, that each hauler who should get a statement does, and that each amount is under the right heading. Random requests in two overlapping seasons are compared with a plain model, along with every pile, usual tare and refusal.
+- That a statement lists just the loads that it paid for, all of them its hauler's and none on another statement, and that later samples and voids don't change the list. The random requests check that too. The list isn't stored, but is worked out from each load's period, the log of voids and the statement's lines.
 - That a valid request is accepted, and that the selection which was drawn is the one that's saved.
 - Who may see and do what, and that no reply to a hauler depends on the weight of another's unsampled load, on the pay for it, or on whose load a sample was. NOTES.md says what a hauler can still infer.
 - That no reply to a hauler, operator or scaler depends on a group's odds until a load is weighed or weighed in at them, and that no reply to a hauler depends on the selection of a load that has no tare.
 - That a ticket or a name isn't accepted twice for a difference that can't be seen.
 - That a change is refused if its token ended while it waited. That's checked on every change, as it takes the yard's lock.
-- Races, retries and crashes. test/busy_season.py runs 200,000 loads on two copies of the server.
+- Races, retries and crashes. test/busy_season.py runs 200,000 loads on two copies of the server, and test/long_statement.py reads a statement of 100,000.
