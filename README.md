@@ -83,21 +83,20 @@ Any other list has up to 100 `items`. If it has a `next`, pass that as `?after=`
 
 ## What's proved, and what isn't
 ### Proved
-For any totals within the limits:
-- A weighing or a weigh-in draws one fresh random number, at the odds that it found for the load's group, and that alone decides the selection that it passes on to be saved. No other code uses that draw or those saves.
-- A hauler's view of a load that has no tare has no selection. That each route shows that view, and that no filter gives the selection away, is only tested.
-- The usual tare is the median of the tares that were found, or the lower middle one. Finding the truck's last five is only tested.
-- A tare is judged likely just when it's within 500 kg of the usual one, or there's none. A weigh-out only passes any other on to be saved if its caller is a manager, and it has logged a `confirm_tare` for that load.
-- A group with too few samples uses its fallback and is marked provisional. Any other uses its samples' ratio, to the nearest millionth. Statement lines and piles are worked out at that same ratio, and name the group that it came from.
-- A measurement is judged impossible just when it's over 10 m³ a tonne. Any other is judged likely just when it's from half to double the weight times the fallback, with no rounding. So if a volume is likely, it isn't once its decimal slips. Finding the fallback and refusing the request are only tested.
-- A weight's volume at a ratio is right to the nearest litre. A pile's volume is the sum of its groups', and it's provisional if any of them is. The same goes for the yard and its piles.
-- A load that's listed on a statement shows its weight times the ratio that was found for it, to the nearest litre. Finding the loads and that ratio is only tested.
-- Whatever a hauler has been paid for a group, the next statement line's payment and adjustments bring that to what their weight is worth, to the nearest cent. The adjustments alone do the same for their earlier loads.
-- A payment is never negative, and a sample adjustment never goes against the way that the ratio moved. There's no void adjustment if what was paid is what the earlier loads were worth at the last ratio.
-- Adding up lines loses no cent, and moves none to another heading. A line that doesn't call for a statement has no new load, and no money either way.
-- A change that takes the yard's lock doesn't ask for any of the yard's tables before it does.
+These are about the calculations, for up to ten billion tonnes in a group. What they leave out is said after the list.
+- **Selection.** A weighing or a weigh-in draws one fresh random number, at its group's odds, and that alone decides the selection. Nothing else makes a draw. This trusts that the system's random numbers can't be foretold.
+- **Hiding it.** A hauler's view of a load has no selection until the load has its tare. That each route shows that view, and that no filter gives the selection away, is only tested.
+- **Usual tare.** It's the median of the truck's earlier tares, or the lower middle one. Picking the last five is only tested.
+- **Odd tares.** A tare is judged likely just when it's within 500 kg of the load's usual tare, or the load has none. A weigh-out takes any other only from a manager, and only after logging a `confirm_tare` for that load.
+- **Odd volumes.** A measurement is judged impossible just when it's over 10 m³ a tonne. Any other is judged likely just when it's from half to double the weight times the fallback. So a likely volume is no longer likely if its decimal point slips. Refusing the request is only tested.
+- **Ratio.** A group with too few samples uses its fallback and is marked provisional. Any other uses its samples' ratio, to the nearest millionth. Statement lines and piles use that same ratio, and name the group that it came from.
+- **Volume.** A weight's volume is right to the nearest litre, on a pile, on a statement's line and in its list of loads. A pile's volume is the sum of its groups', and it's provisional if any of them is. The same goes for the yard and its piles.
+- **Pay.** Whatever a hauler has been paid for a group, the next statement line brings that to what their weight is worth, to the nearest cent. Its adjustments alone do the same for their earlier loads.
+- **Payments and adjustments.** A payment is never negative. A sample adjustment never goes against the way that the ratio moved. There's no void adjustment if the earlier loads that still count are worth, at the last statement's ratio, just what was paid.
+- **Statements.** A statement's payment and each of its adjustments are the sums of its lines'. A line with a new load, or with money owed either way, is marked as needing a statement. That the pay run then issues one is only tested.
+- **Taking turns.** A change that waits for its turn looks at no season, group, pile, load, withdrawal or statement first. That the turns keep two changes apart is only tested.
 
-The proofs stop at SQL. Finding a group's odds, adding up weights, samples and earlier payments, finding the last ratio, and saving and showing the results aren't proved. They trust that the system's random numbers can't be foretold.
+**What goes into those calculations, and what's done with their answers, isn't proved.** That means telling a caller's role, finding and adding up the right loads, samples, terms and earlier payments, matching them to their hauler and group, and saving and showing the results. So the rule that a hauler's payments plus adjustments equal what they're finally owed is proved for one line at a time. For a whole season, the database checks it.
 
 ### Checked by the database
 These are checked at run time, whichever route makes the write, and a write that breaks one is rolled back. They're in src/database.stet.
