@@ -31,3 +31,33 @@ All of it was on the built server, with Postgres 15.
 - **Access.** Reads by a stranger and each role, another hauler's earnings and corrections, a token revoked while its write waited, and a hauler's filters on a load that's in the yard or was voided there.
 - **Edges.** Each side of the limits on tares and volumes, odd numbers and JSON, odd text in names and reasons, and bad filters and cursors.
 - **Size.** With a million older loads, added by SQL, a pay run for 100 haulers in 60 groups took 0.5 s. With 100 haulers each in 2,000 groups it took 5 s, and finalizing took 14 s, during which no other change can be saved. 60 callers read a statement of 30,000 loads at once in 2.5 s, with the server under 110 MB.
+
+## 2027-01-07, second review, at c10805d
+No new bug was found. The bug above is still open: `"Z-1\u2800"` gets 201 beside `"Z-1"`. This review looked where that one didn't, and its cases have the same group and load.
+
+### For the owner to decide
+Each was tried, and could hurt someone. The first four move money with no warning.
+1. **A slip in a truck's first tare is paid again.** `K7` first left at 1,800 kg in place of 18,000, which paid $1,348.80 for a $960 load. Its next tare, of 18,000, was refused until a manager confirmed it. The usual tare was then still 1,800, as the lower of the two. So on the third visit an operator's `use_usual` paid $1,348.80 again. Should `use_usual` need more than one or two tares behind it?
+2. **Mending a sampled load's pile throws its measurement away.** A load measured 60 m³, and two haulers were paid $1,200 each. It was on the wrong pile, so it was voided and recorded again, as NOTES.md says to. The new draw, at long odds, didn't select it, and even a manager got 409 for entering the 60 m³. Both haulers ended the season with $960. A wrong hauler or truck is mended the same way.
+3. **A scaler's swapped digits pass as likely.** 84 m³ in place of 48 is under double the fallback, so it needed no manager. As the only sample, it took another hauler's $960 to $1,680.
+4. **A ticket that's recorded early keeps the old season's rate.** An operator recorded a load, and weighed it after the next season had opened at $10 a cubic metre. It paid $960, where the same load recorded then paid $480. This lasts until the old season is final.
+5. **A slip in a group's rate can only be mended by voiding all of its loads.** At $200 in place of $20, one load paid $9,600, and `PATCH` got 409 `terms_fixed`. Its wood had left the pile, so the withdrawal had to be voided first. Any samples would be lost, as in 2.
+6. **A season with a very long history can't be finalized.** Every statement repeats all of its hauler's groups, each pay run is slower than the last, and a request has 30 s. The scale waits all that time.
+   - With 100 haulers, 200 groups, 200,000 loads and a pay run on each of 260 days, pay runs grew from 0.6 s to 11 s, and finalizing took 17 s.
+   - With 150 haulers each in all 200 groups, and 365 pay runs, the next run took 28 s and held a weighing for 27 s. Finalizing got 503 in three tries out of three, and the season stayed closed. With 100 such haulers it just passed, in 29 s.
+   - It isn't counted as a bug, since those two histories were copied from one pay run by SQL, and are beyond a likely yard. README.md gives no such limit.
+7. **A retry of a refused write is carried out.** README.md says that a retry under one `Idempotency-Key` "gets the first reply". That's only so of a write that was saved. Finalizing got 409 `load_unfinished`, and once the load was measured, its retry made the season final. A refused withdrawal did likewise. Nothing was done twice. Also, the retry of a pay run for 6,000 haulers got 409 `already_done`, since its reply was too large to keep.
+8. **Two haulers can have one name.** `Tremblay` was accepted twice, and again with a soft hyphen in it. `GET /haulers` shows an operator nothing else but their ids, so a load could be paid to the wrong one.
+9. **A withdrawal is voided with no reason and no name.** It puts wood back in stock, and the withdrawal shows only when. A voided load's log has who and why.
+10. **A filter that's unknown or empty is ignored.** `/stock?season_id=1`, `/statements?period=1` and `/withdrawals?group_id=1` aren't filters, yet get 200. `/loads?ticket=` lists loads as if it weren't there.
+11. **Duplicates from the first build are still paid.** It took `T-1` in two seasons, and today's build paid both. It also took `"T-2\u200b"`, and today's accepts `T-2` beside that. Nothing points these out at an upgrade.
+12. **`/healthz` says `ok` with the database stopped,** while `GET /seasons` gets 503.
+
+### What was tried
+All of it was on the built server, with Postgres 15. A database with another locale or encoding wasn't tried.
+- **Upgrades.** The builds at d528ce6 and 1f26e1a each wrote a season of 400 random steps, with voids on both sides of pay runs. Three copies of today's build then started on it at once. Statements, stock and a saved key's reply were unchanged, each list had just the loads that it paid for, and the season went on and was finalized. The old builds wouldn't start again. A dump and restore lost nothing.
+- **Repeats.** 18 writes, each sent six times at once under one key and then again, got one reply each. Also one key with another body, route or caller, and odd keys.
+- **Reads during writes.** 12,900 reads of earnings during 1,200 pay runs all added up, with no false void adjustment.
+- **Selection.** 960 of 4,000 draws at one in four were selected, and being selected didn't foretell the next. Conditional, range and other headers didn't undo a weigh-in after its draw.
+- **One caller holding up the rest.** A copy of the server that was frozen during its turn held another up for 3 s, and saved nothing. 40 half-sent weighings held up nobody. With one hauler reading a statement on 200 connections, a weighing took 0.2 s.
+- **Size.** A new season that Postgres hadn't analyzed, beside 300,000 older loads, was paid and finalized in under a second each. `/stock` took 4 s for 400,000 lots, and a pay run 6 s for 6,000 haulers.
