@@ -1,8 +1,9 @@
+import json
 import keys
 import tasks
 import server/scenarios
 import ./helpers {
-  Year, add_person, admin, is_refused, new_group, new_season, open_yard, open_year, refusal,
+  Year, add_person, admin, is_refused, lacks, new_group, new_season, open_yard, open_year, refusal,
   test_keys, why, with_server,
 }
 
@@ -243,5 +244,35 @@ test "a late load that's entered in several seasons at once goes into one" {
     Year { winter, summer, fall } = open_year()
     statuses = tasks.map([winter, summer, fall], yard => yard.record_late("T-1").status())
     expect statuses.sorted() == [201, 409, 409]
+  })
+}
+
+test "a gross weight over 250,000 kg is refused from anyone, and gets no draw" {
+  with_server(() => {
+    yard = open_year().winter
+    group = "/groups/{yard.spruce}"
+    expect admin().patch(group, `{"sample_one_in":3}`).status() == 200
+    id = yard.record("T-1", yard.ann).int_at("id")
+    for sender in [yard.operator.client, admin()] {
+      for kg in [480_000, 250_001] {
+        weight = json.object().put("gross_kg", kg).put("tare_kg", 18_000).finish()
+        arrival = json.object().put("gross_kg", kg).put("truck", "K7").finish()
+        for (route, body) in [("weight", weight), ("weigh-in", arrival)] {
+          refused = sender.post("/loads/{id}/{route}", body)
+          expect refused.status() == 400 and refused.text_at("field") == "gross_kg"
+        }
+      }
+    }
+
+    expect lacks(admin().get("/loads/{id}"), ["gross_kg", "sample"]) and draws().is_empty()
+
+    earnings = "/seasons/{yard.season}/earnings/{yard.ann.id}"
+    expect yard.weigh(id, 30_000).int_at("gross_kg") == 48_000
+    expect admin().get(earnings).json_at("owed") == "720.00"
+    expect yard.weigh(yard.record("T-2", yard.ann).int_at("id"), 232_000).int_at("gross_kg")
+      == 250_000
+    expect admin().get(earnings).json_at("owed") == "6288.00"
+    expect yard.weigh_in(yard.record("T-3", yard.ann).int_at("id"), gross_kg: 250_000).status()
+      == 200
   })
 }
