@@ -600,5 +600,18 @@ pub Migrations is db.Schema {
 
     // Without this, listing the yard reads every load until Postgres next analyzes the table.
     db.step("index_loads_in_yard", "create index load_in_yard on load (id) where in_yard"),
+
+    // These can't be a constraint, since an older database may have heavier loads, which stay
+    // valid.
+    db_rules.on_update(
+      "gross_weight_is_possible",
+      "load",
+      "old.gross_kg is not null or new.gross_kg is null or new.gross_kg <= 250000",
+    ),
+    db_rules.on_insert(
+      "new_gross_weight_is_possible",
+      "load",
+      "new.gross_kg is null or new.gross_kg <= 250000",
+    ),
   ]
 }

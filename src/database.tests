@@ -459,6 +459,30 @@ test "a weigh-in is saved whole, and for a truck that isn't in the yard" {
   })
 }
 
+test "no write gives a load a gross weight over 250,000 kg" {
+  with_server(() => {
+    yard = yard_with_trucks()
+    for (kg, is_too_heavy) in [(250_001, true), (250_000, false)] {
+      expect is_too_heavy == refuses_change("gross_weight_is_possible", 3, """
+        weighed_in_at = now(), weighed_in_by = 1, truck = 'K9', gross_kg = {kg},
+        sample = 'awaiting', in_yard = true
+        """)
+      expect is_too_heavy == is_refused(
+        "new_gross_weight_is_possible",
+        """
+          insert into load (ticket, season_id, group_id, hauler_id, pile_id, recorded_by, weighed_at,
+            weighed_by, gross_kg, tare_kg, sample, period)
+          values ('T-4', 1, 1, {yard.ann.id}, 1, 1, now(), 1, {kg}, 18000, 'awaiting', 1)
+          """,
+      )
+    }
+
+    for at in [2, 3] {
+      expect admin().get("/loads").int_at("items.{at}.gross_kg") == 250_000
+    }
+  })
+}
+
 test "a load in the yard keeps its weigh-in, and can't be measured, waived or paid" {
   with_server(() => {
     _ = yard_with_trucks()
