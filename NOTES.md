@@ -42,7 +42,7 @@ None.
 - Everyone who's signed in sees each group's fallback, `min_samples`, rate and samples' totals, so that a hauler can check their pay. They aren't told whose loads those were.
 - Names and tickets have up to 100 characters, with no space at either end, and a reason has up to 1,000.
 - A new ticket, truck, species, cutting area, pile or season is refused if its name has an invisible character, any space but a single plain one, or an accent that isn't composed (Unicode's NFC). Different characters that look alike, such as O and 0 or two kinds of hyphen, still make different names.
-- A truck weighs up to 500,000 kg, and a rate is up to $10,000 a cubic metre. A fallback or a measurement of over 10 m³ a tonne is refused as a slip.
+- A rate is up to $10,000 a cubic metre. A fallback or a measurement of over 10 m³ a tonne is refused as a slip.
 - A scaler who sends `"confirm": true` gets 403 whatever the volume, even a likely or an impossible one.
 - A measurement that's already saved counts, however far it is from the fallback.
 - An empty season that an older build finalized stays final.

@@ -71,6 +71,8 @@ A load goes to the open season, unless a manager gives its `season_id`. That sea
 
 A ticket that an unvoided load has in any season, even a final one, gets 409 `ticket_taken`. So a yard whose ticket numbers start over needs a prefix, as in `2027-1042`.
 
+A gross weight over 250,000 kg gets 400, from anyone, at `/weight` and at `/weigh-in`. Nothing is saved, and no draw is made. **A smaller slip still passes,** such as 84,000 for 48,000.
+
 From its weigh-in until it's weighed out or voided, a load is `in_yard`. It adds nothing to stock or pay, and measuring, remeasuring or waiving it gets 409 `in_yard`. Staff see its `sample` at once, and its hauler only once it's weighed out. Weighing in gets 409 `already_weighed` if the load has a gross weight, or else 409 `truck_in_yard` if the truck is there with another load. Weighing out gets 409 `not_weighed_in` if it has no gross weight, and 409 `already_weighed` if it has a tare. The load is paid in the period that it's weighed out in.
 
 A tare that's more than 500 kg above or below the load's `usual_tare_kg` gets 422 `unlikely_tare`. If it's real, a manager sends it with `"confirm": true` and a `reason`, which is logged among the load's corrections as `confirm_tare`. Anyone else who confirms gets 403. `use_usual` is for a truck that left without crossing the scale, and gets 409 `no_usual_tare` if it has none. The load's `tare_source` is then `usual`, and otherwise `scale`. Only scale tares, confirmed ones included, enter later medians.
@@ -100,7 +102,7 @@ These are about the calculations, for up to ten billion tonnes in a group. What 
 
 ### Checked by the database
 These are checked at run time, whichever route makes the write, and a write that breaks one is rolled back. They're in src/database.stet.
-- **Loads.** A load has no selection until it has a gross weight, and neither changes afterward, nor does its tare. It's never deleted, moved to another hauler, pile or group, or changed once it's void. It gets its tare in the pay period that's under way in its own season, and stays there. The log of corrections is only added to.
+- **Loads.** A load has no selection until it has a gross weight, and neither changes afterward, nor does its tare. A new gross weight is at most 250,000 kg. A load is never deleted, moved to another hauler, pile or group, or changed once it's void. It gets its tare in the pay period that's under way in its own season, and stays there. The log of corrections is only added to.
 - **Trucks.** A truck is in the yard with one load at most, which isn't measured or paid, and is only waived by being voided. A load's truck, usual tare and `tare_source` never change. Its tare is within 500 kg of its usual tare, unless its log has a manager's `confirm_tare` with a reason, and equals it if its source is `usual`.
 - **Tickets.** A new load never has the ticket of a load that isn't void, in any season.
 - **Terms.** A group's fallback, `min_samples` and rate don't change while it has unvoided loads with a gross weight.

@@ -279,9 +279,12 @@ test "a season can't be made final with a sample or a void that's unaccounted fo
     expect is_refused("final_pay_is_what_is_owed", "update season set status = 'final'")
 
     bo = add_person("bo", "hauler")
-    waived = yard.deliver("T-2", yard.ann, 440_000, "pine")
-    voided = yard.deliver("T-3", bo, 40_000)
-    expect admin().post("/loads/{waived}/waive", why).status() == 200
+    for ticket in ["T-2", "T-3"] {
+      waived = yard.deliver(ticket, yard.ann, 220_000, "pine")
+      expect admin().post("/loads/{waived}/waive", why).status() == 200
+    }
+
+    voided = yard.deliver("T-4", bo, 40_000)
     expect yard.run_pay().status() == 201
       and admin().post("/loads/{voided}/void", why).status() == 200
     expect is_refused("final_pay_is_what_is_owed", "update season set status = 'final'")

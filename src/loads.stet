@@ -202,10 +202,13 @@ fn record_load(operator: Operator, edit tx: Tx, new: NewLoad) -> Created<Load> {
     """)))
 }
 
-// The heaviest off-highway trucks weigh under half of this.
+// Any weight of a truck or its load, including those that older builds saved.
 pub type TruckKg = Int where 1 <= it <= 500_000
 
-data Weight is Json { gross_kg: TruckKg, tare_kg: TruckKg }
+// A new gross weight. The heaviest off-highway trucks weigh less than this.
+pub type GrossKg = Int where 1 <= it <= 250_000
+
+data Weight is Json { gross_kg: GrossKg, tare_kg: TruckKg }
 
 pub fn check_net_weight(gross_kg: Int, tare_kg: Int) {
   if tare_kg >= gross_kg {

@@ -8,7 +8,7 @@ import server/verbs { Verbs }
 import ./access { Login, Operator, Turn }
 import ./corrections { Reason }
 import ./label { UniqueLabel }
-import ./loads { Load, Sample, TareSource, TruckKg }
+import ./loads { GrossKg, Load, Sample, TareSource, TruckKg }
 import ./tares
 
 pub fn add_routes(edit router: http.Router<Login>) {
@@ -16,7 +16,7 @@ pub fn add_routes(edit router: http.Router<Login>) {
   router.change("POST /loads/:id/weigh-out", weigh_out)
 }
 
-data Arrival is Json { gross_kg: TruckKg, truck: UniqueLabel }
+data Arrival is Json { gross_kg: GrossKg, truck: UniqueLabel }
 
 // As in loads.weigh_load, the selection doesn't exist until it's saved with the gross weight.
 fn weigh_in(operator: Operator, edit tx: Tx, id: Int, arrival: Arrival) -> Load {

@@ -79,7 +79,7 @@ def set_up():
 
 
 def weigh_in_and_out(path, n):
-    arrived = call("POST", f"{path}/weigh-in", {"gross_kg": 500_000, "truck": TRUCK}, n + 1)
+    arrived = call("POST", f"{path}/weigh-in", {"gross_kg": 250_000, "truck": TRUCK}, n + 1)
     assert arrived["usual_tare_kg"] == 18_000
     left = call("POST", f"{path}/weigh-out", {"tare_kg": 1, "confirm": True, "reason": "x" * 1000}, n)
     assert left["sample"] == arrived["sample"]
@@ -98,9 +98,9 @@ def work(n):
     if n < HAULERS:  # So no two of these share a truck.
         weighed = weigh_in_and_out(path, n)
     else:
-        weighed = call("POST", f"{path}/weight", {"gross_kg": 500_000, "tare_kg": 1}, n + 1)
+        weighed = call("POST", f"{path}/weight", {"gross_kg": 250_000, "tare_kg": 1}, n + 1)
     if weighed["sample"] == "awaiting":
-        call("POST", f"{path}/measurement", {"m3": 4999.99, "confirm": True}, n)
+        call("POST", f"{path}/measurement", {"m3": 2499.99, "confirm": True}, n)
 
 
 def rounded(value):

@@ -47,7 +47,7 @@ def set_up():
         insert into load (ticket, season_id, group_id, hauler_id, pile_id, recorded_by, weighed_at,
           weighed_by, gross_kg, tare_kg, period, sample,
           truck, weighed_in_at, weighed_in_by, tare_source, weigh_out_number)
-        select rpad(n::text, 100, chr(127794)), 1, 1, 2, 1, 1, now(), 1, 500000, 1, 1, 'not_selected',
+        select rpad(n::text, 100, chr(127794)), 1, 1, 2, 1, 1, now(), 1, 250000, 1, 1, 'not_selected',
           repeat(chr(128667), 100), now(), 1, 'scale', nextval('weigh_out_numbers')
         from generate_series(1, {LOADS}) n;
         analyze load"""])
@@ -64,7 +64,7 @@ def check():
     loads = call("GET", "/statements/1")["loads"]
     print(f"GET /statements/1: {time.monotonic() - began:.2f} s")
     assert [load["id"] for load in loads] == list(range(2, LOADS + 1))
-    assert {load["m3"] for load in loads} == {Decimal("4999.990")}
+    assert {load["m3"] for load in loads} == {Decimal("2499.990")}
 
 
 with open("server.log", "w") as log:
