@@ -5,19 +5,23 @@ import server/db { Schema }
 import server/scenarios { Reply }
 import server/test_db
 import ./database
-import ./helpers { Yard, admin, group_body, open_yard, test_keys, with_server }
+import ./helpers { Yard, admin, group_body, open_yard, open_year, test_keys, with_server }
 import ./main
 
 with scenarios
 with Keys, keys.KeyChecks = test_keys()
 
 // All that has to be unique.
-type Field = ticket | pile | season | species | cutting_area
+type Field = ticket | truck | pile | season | species | cutting_area
 
 fn add_named(yard: Yard, field: Field, name: Str) -> Reply {
   named = json.object().put("name", name).finish()
   match field {
     :ticket => yard.record(name, yard.ann)
+    :truck => {
+      ticket = "load {admin().get("/loads").int_at("items.size")}"
+      yard.weigh_in(yard.record(ticket, yard.ann).int_at("id"), name)
+    }
     :pile => admin().post("/piles", named)
     :season => admin().post("/seasons", named)
     :species => admin().post("/groups", group_body(yard.season, name))
@@ -63,7 +67,7 @@ test "a name is accepted once, however it's typed" (picks: [Pick; 3], disguise: 
   with_server(() => {
     yard = open_yard()
     for field in Field.all {
-      expect add_named(yard, field, name).status() == 201
+      expect add_named(yard, field, name).status() == if field == :truck { 200 } else { 201 }
       expect add_named(yard, field, disguised(name, disguise)).status() is 400 | 409
     }
   })
@@ -78,5 +82,22 @@ test "an older group still takes loads, though its name would now be refused" {
     yard = open_yard()
     expect admin().post("/seasons/1/open", "").status() == 200
     expect yard.record("T-1", yard.ann, "jack  pine").int_at("group_id") == 1
+  })
+}
+
+test "a blank character doesn't get a ticket paid twice, or make a new name" {
+  with_server(() => {
+    yard = open_year().winter
+    _ = yard.deliver("Z-1", yard.ann, 40_000)
+    for blank in "\u{2800}\u{fff9}\u{13430}\u{1d159}\u{e000}\u{ffff}".chars {
+      expect yard.record("Z-1{blank}", yard.ann).status() == 400
+    }
+
+    expect yard.record("\u{2800}", yard.ann).status() == 400
+    expect yard.run_pay().json_at("statements.0.total") == "960.00"
+    for field in Field.all { expect add_named(yard, field, "K7\u{2800}").status() == 400 }
+    for name in ["Épinette", "N° 4", "A&B #2", "Tŝilhqot’in", "Sḵwx̱wú7mesh", "ᐃᓄᒃ", "木材"] {
+      expect add_named(yard, :pile, name).status() == 201
+    }
   })
 }
