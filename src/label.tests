@@ -5,7 +5,9 @@ import server/db { Schema }
 import server/scenarios { Reply }
 import server/test_db
 import ./database
-import ./helpers { Yard, admin, group_body, open_yard, open_year, test_keys, with_server }
+import ./helpers {
+  Yard, admin, group_body, open_yard, open_year, refusal, test_keys, why, with_server,
+}
 import ./main
 
 with scenarios
@@ -34,24 +36,42 @@ const letters = ["T", "7", "-", "É", "è", "ç", "œ", "ệ", "x\u{331}", "ʔ",
 const unseen = [
   "\u{ad}",
   "\u{34f}",
+  "\u{378}",
   "\u{200b}",
   "\u{200d}",
   "\u{2060}",
+  "\u{2800}",
   "\u{3164}",
+  "\u{e000}",
   "\u{fe0f}",
   "\u{feff}",
+  "\u{fff9}",
+  "\u{ffff}",
+  "\u{13430}",
+  "\u{1d159}",
 ]
 
-const gaps = ["  ", "\u{a0}", "\u{2003}", "\u{2009}", "\u{202f}", "\u{3000}"]
+const gaps = ["  ", "\u{a0}", "\u{2003}", "\u{2009}", "\u{202f}", "\u{2800}", "\u{3000}"]
 
 type Pick = Int where 0 <= it < 100
-type Disguise = other_case | loose_accents | other_gap(Pick) | hidden(Pick, Pick)
+type Blank = other_gap(Pick) | hidden(Pick, Pick)
+type Disguise = other_case | loose_accents | blank(Blank)
+
+fn name_of(picks: [Pick]) -> Text {
+  "no " + picks.map(pick => letters[pick % letters.size]).join("")
+}
 
 // Returns a text that a person would read as the same name.
 fn disguised(name: Str, disguise: Disguise) -> Text {
   match disguise {
     :other_case => name.upper_ascii()
     :loose_accents => unicode.nfd(name)
+    :blank(blank) => with_blank(name, blank)
+  }
+}
+
+fn with_blank(name: Str, blank: Blank) -> Text {
+  match blank {
     :other_gap(gap) => name.replace(" ", gaps[gap % gaps.size])
     :hidden(mark, at) => {
       var parts = name.char_list().map(c => "{c}")
@@ -63,7 +83,7 @@ fn disguised(name: Str, disguise: Disguise) -> Text {
 
 test "a name is accepted once, however it's typed" (picks: [Pick; 3], disguise: Disguise) {
   set_time_limit(120s)
-  name = "no " + picks.map(pick => letters[pick % letters.size]).join("")
+  name = name_of(picks)
   with_server(() => {
     yard = open_yard()
     for field in Field.all {
@@ -71,6 +91,70 @@ test "a name is accepted once, however it's typed" (picks: [Pick; 3], disguise: 
       expect add_named(yard, field, disguised(name, disguise)).status() is 400 | 409
     }
   })
+}
+
+test "an older build's ticket with blanks in it holds the plain one until it's void" (
+  picks: [Pick; 3],
+  blanks: [Blank; 2],
+) {
+  set_time_limit(120s)
+  name = name_of(picks)
+  older = with_blank(with_blank(name, blanks[0]), blanks[1])
+  with_server(() => {
+    yard = open_yard()
+    with db.Pool = db.new_pool(), db.Db = test_db.of_scene() {
+      _ = db.execute("""
+        insert into load (ticket, season_id, group_id, hauler_id, pile_id, recorded_by)
+        values ({older}, {yard.season}, {yard.spruce}, {yard.ann.id}, {yard.pile}, 1)
+        """)
+    }
+
+    for same in [name, name.upper_ascii()] {
+      expect refusal(yard.record(same, yard.ann)) == "409 ticket_taken"
+    }
+
+    for other in [name + "木", name.replace("no ", "no 木")] {
+      expect yard.record(other, yard.ann).status() == 201
+    }
+
+    expect admin().post("/loads/1/void", why).status() == 200
+    expect yard.record(name, yard.ann).status() == 201
+  })
+}
+
+// The characters that a pattern's \p{property} matches.
+fn chars_with(property: Str) -> List<Char> {
+  ranges = unicode.property_ranges(property) else panic("Unicode has that property")
+  var chars = List<Char>()
+  for at in 0..ranges.size by 2 {
+    for code in ranges[at]..=ranges[at + 1] {
+      if Char.of(u32(code)) is some(c) { chars.push(c) }
+    }
+  }
+
+  chars
+}
+
+fn is_accepted(c: Char) -> Bool { UniqueLabel.of(unicode.nfc("K{c}7")) is not none }
+
+// Unicode's charts draw nothing for these letters, marks and symbols, though no property says so.
+const drawn_empty = "\u{2800}\u{fffc}\u{13441}\u{13442}\u{16fe4}\u{1d159}"
+
+test "no character without a mark of its own gets into a new name" {
+  for property in ["Cc", "Cf", "Co", "Cn", "Z", "Default_Ignorable_Code_Point"] {
+    expect chars_with(property).filter(c => c != ' ' and is_accepted(c)).first() is none
+  }
+
+  expect not drawn_empty.chars.any(c => is_accepted(c))
+}
+
+test "every other letter, accent, number, punctuation mark and symbol does" {
+  ignorable = Set.of(chars_with("Default_Ignorable_Code_Point"))
+  for property in ["L", "M", "N", "P", "S"] {
+    for c in chars_with(property) {
+      expect is_accepted(c) or ignorable.has(c) or drawn_empty.contains("{c}")
+    }
+  }
 }
 
 test "an older group still takes loads, though its name would now be refused" {
