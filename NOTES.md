@@ -12,7 +12,7 @@ None.
 6. No other hauler sees my loads or my pay.
 7. A pile never gives out more wood than was put on it.
 8. Once a token has been revoked or replaced, nothing more is saved with it.
-9. No new load gets a ticket that an unvoided load has, in any season.
+9. No new load gets a ticket that an unvoided load has, in any season, or one that differs from it only by a blank character.
 10. Nothing that an operator or a scaler can read shows that a group's odds have changed until a load has its gross weight, and nothing that a hauler can read until one has its tare.
 11. Unless a manager gave a logged reason, a tare is within 500 kg of any usual tare fixed at weigh-in.
 12. My statement lists nobody's loads but mine.
@@ -41,7 +41,8 @@ None.
 - Voiding a load that waits to be measured marks its sample as waived.
 - Everyone who's signed in sees each group's fallback, `min_samples`, rate and samples' totals, so that a hauler can check their pay. They aren't told whose loads those were.
 - Names and tickets have up to 100 characters, with no space at either end, and a reason has up to 1,000.
-- A new ticket, truck, species, cutting area, pile or season is refused if its name has an invisible character, any space but a single plain one, or an accent that isn't composed (Unicode's NFC). Different characters that look alike, such as O and 0 or two kinds of hyphen, still make different names.
+- A single plain space isn't a blank character, so `Z 1` and `Z1` are different tickets.
+- An older truck whose name has a blank character can be weighed out, but can't be weighed in again under that name. Its tares don't count for the plain name.
 - A rate is up to $10,000 a cubic metre. A fallback or a measurement of over 10 m³ a tonne is refused as a slip.
 - A scaler who sends `"confirm": true` gets 403 whatever the volume, even a likely or an impossible one.
 - A measurement that's already saved counts, however far it is from the fallback.

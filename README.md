@@ -69,7 +69,9 @@ Send a bearer token, and JSON bodies. `ADMIN_TOKEN` is the only token of account
 
 A load goes to the open season, unless a manager gives its `season_id`. That season may be open or closed, and stays as it is. An operator who names one gets 403, an unknown one gets 422 `unknown_season`, and a final one 409 `season_final`.
 
-A ticket that an unvoided load has in any season, even a final one, gets 409 `ticket_taken`. So a yard whose ticket numbers start over needs a prefix, as in `2027-1042`.
+The name of a new ticket, truck, species, cutting area, pile or season may have only letters, accents, numbers, punctuation and symbols, as Unicode 17 classes them, and single plain spaces. Any other character is *blank*, and gets 400. So are those that Unicode calls default-ignorable, and six that are drawn empty: U+2800, U+FFFC, U+13441, U+13442, U+16FE4 and U+1D159. An accent has to be composed with its letter where it can be (NFC). **The rule doesn't know your fonts.** A character that one of them lacks or draws empty still passes, and so do look-alikes, such as O and 0 or two kinds of hyphen. Names that are already saved stay valid, and are found by the same spelling.
+
+A ticket that an unvoided load has in any season, even a final one, gets 409 `ticket_taken`. So a yard whose ticket numbers start over needs a prefix, as in `2027-1042`. An older ticket with blanks in it also holds each ticket that it could be read as, with a space or nothing for each of its blanks and spaces.
 
 A gross weight over 250,000 kg gets 400, from anyone, at `/weight` and at `/weigh-in`. Nothing is saved, and no draw is made. **A smaller slip still passes,** such as 84,000 for 48,000.
 
@@ -118,6 +120,6 @@ These are checked at run time, whichever route makes the write, and a write that
 - That a valid request is accepted, and that the selection which was drawn is the one that's saved.
 - Who may see and do what, and that no reply to a hauler depends on the weight of another's unsampled load, on the pay for it, or on whose load a sample was. NOTES.md says what a hauler can still infer.
 - That no reply to a hauler, operator or scaler depends on a group's odds until a load is weighed or weighed in at them, and that no reply to a hauler depends on the selection of a load that has no tare.
-- That a ticket or a name isn't accepted twice for a difference that can't be seen.
+- That a new ticket or name has no blank character, which is tried with every character, and that an older ticket with blanks holds the plain one.
 - That a change is refused if its token ended while it waited. That's checked on every change, as it takes the yard's lock.
 - Races, retries and crashes. test/busy_season.py runs 200,000 loads on two copies of the server, and test/long_statement.py reads a statement of 100,000.

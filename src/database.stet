@@ -613,5 +613,15 @@ pub Migrations is db.Schema {
       "load",
       "new.gross_kg is null or new.gross_kg <= 250000",
     ),
+
+    // For loads.find_holder, whose query has to use these same expressions.
+    db.step(
+      "index_unusual_tickets",
+      """
+        create index unusual_tickets
+          on load (regexp_replace(lower(ticket), '[^!-~]', '', 'g'), octet_length(lower(ticket)))
+          where voided_at is null and ticket ~ '[^ -~]|  '
+        """,
+    ),
   ]
 }

@@ -21,8 +21,38 @@ pub type UniqueLabel = Label
   where hides_nothing(it),
     "must have no invisible characters, unusual or double spaces, or loose accents"
 
-fn hides_nothing(text: Str) -> Bool {
-  unicode.nfc(text) == text
-    and not text.contains("  ")
-    and not text.chars.any(c => unicode.is_default_ignorable(c) or (c.is_space() and c != ' '))
+fn hides_nothing(text: Str) -> Bool { unicode.nfc(text) == text and not has_blanks(text) }
+
+fn has_blanks(text: Str) -> Bool { text.contains("  ") or text.chars.any(c => is_blank(c)) }
+
+// Unicode counts these as letters, marks or symbols, but they're drawn empty: the Braille blank,
+// the stand-in for an object, two Egyptian blanks, the Khitan filler and the null notehead.
+const empty_symbols = "\u{2800}\u{fffc}\u{13441}\u{13442}\u{16fe4}\u{1d159}"
+
+// Whether the character has no mark of its own. A plain space, which parts words, isn't blank.
+fn is_blank(c: Char) -> Bool {
+  not unicode.is_printable(c)
+    or unicode.is_default_ignorable(c)
+    or empty_symbols.chars.any(empty => empty == c)
 }
+
+// Whether a label that an older build saved could be read as this new one, without regard to case.
+// Depending on the font, each of its blanks shows as a space or as nothing.
+pub fn reads_as(saved: Str, new: Str) -> Bool {
+  (saved_key, new_key) = (unicode.name_key(saved), unicode.name_key(new))
+  if not has_blanks(saved) { return saved_key == new_key }
+
+  var rest = new_key[..]
+  for c in saved_key.chars {
+    rest = if c == ' ' or is_blank(c) {
+      rest.trim_prefix(" ")
+    } else {
+      rest.strip_prefix("{c}") else return false
+    }
+  }
+
+  rest.is_empty()
+}
+
+expect reads_as("Z\u{2800}1", each("Z1", "z 1")) and reads_as("A\u{200b}B\u{a0}C", "AB C")
+expect not reads_as("Z1\u{2800}", each("Z", "Z 1", "Z12")) and not reads_as("Z 1", "Z1")
