@@ -151,3 +151,52 @@ test "a usual tare has to leave a net weight, and is logged if it's confirmed" {
     expect admin().get("/loads/{id}/corrections").text_at("items.0.action") == "confirm_tare"
   })
 }
+
+test "a slip in a truck's first tare isn't paid again" {
+  with_server(() => {
+    yard = open_year().winter
+    operator = yard.operator.client
+    confirmed = `{"tare_kg":18000,"confirm":true,"reason":"the first tare was a slip"}`
+    expect yard.weigh_out(yard.arrive("T-1"), 1800).status() == 200
+    expect admin().post("/loads/{yard.arrive("T-2")}/weigh-out", confirmed).status() == 200
+
+    third = yard.record("T-3", yard.ann).int_at("id")
+    expect yard.fix_usual(third) == 1800
+    expect refusal(operator.post("/loads/{third}/weigh-out", use_usual)) == "409 few_tares"
+    expect admin().get("/loads/{third}").json_at("in_yard") == "true"
+    expect refusal(yard.weigh_out(third, 18_000)) == "422 unlikely_tare"
+    expect admin().post("/loads/{third}/weigh-out", confirmed).status() == 200
+
+    fourth = yard.record("T-4", yard.ann).int_at("id")
+    expect yard.fix_usual(fourth) == 18_000
+    expect operator.post("/loads/{fourth}/weigh-out", use_usual).int_at("net_kg") == 40_000
+  })
+}
+
+test "a usual tare needs three scale tares that still count, or a manager's reason" {
+  with_server(() => {
+    yard = open_year().winter
+    operator = yard.operator.client
+    first = yard.arrive("T-1", "K8")
+    expect refusal(operator.post("/loads/{first}/weigh-out", use_usual)) == "409 no_usual_tare"
+    expect yard.weigh_out(first, 18_000).status() == 200
+
+    second = yard.arrive("T-2", "K8")
+    for sender in [operator, admin()] {
+      expect refusal(sender.post("/loads/{second}/weigh-out", use_usual)) == "409 few_tares"
+    }
+
+    confirmed = `{"use_usual":true,"confirm":true,"reason":"the scale was down"}`
+    expect admin().post("/loads/{second}/weigh-out", confirmed).text_at("tare_source") == "usual"
+    expect admin().get("/loads/{second}/corrections").text_at("items.0.action") == "confirm_tare"
+    expect yard.weigh_out(yard.arrive("T-3", "K8"), 18_000).status() == 200
+
+    fourth = yard.arrive("T-4", "K8")
+    expect refusal(operator.post("/loads/{fourth}/weigh-out", use_usual)) == "409 few_tares"
+    expect yard.weigh_out(fourth, 18_000).status() == 200
+
+    fifth = yard.arrive("T-5", "K8")
+    expect admin().post("/loads/{first}/void", why).status() == 200
+    expect refusal(operator.post("/loads/{fifth}/weigh-out", use_usual)) == "409 few_tares"
+  })
+}
