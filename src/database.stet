@@ -623,5 +623,27 @@ pub Migrations is db.Schema {
           where voided_at is null and ticket ~ '[^ -~]|  '
         """,
     ),
+
+    // This is only about the weigh-out. Afterward, the loads that gave those tares may be voided.
+    db_rules.on_update(
+      "usual_tare_has_three_tares",
+      "load",
+      """
+        old.tare_kg is not null or new.tare_source is distinct from 'usual'
+          or 3 <= (
+            select count(*) from load other
+            where other.hauler_id = new.hauler_id and lower(other.truck) = lower(new.truck)
+              and other.tare_source = 'scale' and other.voided_at is null)
+          or exists (
+            select 1 from correction join account on account.id = correction.made_by
+            where correction.load_id = new.id and correction.action = 'confirm_tare'
+              and account.role = 'manager' and btrim(correction.reason) <> '')
+        """,
+    ),
+    db_rules.on_insert(
+      "usual_tare_needs_a_weigh_out",
+      "load",
+      "new.tare_source is distinct from 'usual'",
+    ),
   ]
 }

@@ -560,6 +560,13 @@ fn refuses_tare(id: Int, tare_kg: Int) -> Bool {
     """)
 }
 
+fn refuses_usual_tare(id: Int) -> Bool {
+  refuses_change("usual_tare_has_three_tares", id, """
+    weighed_at = now(), weighed_by = 1, tare_kg = usual_tare_kg, period = 2, in_yard = false,
+    tare_source = 'usual', weigh_out_number = 99
+    """)
+}
+
 fn log_by_hand(load: Int, action: Str, reason: Str, by: Int) {
   with db.Pool = db.new_pool(), db.Db = test_db.of_scene() {
     _ = db.execute("""
@@ -597,6 +604,53 @@ test "no write saves an unlikely tare without a manager's reason in that load's 
     log_by_hand(id, "confirm_tare", "ice", 1)
     expect not refuses_tare(id, 18_501)
     expect admin().get("/loads/{id}").int_at("tare_kg") == 18_501
+  })
+}
+
+test "no write takes a usual tare with under three scale tares, unless a manager gave a reason" {
+  with_server(() => {
+    yard = open_yard()
+    scaled = List.filled_by(3, n => {
+      id = yard.arrive("T-{n}")
+      expect yard.weigh_out(id, 18_000).status() == 200
+      id
+    })
+
+    // None of these is a scale tare of that truck's.
+    use_usual = `{"use_usual":true}`
+    earlier = yard.arrive("T-3")
+    expect yard.operator.client.post("/loads/{earlier}/weigh-out", use_usual).status() == 200
+    expect yard.weigh_out(yard.arrive("T-4", "K8"), 18_000).status() == 200
+    other = yard.record("T-5", add_person("bo", "hauler")).int_at("id")
+    expect yard.weigh_in(other).status() == 200 and yard.weigh_out(other, 18_000).status() == 200
+
+    id = yard.arrive("T-6")
+    expect admin().post("/loads/{scaled[0]}/void", why).status() == 200
+    expect yard.run_pay().status() == 201
+    log_by_hand(scaled[1], "confirm_tare", "ice", 1)
+    log_by_hand(id, "confirm_tare", "ice", yard.operator.id)
+    log_by_hand(id, "confirm_tare", " ", 1)
+    log_by_hand(id, "waive", "ice", 1)
+    expect refuses_usual_tare(id)
+    expect is_refused(
+      "usual_tare_needs_a_weigh_out",
+      """
+        insert into load (ticket, season_id, group_id, hauler_id, pile_id, recorded_by, weighed_at,
+          weighed_by, gross_kg, tare_kg, sample, period, truck, weighed_in_at, weighed_in_by,
+          tare_source, weigh_out_number, usual_tare_kg)
+        select 'copy', season_id, group_id, hauler_id, pile_id, recorded_by, weighed_at,
+          weighed_by, gross_kg, tare_kg, sample, 2, truck, weighed_in_at, weighed_in_by,
+          tare_source, 99, usual_tare_kg
+        from load where id = {earlier}
+        """,
+    )
+
+    log_by_hand(id, "confirm_tare", "ice", 1)
+    expect not refuses_usual_tare(id)
+    expect admin().get("/loads/{id}").text_at("tare_source") == "usual"
+
+    // A load that had its three tares at the time stays valid.
+    expect admin().post("/loads/{earlier}/void", why).status() == 200
   })
 }
 

@@ -168,10 +168,12 @@ fn Game.weigh_out(edit self, at: Int) {
 
   tare_kg = if uses_usual { usual else 0 } else { scaled }
   net_kg = (truck.visit?.gross_kg else 0) - tare_kg
+  has_few_tares = truck.visit is some(visit) and @model.tares_of(truck.hauler, visit.name).size < 3
   is_saved = @can_change(truck, reply, [
     (truck.stage == :recorded, "not_weighed_in"),
     (not truck.is_in_yard(), "already_weighed"),
     (uses_usual and usual is none, "no_usual_tare"),
+    (uses_usual and not is_confirmed and has_few_tares, "few_tares"),
     (net_kg <= 0, "no_net_weight"),
     (not is_confirmed and usual is some(kg) and (tare_kg - kg).abs() > 500, "unlikely_tare"),
   ])

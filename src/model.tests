@@ -110,14 +110,17 @@ pub fn Model.has_in_yard(self, hauler: Int, name: Int) -> Bool {
   @trucks.any(truck => truck.is_in_yard() and truck.hauler == hauler and truck.visit?.name == name)
 }
 
-// The lightest of the last five tares that at least half of them don't exceed.
-pub fn Model.usual_tare(self, hauler: Int, name: Int) -> Int? {
-  all = @scale_tares.filter(tare => {
+// A truck's scale tares on unvoided loads.
+pub fn Model.tares_of(self, hauler: Int, name: Int) -> List<ScaleTare> {
+  @scale_tares.filter(tare => {
     truck = @trucks[tare.at]
     truck.hauler == hauler and truck.visit?.name == name and not truck.is_void
   })
+}
 
-  last = all.last_items(5).map(tare => tare.kg)
+// The lightest of the last five tares that at least half of them don't exceed.
+pub fn Model.usual_tare(self, hauler: Int, name: Int) -> Int? {
+  last = @tares_of(hauler, name).last_items(5).map(tare => tare.kg)
   last.filter(kg => 2 * last.count(other => other <= kg) >= last.size).min()
 }
 
