@@ -17,6 +17,7 @@ None.
 11. Unless a manager gave a logged reason, a tare is within 500 kg of any usual tare fixed at weigh-in.
 12. My statement lists nobody's loads but mine.
 13. No load is listed on two statements.
+14. Unless a manager gave a logged reason, no load is newly weighed out on a usual tare while its truck has fewer than three scale tares.
 
 ## Other rules
 - A season can be settled while a group has too few samples. The final pay uses the fallback, and the group stays marked provisional.
@@ -25,7 +26,7 @@ None.
 - A hauler sees their load's `usual_tare_kg`, even while it's in the yard.
 - `?in_yard=false` lists the loads that aren't in the yard. `?truck=` lists every hauler's truck of that name, of those that the caller may see.
 - A weigh-out is refused for its sender first (403), then for fields that don't go together (400), then for the load's state (409), and last for the tare itself. So an operator who confirms gets 403 even with no reason.
-- `use_usual` gets 400 `no_net_weight` if the usual tare isn't under the gross weight. A manager may confirm a weigh-out that didn't need it, even with `use_usual`, and that's logged too.
+- `use_usual` gets 400 `no_net_weight` if the usual tare isn't under the gross weight, though `few_tares` comes first. A manager may confirm a weigh-out that didn't need it, even with `use_usual`, and that's logged too.
 - A hauler can infer how many loads and statements went to others from the gaps in their numbers, though not whose they were. A group's totals can show a sample's weight and volume, and so what it's worth.
 - The service moves no money. A payment is what a statement grants for loads that no earlier one covered. If a statement's total is negative, collecting it is the company's job.
 - A listed load's `m3` is at the ratio on that statement's line, whatever samples come later.

@@ -79,6 +79,8 @@ From its weigh-in until it's weighed out or voided, a load is `in_yard`. It adds
 
 A tare that's more than 500 kg above or below the load's `usual_tare_kg` gets 422 `unlikely_tare`. If it's real, a manager sends it with `"confirm": true` and a `reason`, which is logged among the load's corrections as `confirm_tare`. Anyone else who confirms gets 403. `use_usual` is for a truck that left without crossing the scale, and gets 409 `no_usual_tare` if it has none. The load's `tare_source` is then `usual`, and otherwise `scale`. Only scale tares, confirmed ones included, enter later medians.
 
+`use_usual` gets 409 `few_tares` if the load has a usual tare, but its truck has fewer than three scale tares on unvoided loads at the weigh-out. The load stays in the yard. A manager can still send it with `confirm` and a `reason`, which is logged in the same way. **Two slips can still set a usual tare,** as they do when they're two of a truck's three.
+
 A measurement or remeasurement that's under half, or over double, the load's net tonnes times its group's fallback gets 422 `unlikely_volume`, even if the group has enough samples. If it's real, a manager sends it with `"confirm": true`. Anyone else who sends that gets 403. Over 10 m³ a tonne is 422 `impossible_volume`, and can't be confirmed.
 
 `GET /statements/:id` has `loads`, which are those that its `payment` is for, by load number. They all come in that one reply, and the list is empty if there are none. Each has its `id`, `ticket`, `group_id`, `weighed_at`, `net_kg`, any `truck`, and `m3`. That's its net weight times the ratio on the statement's line for its group, to the litre with halves up, even if the load was measured. Each is rounded by itself, so they needn't add up exactly to the line's volume. A line is also for the season so far, and the listed weights add up to its `new_kg`. A load has no dollars, since pay is rounded once for each group. The list never changes, even if a load on it is voided later. Statements from before there were lists have them too.
@@ -92,6 +94,7 @@ These are about the calculations, for up to ten billion tonnes in a group. What 
 - **Hiding it.** A hauler's view of a load has no selection until the load has its tare. That each route shows that view, and that no filter gives the selection away, is only tested.
 - **Usual tare.** It's the median of the truck's earlier tares, or the lower middle one. Picking the last five is only tested.
 - **Odd tares.** A tare is judged likely just when it's within 500 kg of the load's usual tare, or the load has none. A weigh-out takes any other only from a manager, and only after logging a `confirm_tare` for that load.
+- **Few tares.** A weigh-out takes the usual tare only after finding three scale tares for that truck, or from a manager after logging a `confirm_tare` for that load. That the search finds the right tares is only tested, and checked by the database.
 - **Odd volumes.** A measurement is judged impossible just when it's over 10 m³ a tonne. Any other is judged likely just when it's from half to double the weight times the fallback. So a likely volume is no longer likely if its decimal point slips. Refusing the request is only tested.
 - **Ratio.** A group with too few samples uses its fallback and is marked provisional. Any other uses its samples' ratio, to the nearest millionth. Statement lines and piles use that same ratio, and name the group that it came from.
 - **Volume.** A weight's volume is right to the nearest litre, on a pile, on a statement's line and in its list of loads. A pile's volume is the sum of its groups', and it's provisional if any of them is. The same goes for the yard and its piles.
@@ -105,7 +108,7 @@ These are about the calculations, for up to ten billion tonnes in a group. What 
 ### Checked by the database
 These are checked at run time, whichever route makes the write, and a write that breaks one is rolled back. They're in src/database.stet.
 - **Loads.** A load has no selection until it has a gross weight, and neither changes afterward, nor does its tare. A new gross weight is at most 250,000 kg. A load is never deleted, moved to another hauler, pile or group, or changed once it's void. It gets its tare in the pay period that's under way in its own season, and stays there. The log of corrections is only added to.
-- **Trucks.** A truck is in the yard with one load at most, which isn't measured or paid, and is only waived by being voided. A load's truck, usual tare and `tare_source` never change. Its tare is within 500 kg of its usual tare, unless its log has a manager's `confirm_tare` with a reason, and equals it if its source is `usual`.
+- **Trucks.** A truck is in the yard with one load at most, which isn't measured or paid, and is only waived by being voided. A load's truck, usual tare and `tare_source` never change. Its tare is within 500 kg of its usual tare, unless its log has a manager's `confirm_tare` with a reason, and equals it if its source is `usual`. Without such a reason, it only takes its usual tare while its truck has three scale tares on unvoided loads.
 - **Tickets.** A new load never has the ticket of a load that isn't void, in any season.
 - **Terms.** A group's fallback, `min_samples` and rate don't change while it has unvoided loads with a gross weight.
 - **Statements.** A statement and its lines are only written by the transaction that ends their pay period, and are never changed, added to or deleted. Its amounts are the sums of its lines', and its `owed` equals the hauler's payments plus adjustments for the season. A line's `owed` is its weight times its ratio and rate.

@@ -6,13 +6,21 @@ import ./loads { TruckKg }
 
 // Returns none for a truck that has no scale tare yet.
 pub fn find_usual(edit tx: Tx, turn: Turn, hauler_id: Int, truck: Str) -> TruckKg? {
-  median(tx.all<TruckKg>("""
+  median(find_latest(edit tx, turn, hauler_id, truck))
+}
+
+// The truck's last five scale tares on unvoided loads, or as many as it has.
+pub fn find_latest(edit tx: Tx, turn: Turn, hauler_id: Int, truck: Str) -> List<TruckKg> {
+  tx.all<TruckKg>("""
     select tare_kg from {turn.loads()}
     where hauler_id = {hauler_id} and lower(truck) = lower({truck})
       and tare_source = 'scale' and voided_at is null
     order by weigh_out_number desc limit 5
-    """))
+    """)
 }
+
+// With fewer tares than this, one slip can be their median.
+pub const min_to_use_usual = 3
 
 // Of an even count, it's the lower middle one.
 fn median(tares: [TruckKg]) -> TruckKg? {

@@ -118,36 +118,40 @@ test "a truck that left unweighed gets its usual tare, which enters no later med
     operator = yard.operator.client
     first = yard.arrive("T-1")
     expect refusal(operator.post("/loads/{first}/weigh-out", use_usual)) == "409 no_usual_tare"
-    expect yard.weigh_out(first, 18_000).status() == 200
-    expect yard.weigh_out(yard.arrive("T-2"), 18_400).status() == 200
+    expect yard.weigh_out(first, 18_400).status() == 200
+    expect yard.weigh_out(yard.arrive("T-2"), 18_200).status() == 200
+    expect yard.weigh_out(yard.arrive("T-3"), 18_000).status() == 200
 
-    path = "/loads/{yard.arrive("T-3")}/weigh-out"
+    path = "/loads/{yard.arrive("T-4")}/weigh-out"
     for body in [`{}`, `{"use_usual":false}`, `{"use_usual":true,"tare_kg":18000}`] {
       expect operator.post(path, body).status() == 400
     }
 
     shown = operator.post(path, use_usual)
-    expect shown.int_at("tare_kg") == 18_000 and shown.text_at("tare_source") == "usual"
+    expect shown.int_at("tare_kg") == 18_200 and shown.text_at("tare_source") == "usual"
 
-    scaled = `{"tare_kg":18400,"use_usual":false,"confirm":false}`
-    expect operator.post("/loads/{yard.arrive("T-4")}/weigh-out", scaled).status() == 200
-    expect yard.fix_usual(yard.record("T-5", yard.ann).int_at("id")) == 18_400
-    expect yard.fix_usual(yard.record("T-6", add_person("bo", "hauler")).int_at("id")) is none
+    scaled = `{"tare_kg":18000,"use_usual":false,"confirm":false}`
+    expect operator.post("/loads/{yard.arrive("T-5")}/weigh-out", scaled).status() == 200
+    expect yard.fix_usual(yard.record("T-6", yard.ann).int_at("id")) == 18_000
+    expect yard.fix_usual(yard.record("T-7", add_person("bo", "hauler")).int_at("id")) is none
   })
 }
 
 test "a usual tare has to leave a net weight, and is logged if it's confirmed" {
   with_server(() => {
     yard = open_yard()
-    expect yard.weigh_out(yard.arrive("T-1"), 18_000).status() == 200
-    light = yard.record("T-2", yard.ann).int_at("id")
+    for n in 1..=3 {
+      expect yard.weigh_out(yard.arrive("T-{n}"), 18_000).status() == 200
+    }
+
+    light = yard.record("T-4", yard.ann).int_at("id")
     expect yard.weigh_in(light, gross_kg: 18_000).status() == 200
     expect refusal(admin().post("/loads/{light}/weigh-out", use_usual)) == "400 no_net_weight"
     expect yard.weigh_out(light, 17_999).int_at("net_kg") == 1
 
-    id = yard.arrive("T-3")
+    id = yard.arrive("T-5")
     confirmed = `{"use_usual":true,"confirm":true,"reason":"the scale was down"}`
-    expect admin().post("/loads/{id}/weigh-out", confirmed).int_at("tare_kg") == 17_999
+    expect admin().post("/loads/{id}/weigh-out", confirmed).int_at("tare_kg") == 18_000
     expect admin().get("/loads/{id}/corrections").text_at("items.0.action") == "confirm_tare"
   })
 }

@@ -79,6 +79,23 @@ fn choose_tare(departure: Departure, load: Load) -> (TruckKg, TareSource) {
   (usual_kg, :usual)
 }
 
+// The tares are counted now, since a load may have been voided since the weigh-in.
+fn check_enough_tares(edit tx: Tx, turn: Turn, load: Load) {
+  claim if succeeds {
+    any tares.find_latest(_, _, hauler_id, truck) returned found {
+      hauler_id == load.hauler_id and load.truck == truck and found.size >= 3
+    }
+  }
+
+  truck = load.truck else panic("only a truck has a usual tare")
+  if tares.find_latest(edit tx, turn, load.hauler_id, truck).size < tares.min_to_use_usual {
+    fail error.conflict(
+      "That truck has fewer than three scale tares. A manager can confirm its usual tare, with a reason.",
+      code: "few_tares",
+    )
+  }
+}
+
 fn weigh_out(operator: Operator, edit tx: Tx, id: Int, departure: Departure) -> Load {
   // A tare that's far from the usual one is only saved with a manager's reason in the load's log.
   claim before save_tare(load: weighed, tare_kg: saved) {
@@ -86,6 +103,14 @@ fn weigh_out(operator: Operator, edit tx: Tx, id: Int, departure: Departure) -> 
       access.has_role(operator.caller, :manager)
         and corrections.log(load: weighed, action: :confirm_tare) returned _
     }
+  }
+
+  // So is a usual tare, unless the truck was found to have three scale tares.
+  claim before save_tare(load: weighed, source: saved) {
+    saved == :scale
+      or check_enough_tares(load: weighed) returned _
+      or (access.has_role(operator.caller, :manager)
+        and corrections.log(load: weighed, action: :confirm_tare) returned _)
   }
 
   if departure.confirm and not access.has_role(operator.caller, :manager) { fail error.forbidden() }
@@ -107,6 +132,7 @@ fn weigh_out(operator: Operator, edit tx: Tx, id: Int, departure: Departure) -> 
   }
 
   (tare_kg, source) = choose_tare(departure, load)
+  if source == :usual and not departure.confirm { check_enough_tares(edit tx, turn, load) }
   loads.check_net_weight(gross_kg, tare_kg)
   if departure.reason is some(reason) {
     corrections.log(edit tx, turn, operator.caller, load, :confirm_tare, reason)
