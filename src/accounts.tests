@@ -1,7 +1,8 @@
+import json
 import keys
 import tasks
-import server/scenarios { anonymous }
-import ./helpers { add_person, admin, test_keys, with_server }
+import server/scenarios { Reply, anonymous }
+import ./helpers { add_person, admin, refusal, test_keys, with_server }
 
 with scenarios
 with Keys, keys.KeyChecks = test_keys()
@@ -56,5 +57,30 @@ test "the admin's token can't be replaced or revoked, and no reply says that it 
     for reply in [mia.post("/accounts/1/token", ""), mia.delete("/accounts/1/token")] {
       expect reply.status() == 409 and reply.text_at("code") == "admin_token"
     }
+  })
+}
+
+fn add_named(name: Str, role: Str = "hauler") -> Reply {
+  admin().post("/accounts", json.object().put("name", name).put("role", role).finish())
+}
+
+test "a hauler's name is theirs alone, and other roles may share one" {
+  with_server(() => {
+    expect add_named("Acme").status() == 201
+    for name in ["Acme", "ACME"] { expect refusal(add_named(name)) == "409 name_taken" }
+    for name in ["Ac\u{ad}me", "Acme  Ltd"] {
+      refused = add_named(name)
+      expect refused.status() == 400 and refused.text_at("field") == "name"
+    }
+
+    expect add_named("Acme Ltd").status() == 201
+    for role in ["operator", "scaler", "manager"] {
+      for name in ["Acme", "Acme", "Acme  Ltd", "Boreal"] {
+        expect add_named(name, role).status() == 201
+      }
+    }
+
+    statuses = tasks.map_index(8, _ => add_named("Boreal").status())
+    expect statuses.sorted() == [201, 409, 409, 409, 409, 409, 409, 409]
   })
 }
