@@ -645,5 +645,16 @@ pub Migrations is db.Schema {
       "load",
       "new.tare_source is distinct from 'usual'",
     ),
+
+    // This can't be a unique index, since an older database may have haulers with one name.
+    db_rules.on_insert(
+      "new_hauler_has_free_name",
+      "account",
+      """
+        new.role <> 'hauler' or not exists (
+          select 1 from account other
+          where lower(other.name) = lower(new.name) and other.id <> new.id and other.role = 'hauler')
+        """,
+    ),
   ]
 }

@@ -325,6 +325,24 @@ test "no write leaves a pile with less than nothing" {
   })
 }
 
+test "no write adds a hauler with another hauler's name" {
+  with_server(() => {
+    _ = open_yard()
+    for (name, role, is_taken) in [
+      ("ANN", "hauler", true),
+      ("ann", "scaler", false),
+      ("olga", "hauler", false),
+    ] {
+      expect is_taken == is_refused(
+        "new_hauler_has_free_name",
+        "insert into account (name, role) values ({name}, {role})",
+      )
+    }
+
+    expect admin().get("/haulers").int_at("items.size") == 2
+  })
+}
+
 test "no stored token opens the admin's account, even one from an older build" {
   old_tokens: Sql = """
     insert into account (name, role) values ('mia', 'manager');

@@ -14,7 +14,7 @@ with scenarios
 with Keys, keys.KeyChecks = test_keys()
 
 // All that has to be unique.
-type Field = ticket | truck | pile | season | species | cutting_area
+type Field = ticket | truck | pile | season | species | cutting_area | hauler
 
 fn add_named(yard: Yard, field: Field, name: Str) -> Reply {
   named = json.object().put("name", name).finish()
@@ -24,6 +24,8 @@ fn add_named(yard: Yard, field: Field, name: Str) -> Reply {
       ticket = "load {admin().get("/loads").int_at("items.size")}"
       yard.weigh_in(yard.record(ticket, yard.ann).int_at("id"), name)
     }
+    :hauler =>
+      admin().post("/accounts", json.object().put("name", name).put("role", "hauler").finish())
     :pile => admin().post("/piles", named)
     :season => admin().post("/seasons", named)
     :species => admin().post("/groups", group_body(yard.season, name))
@@ -119,6 +121,24 @@ test "an older build's ticket with blanks in it holds the plain one until it's v
 
     expect admin().post("/loads/1/void", why).status() == 200
     expect yard.record(name, yard.ann).status() == 201
+  })
+}
+
+test "an older build's hauler keeps their name, however it was typed" (
+  picks: [Pick; 3],
+  disguise: Disguise,
+) {
+  set_time_limit(120s)
+  name = name_of(picks)
+  older = disguised(name, disguise)
+  with_server(() => {
+    yard = open_yard()
+    with db.Pool = db.new_pool(), db.Db = test_db.of_scene() {
+      _ = db.execute("insert into account (name, role) values ({older}, 'hauler')")
+    }
+
+    expect refusal(add_named(yard, :hauler, name)) == "409 name_taken"
+    expect add_named(yard, :hauler, name + "木").status() == 201
   })
 }
 
