@@ -18,6 +18,7 @@ None.
 12. My statement lists nobody's loads but mine.
 13. No load is listed on two statements.
 14. Unless a manager gave a logged reason, no load is newly weighed out on a usual tare while its truck has fewer than three scale tares.
+15. No new hauler gets another hauler's name.
 
 ## Other rules
 - A season can be settled while a group has too few samples. The final pay uses the fallback, and the group stays marked provisional.
@@ -36,6 +37,7 @@ None.
 - One manager can waive or replace a measurement, with a reason, which of the haulers only that load's can read. That moves the whole group's pay, and can put the group back on its fallback.
 - A load belongs to the season that was open when it was recorded, unless a manager named another, which may be one that was never opened. A `season_id` of null is like leaving it out. A load can be weighed and measured after its season closes.
 - An older database may have one ticket in several seasons. Those loads can still be weighed, measured, paid and voided, and the ticket is only free once all of them are void.
+- An older database may have several haulers with one name. Each can still be given loads, and none can be renamed.
 - Tickets, species, cutting areas, and the names of trucks, seasons and piles are compared without regard to case, as far as the database's locale knows it.
 - A load's hauler, pile, group, truck and weights can't be edited. To mend one, void it and record it again, which makes a new draw. If its season is closed, a manager records it with that `season_id`.
 - A load with a net weight can't be voided if its pile holds less of its group than the load weighed. Void a withdrawal first, or record the replacement under another ticket.

@@ -69,9 +69,11 @@ Send a bearer token, and JSON bodies. `ADMIN_TOKEN` is the only token of account
 
 A load goes to the open season, unless a manager gives its `season_id`. That season may be open or closed, and stays as it is. An operator who names one gets 403, an unknown one gets 422 `unknown_season`, and a final one 409 `season_final`.
 
-The name of a new ticket, truck, species, cutting area, pile or season may have only letters, accents, numbers, punctuation and symbols, as Unicode 17 classes them, and single plain spaces. Any other character is *blank*, and gets 400. So are those that Unicode calls default-ignorable, and six that are drawn empty: U+2800, U+FFFC, U+13441, U+13442, U+16FE4 and U+1D159. An accent has to be composed with its letter where it can be (NFC). **The rule doesn't know your fonts.** A character that one of them lacks or draws empty still passes, and so do look-alikes, such as O and 0 or two kinds of hyphen. Names that are already saved stay valid, and are found by the same spelling.
+The name of a new ticket, truck, species, cutting area, pile, season or hauler may have only letters, accents, numbers, punctuation and symbols, as Unicode 17 classes them, and single plain spaces. Any other character is *blank*, and gets 400. So are those that Unicode calls default-ignorable, and six that are drawn empty: U+2800, U+FFFC, U+13441, U+13442, U+16FE4 and U+1D159. An accent has to be composed with its letter where it can be (NFC). **The rule doesn't know your fonts.** A character that one of them lacks or draws empty still passes, and so do look-alikes, such as O and 0 or two kinds of hyphen. Names that are already saved stay valid, and are found by the same spelling.
 
 A ticket that an unvoided load has in any season, even a final one, gets 409 `ticket_taken`. So a yard whose ticket numbers start over needs a prefix, as in `2027-1042`. An older ticket with blanks in it also holds each ticket that it could be read as, with a space or nothing for each of its blanks and spaces.
+
+A new hauler gets 409 `name_taken` if another hauler has that name, without regard to case, even one with no token. An older name with blanks in it is held as a ticket is. Accounts of other roles may share a name.
 
 A gross weight over 250,000 kg gets 400, from anyone, at `/weight` and at `/weigh-in`. Nothing is saved, and no draw is made. **A smaller slip still passes,** such as 84,000 for 48,000.
 
@@ -110,6 +112,7 @@ These are checked at run time, whichever route makes the write, and a write that
 - **Loads.** A load has no selection until it has a gross weight, and neither changes afterward, nor does its tare. A new gross weight is at most 250,000 kg. A load is never deleted, moved to another hauler, pile or group, or changed once it's void. It gets its tare in the pay period that's under way in its own season, and stays there. The log of corrections is only added to.
 - **Trucks.** A truck is in the yard with one load at most, which isn't measured or paid, and is only waived by being voided. A load's truck, usual tare and `tare_source` never change. Its tare is within 500 kg of its usual tare, unless its log has a manager's `confirm_tare` with a reason, and equals it if its source is `usual`. Without such a reason, it only takes its usual tare while its truck has three scale tares on unvoided loads.
 - **Tickets.** A new load never has the ticket of a load that isn't void, in any season.
+- **Haulers.** A new hauler never has another hauler's name, without regard to case.
 - **Terms.** A group's fallback, `min_samples` and rate don't change while it has unvoided loads with a gross weight.
 - **Statements.** A statement and its lines are only written by the transaction that ends their pay period, and are never changed, added to or deleted. Its amounts are the sums of its lines', and its `owed` equals the hauler's payments plus adjustments for the season. A line's `owed` is its weight times its ratio and rate.
 - **Settling.** A season only becomes final if a load was recorded in it, no load waits to be weighed, weighed out or measured, and each hauler's payments plus adjustments equal what their loads are worth, to the cent. The database works that out afresh from the loads and samples.
@@ -123,6 +126,6 @@ These are checked at run time, whichever route makes the write, and a write that
 - That a valid request is accepted, and that the selection which was drawn is the one that's saved.
 - Who may see and do what, and that no reply to a hauler depends on the weight of another's unsampled load, on the pay for it, or on whose load a sample was. NOTES.md says what a hauler can still infer.
 - That no reply to a hauler, operator or scaler depends on a group's odds until a load is weighed or weighed in at them, and that no reply to a hauler depends on the selection of a load that has no tare.
-- That a new ticket or name has no blank character, which is tried with every character, and that an older ticket with blanks holds the plain one.
+- That a new ticket or name has no blank character, which is tried with every character, and that an older ticket or hauler's name with blanks holds the plain one.
 - That a change is refused if its token ended while it waited. That's checked on every change, as it takes the yard's lock.
 - Races, retries and crashes. test/busy_season.py runs 200,000 loads on two copies of the server, and test/long_statement.py reads a statement of 100,000.

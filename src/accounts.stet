@@ -9,8 +9,8 @@ import server/owned
 import server/row
 import server/row_ids { Id }
 import server/verbs { Verbs }
-import ./access { Accounts, Employee, Login, Manager, Role }
-import ./label { Label }
+import ./access { Accounts, Employee, Login, Manager, Role, Turn }
+import ./label { Label, UniqueLabel }
 
 pub fn add_routes(edit router: http.Router<Login>) {
   router.read("GET /accounts", list_accounts)
@@ -34,8 +34,26 @@ fn list_haulers(_: Employee, paging: owned.Wanted<100>) -> Page<Account> {
 
 data NewAccount is Json { name: Label, role: Role }
 
+// An operator picks a hauler by name, so each has to have one that can be told from the others.
+fn check_hauler_name(edit tx: Tx, _: Turn, name: Label) {
+  _ = error.check_field(
+    "name",
+    UniqueLabel.of(name),
+    "must have no invisible characters, unusual or double spaces, or loose accents",
+  )
+
+  // The database's idea of case depends on its locale, and it can't tell an older name's blanks.
+  same = tx.one<Int>("select id from {access.haulers()} where lower(name) = lower({name}) limit 1")
+  if same is not none
+      or tx.all<Text>("select name from {access.haulers()}")
+        .any(other => label.reads_as(other, name)) {
+    fail error.conflict("A hauler has that name.", code: "name_taken")
+  }
+}
+
 fn add_account(manager: Manager, edit tx: Tx, new: NewAccount) -> Created<Account> {
   turn = access.take_turn(edit tx, manager.id)
+  if new.role == :hauler { check_hauler_name(edit tx, turn, new.name) }
   Created(row.required(tx.execute_one<Account>("""
     insert into {turn.accounts(manager)} (name, role) values ({new.name}, {new.role})
     returning *

@@ -36,8 +36,8 @@ fn is_blank(c: Char) -> Bool {
     or empty_symbols.chars.any(empty => empty == c)
 }
 
-// Whether a label that an older build saved could be read as this new one, without regard to case.
-// Depending on the font, each of its blanks shows as a space or as nothing.
+// Whether a saved label could be read as this new one, without regard to case. An older one may
+// have blanks, each of which shows as a space or as nothing, depending on the font.
 pub fn reads_as(saved: Str, new: Str) -> Bool {
   (saved_key, new_key) = (unicode.name_key(saved), unicode.name_key(new))
   if not has_blanks(saved) { return saved_key == new_key }
