@@ -1,0 +1,1 @@
+// What a GET may have in its query string.
