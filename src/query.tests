@@ -1,5 +1,5 @@
 import keys
-import server/scenarios { Reply, anonymous }
+import server/scenarios { Reply, anonymous, fill_in_path, served_routes }
 import ./helpers { admin, open_year, test_keys, with_server }
 
 with scenarios
@@ -37,5 +37,67 @@ test "a filter that's unknown or empty is refused, and paging works as before" {
     expect anonymous().get("/healthz?x=1").status() == 200
     expect anonymous().get("/stock?season_id=1").status() == 401
     expect yard.ann.client.get("/stock?season_id=1").status() == 403
+  })
+}
+
+// Each list and its filters, as README.md gives them. Any other route takes no parameter.
+const lists: List<(Str, Str)> = [
+  ("/accounts", ""),
+  ("/haulers", ""),
+  ("/seasons", ""),
+  ("/groups", "season_id"),
+  ("/piles", ""),
+  ("/loads", "season_id group_id hauler_id pile_id period ticket truck in_yard sample"),
+  ("/loads/:id/corrections", ""),
+  ("/withdrawals", "pile_id"),
+  ("/statements", "season_id hauler_id"),
+]
+
+fn value_for(parameter: Str) -> Str {
+  match parameter {
+    "in_yard" => "true"
+    "sample" => "awaiting"
+    else => "1"
+  }
+}
+
+// This finds each route by itself, including any that are added later.
+test "each GET takes its own parameters, and refuses any other" {
+  set_time_limit(120s)
+  with_server(() => {
+    yard = open_year().winter
+    _ = yard.deliver("T-1", yard.ann, 40_000)
+    expect yard.run_pay().status() == 201
+    names = Set.of(lists.flat_map(list => list.1.words().list()) + ["x", "id", "Ticket", "page"])
+    routes = served_routes().filter(route => route.0 == "GET" and route.1 != "/healthz")
+    expect lists.all(list => routes.any(route => route.1 == list.0))
+    for (_, pattern) in routes {
+      path = fill_in_path(pattern.replace(":hauler_id", "{yard.ann.id}"), ["1"])[0]
+      filters = lists.first_where(list => list.0 == pattern)?.1
+      expect admin().get(path).status() == 200 and admin().get("{path}?").status() == 200
+      for name in names {
+        reply = admin().get("{path}?{name}={value_for(name)}")
+        is_filter = (filters else "").words().has(name)
+        expect if is_filter { reply.status() == 200 } else { is_refused_for(reply, name) }
+        for empty in ["{name}=", "{name}"] {
+          expect is_refused_for(admin().get("{path}?{empty}"), name)
+        }
+      }
+
+      if filters is none {
+        expect is_refused_for(admin().get("{path}?limit=1"), "limit")
+        expect is_refused_for(admin().get("{path}?after="), "after")
+      } else {
+        expect admin().get("{path}?after=&%6cimit=1").status() == 200
+        expect is_refused_for(admin().get("{path}?limit=1&%78=1"), "x")
+        expect is_refused_for(admin().get("{path}?limit="), "limit")
+      }
+
+      // Whoever is turned away gets the same answer, whatever they ask for.
+      for client in [anonymous(), yard.ann.client, yard.scaler.client] {
+        status = client.get(path).status()
+        expect client.get("{path}?x=1").status() == if status is 401 | 403 { status } else { 400 }
+      }
+    }
   })
 }
