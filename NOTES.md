@@ -1,7 +1,7 @@
 # Notes
 
 ## Open questions
-None.
+- Should `after` and `limit` be refused on a route that has no pages, as in `/stock?limit=1`? The ticket says both that they work as today, when such a route ignored them, and that a parameter which a route doesn't take gets 400. They get 400 there, since the answer wouldn't be limited.
 
 ## Rules that must always hold
 1. A load gets one draw. Beyond what they know of its group's odds, nobody can tell its result before the gross weight is saved, nor its hauler before the tare is. Neither the draw nor a saved weight ever changes.
@@ -25,6 +25,7 @@ None.
 - A sampled load is paid by its group's ratio like any other, and not by its own measured volume.
 - A load that's voided in the yard keeps its gross weight, frees its truck, and never shows its hauler a `sample`. They can read the reason, so a manager shouldn't give the selection away there.
 - A hauler sees their load's `usual_tare_kg`, even while it's in the yard.
+- A parameter with no `=` is empty. A write ignores its query string.
 - `?in_yard=false` lists the loads that aren't in the yard. `?truck=` lists every hauler's truck of that name, of those that the caller may see.
 - A weigh-out is refused for its sender first (403), then for fields that don't go together (400), then for the load's state (409), and last for the tare itself. So an operator who confirms gets 403 even with no reason.
 - `use_usual` gets 400 `no_net_weight` if the usual tare isn't under the gross weight, though `few_tares` comes first. A manager may confirm a weigh-out that didn't need it, even with `use_usual`, and that's logged too.

@@ -47,14 +47,14 @@ Send a bearer token, and JSON bodies. `ADMIN_TOKEN` is the only token of account
 | `POST /seasons/:id/open`, `/close` | | New loads go to the open season. Opening one closes the last |
 | `POST /groups` | | `season_id`, `species`, `cutting_area`, and the terms: `fallback_m3_per_tonne`, `min_samples`, `dollars_per_m3`, `sample_one_in` |
 | `PATCH /groups/:id` | | Any of the terms. While the group has loads that are weighed or in the yard, only `sample_one_in` |
-| `GET /seasons`, `/groups`, `/groups/:id` | everyone | A group shows its samples' totals and its ratio, and only to a manager its `sample_one_in`. Filter by `season_id` |
+| `GET /seasons`, `/groups`, `/groups/:id` | everyone | A group shows its samples' totals and its ratio, and only to a manager its `sample_one_in`. Filter groups by `season_id` |
 | `POST /piles` | operator | `name` |
 | `POST /loads` | operator | `ticket`, `species`, `cutting_area`, `hauler_id`, `pile_id`. A manager may add `season_id` |
 | `POST /loads/:id/weight` | operator | `gross_kg` and `tare_kg` at once. The reply's `sample` is `awaiting` or `not_selected` |
 | `POST /loads/:id/weigh-in` | operator | `gross_kg`, `truck`. The reply has `sample`, and any `usual_tare_kg` |
 | `POST /loads/:id/weigh-out` | operator | `tare_kg`, or else `"use_usual": true`. A manager may add `confirm` with a `reason` |
 | `POST /loads/:id/measurement` | scaler | `m3`, for a load that's `awaiting`. A manager may add `confirm` |
-| `GET /loads`, `/loads/:id`, `/loads/:id/corrections` | staff, its hauler | Filter by `season_id`, `group_id`, `hauler_id`, `pile_id`, `period`, `ticket`, `truck`, `in_yard` or `sample` |
+| `GET /loads`, `/loads/:id`, `/loads/:id/corrections` | staff, its hauler | Filter loads by `season_id`, `group_id`, `hauler_id`, `pile_id`, `period`, `ticket`, `truck`, `in_yard` or `sample` |
 | `POST /loads/:id/void` | operator, until it has a gross weight | `reason`. The load no longer counts for anything |
 | `POST /loads/:id/waive` | | `reason`. Gives up a lost or spoiled sample. The load is still paid |
 | `POST /loads/:id/remeasure` | | `m3`, `reason`, and maybe `confirm`. Replaces a measurement or a waiver |
@@ -63,7 +63,7 @@ Send a bearer token, and JSON bodies. `ADMIN_TOKEN` is the only token of account
 | `GET /piles`, `/piles/:id`, `/stock`, `/withdrawals` | staff | One pile's stock, or the whole yard's. Filter withdrawals by `pile_id` |
 | `POST /seasons/:id/pay-runs` | | Ends the pay `period`, and issues statements for it |
 | `POST /seasons/:id/finalize` | | The last pay run, once the season is closed and no load waits to be weighed, weighed out or measured. A season that never had a load, even a voided one, gets 409 `season_empty` |
-| `GET /statements`, `/statements/:id` | its hauler | One statement has a line for each group, and lists its `loads`. Filter by `season_id` or `hauler_id` |
+| `GET /statements`, `/statements/:id` | its hauler | One statement has a line for each group, and lists its `loads`. Filter statements by `season_id` or `hauler_id` |
 | `GET /seasons/:id/earnings/:hauler_id` | that hauler | What's owed at today's ratios, and what the next statement would add |
 | `GET /healthz` | anyone | |
 
@@ -87,7 +87,9 @@ A measurement or remeasurement that's under half, or over double, the load's net
 
 `GET /statements/:id` has `loads`, which are those that its `payment` is for, by load number. They all come in that one reply, and the list is empty if there are none. Each has its `id`, `ticket`, `group_id`, `weighed_at`, `net_kg`, any `truck`, and `m3`. That's its net weight times the ratio on the statement's line for its group, to the litre with halves up, even if the load was measured. Each is rounded by itself, so they needn't add up exactly to the line's volume. A line is also for the season so far, and the listed weights add up to its `new_kg`. A load has no dollars, since pay is rounded once for each group. The list never changes, even if a load on it is voided later. Statements from before there were lists have them too.
 
-Any other list has up to 100 `items`. If it has a `next`, pass that as `?after=`. An error has an `error` message, and often a `code`. Send an `Idempotency-Key` header with a write, and a retry within a day gets the first reply. A request for a token is the exception, and always makes a new one.
+A `GET` gets 400, with a message that names the parameter, if its route doesn't take that parameter or if a filter is empty. The only filters are those in the table. A 401 or a 403 comes first, and `/healthz` ignores its query.
+
+A list of `items` has up to 100, or up to `?limit=`. If it has a `next`, pass that as `?after=`. An empty `after` asks for the first page. An error has an `error` message, and often a `code`. Send an `Idempotency-Key` header with a write, and a retry within a day gets the first reply. A request for a token is the exception, and always makes a new one.
 
 ## What's proved, and what isn't
 ### Proved
@@ -127,5 +129,6 @@ These are checked at run time, whichever route makes the write, and a write that
 - Who may see and do what, and that no reply to a hauler depends on the weight of another's unsampled load, on the pay for it, or on whose load a sample was. NOTES.md says what a hauler can still infer.
 - That no reply to a hauler, operator or scaler depends on a group's odds until a load is weighed or weighed in at them, and that no reply to a hauler depends on the selection of a load that has no tare.
 - That a new ticket or name has no blank character, which is tried with every character, and that an older ticket or hauler's name with blanks holds the plain one.
+- That each `GET` takes its own parameters, and refuses any other and any empty filter.
 - That a change is refused if its token ended while it waited. That's checked on every change, as it takes the yard's lock.
 - Races, retries and crashes. test/busy_season.py runs 200,000 loads on two copies of the server, and test/long_statement.py reads a statement of 100,000.

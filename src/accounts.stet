@@ -11,6 +11,7 @@ import server/row_ids { Id }
 import server/verbs { Verbs }
 import ./access { Accounts, Employee, Login, Manager, Role, Turn }
 import ./label { Label, UniqueLabel }
+import ./query
 
 pub fn add_routes(edit router: http.Router<Login>) {
   router.read("GET /accounts", list_accounts)
@@ -24,11 +25,15 @@ pub fn add_routes(edit router: http.Router<Login>) {
 
 data Account is Json, Row { id: Id<Accounts>, name: Text, role: Role }
 
-fn list_accounts(manager: Manager, paging: owned.Wanted<100>) -> Page<Account> {
+fn list_accounts(
+  manager: Manager,
+  paging: owned.Wanted<100>,
+  _query: query.Paged,
+) -> Page<Account> {
   db.page<Account>(access.accounts(manager), "id", paging.page())
 }
 
-fn list_haulers(_: Employee, paging: owned.Wanted<100>) -> Page<Account> {
+fn list_haulers(_: Employee, paging: owned.Wanted<100>, _query: query.Paged) -> Page<Account> {
   db.page<Account>(access.haulers(), "id", paging.page())
 }
 

@@ -10,6 +10,7 @@ import server/verbs { Verbs }
 import ./access { Login, Manager, Operator, Turn }
 import ./conversion { CubicMetres }
 import ./loads { Load }
+import ./query
 import ./samples { Measured }
 import ./stock
 
@@ -41,6 +42,7 @@ fn list_corrections(
   edit tx: Tx,
   id: Int,
   paging: owned.Wanted<100>,
+  _query: query.Paged,
 ) -> Page<Correction> {
   _ = error.found(tx.find<Load>(access.loads_seen_by(user), id))
   tx.page<Correction>(access.corrections().where("load_id = {id}"), "id", paging.page())

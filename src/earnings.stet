@@ -10,6 +10,7 @@ import server/verbs { Verbs }
 import ./conversion { CubicMetres, Ratio }
 import ./groups { SampledGroup }
 import ./pay { Amounts, Dollars, Rate, Standing }
+import ./query
 import ./seasons { Season }
 import ./access { Login, Payee }
 
@@ -153,7 +154,13 @@ data Earnings is Json {
   lines: List<Line>,
 }
 
-fn show_earnings(payee: Payee, edit tx: Tx, season_id: Int, hauler_id: Int) -> Earnings {
+fn show_earnings(
+  payee: Payee,
+  edit tx: Tx,
+  season_id: Int,
+  hauler_id: Int,
+  _query: query.Empty,
+) -> Earnings {
   _ = error.found(tx.one<Int>("select id from {payee.haulers()} where id = {hauler_id}"))
   season = error.found(tx.find<Season>(access.seasons(), season_id))
   var by_hauler = next_lines(edit tx, positions(season).where("hauler_id = {hauler_id}"))

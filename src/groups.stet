@@ -13,6 +13,7 @@ import ./access { Groups, Login, Manager, Turn }
 import ./conversion { Conversion, MinSamples, Ratio, Samples }
 import ./label { UniqueLabel }
 import ./pay { Rate }
+import ./query
 import ./seasons
 
 pub fn add_routes(edit router: http.Router<Login>) {
@@ -89,6 +90,7 @@ fn list_groups(
   user: SignedIn<Login>,
   filter: Filter,
   paging: owned.Wanted<100>,
+  _query: query.Paged<Filter>,
 ) -> Page<GroupView> {
   var rows = sampled()
   if filter.season_id is some(season_id) { rows = rows.where("season_id = {season_id}") }
@@ -96,7 +98,7 @@ fn list_groups(
   Page { items: page.items.map(item => item.view(user)), next: page.next }
 }
 
-fn show_group(user: SignedIn<Login>, id: Int) -> GroupView {
+fn show_group(user: SignedIn<Login>, id: Int, _query: query.Empty) -> GroupView {
   error.found(db.find<SampledGroup>(sampled(), id)).view(user)
 }
 

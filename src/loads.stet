@@ -13,6 +13,7 @@ import ./conversion { CubicMetres }
 import ./groups { OneIn }
 import ./label { Label, UniqueLabel }
 import ./piles { Pile }
+import ./query
 import ./seasons
 
 pub fn add_routes(edit router: http.Router<Login>) {
@@ -115,7 +116,12 @@ data Filter is http.Query {
   sample: Sample? = none,
 }
 
-fn list_loads(user: SignedIn<Login>, filter: Filter, paging: owned.Wanted<100>) -> Page<Load> {
+fn list_loads(
+  user: SignedIn<Login>,
+  filter: Filter,
+  paging: owned.Wanted<100>,
+  _query: query.Paged<Filter>,
+) -> Page<Load> {
   var rows = access.loads_seen_by(user)
   if filter.season_id is some(id) { rows = rows.where("season_id = {id}") }
   if filter.group_id is some(id) { rows = rows.where("group_id = {id}") }
@@ -139,7 +145,7 @@ fn list_loads(user: SignedIn<Login>, filter: Filter, paging: owned.Wanted<100>) 
   Page { items: page.items.map(load => load.view(user)), next: page.next }
 }
 
-fn show_load(user: SignedIn<Login>, id: Int) -> Load {
+fn show_load(user: SignedIn<Login>, id: Int, _query: query.Empty) -> Load {
   error.found(db.find<Load>(access.loads_seen_by(user), id)).view(user)
 }
 

@@ -9,6 +9,7 @@ import server/row_ids { Id }
 import server/verbs { Verbs }
 import ./access { Employee, Login, Operator, Piles }
 import ./label { UniqueLabel }
+import ./query
 
 pub fn add_routes(edit router: http.Router<Login>) {
   router.read("GET /piles", list_piles)
@@ -19,7 +20,7 @@ pub data Pile { id: Id<Piles>, name: Text }
 pub Pile is Json
 pub Pile is Row
 
-fn list_piles(_: Employee, paging: owned.Wanted<100>) -> Page<Pile> {
+fn list_piles(_: Employee, paging: owned.Wanted<100>, _query: query.Paged) -> Page<Pile> {
   db.page<Pile>(access.piles(), "id", paging.page())
 }
 

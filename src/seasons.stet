@@ -9,6 +9,7 @@ import server/row_ids { Id }
 import server/verbs { Verbs }
 import ./access { Login, Manager, Seasons, Turn }
 import ./label { UniqueLabel }
+import ./query
 
 pub fn add_routes(edit router: http.Router<Login>) {
   router.read("GET /seasons", list_seasons)
@@ -36,7 +37,11 @@ pub fn find_changeable(edit tx: Tx, _: Turn, id: Int) -> Season {
   season
 }
 
-fn list_seasons(_: SignedIn<Login>, paging: owned.Wanted<100>) -> Page<Season> {
+fn list_seasons(
+  _: SignedIn<Login>,
+  paging: owned.Wanted<100>,
+  _query: query.Paged,
+) -> Page<Season> {
   db.page<Season>(access.seasons(), "id", paging.page())
 }
 

@@ -14,6 +14,7 @@ import ./conversion { CubicMetres, Ratio }
 import ./earnings { Line }
 import ./loads { TruckKg }
 import ./pay { Amounts, Dollars }
+import ./query
 import ./seasons { Season }
 
 pub fn add_routes(edit router: http.Router<Login>) {
@@ -46,7 +47,12 @@ data Statement is Json, Row {
 
 data Filter is http.Query { season_id: Int? = none, hauler_id: Int? = none }
 
-fn list_statements(payee: Payee, filter: Filter, paging: owned.Wanted<100>) -> Page<Statement> {
+fn list_statements(
+  payee: Payee,
+  filter: Filter,
+  paging: owned.Wanted<100>,
+  _query: query.Paged<Filter>,
+) -> Page<Statement> {
   var rows = payee.statements()
   if filter.season_id is some(id) { rows = rows.where("season_id = {id}") }
   if filter.hauler_id is some(id) { rows = rows.where("hauler_id = {id}") }
@@ -107,7 +113,7 @@ fn find_paid_loads(edit tx: Tx, payee: Payee, statement: Statement) -> List<Paid
 
 data Itemized is Json { statement: Flat<Statement>, lines: List<Line>, loads: List<ListedLoad> }
 
-fn show_statement(payee: Payee, edit tx: Tx, id: Int) -> Itemized {
+fn show_statement(payee: Payee, edit tx: Tx, id: Int, _query: query.Empty) -> Itemized {
   statement = error.found(tx.find<Statement>(payee.statements(), id))
   lines = tx.all<Line>(
     "select * from {access.statement_lines()} where statement_id = {id} order by group_id"

@@ -9,6 +9,7 @@ import ./access { Employee, Login, Turn }
 import ./conversion { Conversion, CubicMetres, TotalKg }
 import ./groups { SampledGroup }
 import ./piles { Pile }
+import ./query
 
 pub fn add_routes(edit router: http.Router<Login>) {
   router.query("GET /stock", show_yard)
@@ -108,7 +109,7 @@ fn PileStock.new(pile: Pile, take lots: List<Lot>) -> PileStock {
   }
 }
 
-fn show_pile(_: Employee, edit tx: Tx, id: Int) -> PileStock {
+fn show_pile(_: Employee, edit tx: Tx, id: Int, _query: query.Empty) -> PileStock {
   pile = error.found(tx.find<Pile>(access.piles(), id))
   var lots = find_lots(edit tx, lot_weights().where("pile_id = {id}"))
   PileStock(pile, lots.swap_remove(id) else [])
@@ -131,7 +132,7 @@ fn YardStock.new(take stocks: List<PileStock>) -> YardStock {
 }
 
 // Empty piles are left out.
-fn show_yard(_: Employee, edit tx: Tx) -> YardStock {
+fn show_yard(_: Employee, edit tx: Tx, _query: query.Empty) -> YardStock {
   var lots = find_lots(edit tx, lot_weights())
   stocked = tx.all<Pile>("select * from {access.piles()} where id = any({lots.keys()}) order by id")
   YardStock(

@@ -9,6 +9,7 @@ import server/row
 import server/verbs { Verbs }
 import ./access { Employee, Login, Manager, Operator }
 import ./conversion { TotalKg }
+import ./query
 import ./stock
 
 pub fn add_routes(edit router: http.Router<Login>) {
@@ -29,7 +30,12 @@ data Withdrawal is Json, Row {
 
 data Filter is http.Query { pile_id: Int? = none }
 
-fn list_withdrawals(_: Employee, filter: Filter, paging: owned.Wanted<100>) -> Page<Withdrawal> {
+fn list_withdrawals(
+  _: Employee,
+  filter: Filter,
+  paging: owned.Wanted<100>,
+  _query: query.Paged<Filter>,
+) -> Page<Withdrawal> {
   var rows = access.withdrawals()
   if filter.pile_id is some(id) { rows = rows.where("pile_id = {id}") }
   db.page<Withdrawal>(rows, "id", paging.page())
