@@ -759,3 +759,38 @@ test "statements from before they listed loads list them too, and otherwise read
     expect admin().get("/statements/2").body == second.body
   })
 }
+
+test "weights, tickets and haulers that would now be refused stay valid in an older database" {
+  old_rows: Sql = """
+    insert into account (name, role) values ('Acme', 'hauler'), ('Acme', 'hauler');
+    insert into pile (name) values ('North');
+    insert into season (name, status) values ('Winter', 'open');
+    insert into wood_group values (default, 1, 'spruce', 'CP-7', 1.2, 1, 20, 1);
+    insert into load (ticket, season_id, group_id, hauler_id, pile_id, recorded_by, weighed_at,
+      weighed_by, gross_kg, tare_kg, sample, period)
+    values ('T-1', 1, 1, 2, 1, 1, now(), 1, 480000, 18000, 'awaiting', 1),
+      ('Z-1\u{2800}', 1, 1, 3, 1, 1, now(), 1, 58000, 18000, 'awaiting', 1);
+    insert into load (ticket, season_id, group_id, hauler_id, pile_id, recorded_by, weighed_in_at,
+      weighed_in_by, truck, gross_kg, sample, in_yard)
+    values ('T-2', 1, 1, 2, 1, 1, now(), 1, 'K7\u{2800}', 480000, 'awaiting', true)
+    """
+  test_db.run(main.main, Migrations.steps[..60], inserts: [old_rows], () => {
+    (operator, scaler) = (add_person("olga", "operator"), add_person("sam", "scaler"))
+    (first, second) = (Person { id: 2, client: anonymous() }, Person { id: 3, client: anonymous() })
+    yard = Yard { season: 1, spruce: 1, pile: 1, operator, scaler, ann: first }
+    expect yard.weigh_out(3, 18_000).int_at("net_kg") == 462_000
+    run = yard.run_pay()
+    expect run.json_at("statements.0.total") == "22176.00"
+    expect run.json_at("statements.1.total") == "960.00"
+    expect tickets_on(admin().get("/statements/1")) == ["T-1 554.400", "T-2 554.400"]
+
+    expect admin().get("/loads?ticket=Z-1%E2%A0%80").int_at("items.0.id") == 2
+    expect refusal(yard.record("Z-1", second)) == "409 ticket_taken"
+    for id in [1, 2] { expect admin().post("/loads/{id}/void", why).status() == 200 }
+    expect yard.record("T-3", first).status() == 201 and yard.record("Z-1", second).status() == 201
+
+    // Neither Acme has a token, and either can still be given one.
+    expect refusal(admin().post("/accounts", `{"name":"Acme","role":"hauler"}`)) == "409 name_taken"
+    expect admin().post("/accounts/3/token", "").status() == 201
+  })
+}
