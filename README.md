@@ -131,4 +131,4 @@ These are checked at run time, whichever route makes the write, and a write that
 - That a new ticket or name has no blank character, which is tried with every character, and that an older ticket or hauler's name with blanks holds the plain one.
 - That each `GET` takes its own parameters, and refuses any other and any empty filter.
 - That a change is refused if its token ended while it waited. That's checked on every change, as it takes the yard's lock.
-- Races, retries and crashes. test/busy_season.py runs 200,000 loads on two copies of the server, and test/long_statement.py reads a statement of 100,000.
+- Races, retries and crashes. test/busy_season.py runs 200,000 loads on two copies of the server, test/long_statement.py reads a statement of 100,000, and test/many_names.py compares a new name with 50,000.

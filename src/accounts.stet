@@ -16,7 +16,9 @@ import ./query
 pub fn add_routes(edit router: http.Router<Login>) {
   router.read("GET /accounts", list_accounts)
   router.read("GET /haulers", list_haulers)
-  router.change("POST /accounts", add_account)
+
+  // A hauler's name is compared with all the others, however many there are.
+  router.with(http.Options { cpu: 10s }, group => { group.change("POST /accounts", add_account) })
 
   // A token is never stored, so a retry can't be sent the same one. It gets a new one.
   router.change("POST /accounts/:id/token", replace_token, key: :ignored)

@@ -19,8 +19,10 @@ import ./seasons
 pub fn add_routes(edit router: http.Router<Login>) {
   router.read("GET /loads", list_loads)
   router.read("GET /loads/:id", show_load)
-  router.change("POST /loads", record_load)
   router.change("POST /loads/:id/weight", weigh_load)
+
+  // A ticket with no ASCII in it may have to be compared with many others.
+  router.with(http.Options { cpu: 10s }, group => { group.change("POST /loads", record_load) })
 }
 
 pub type Sample = not_selected | awaiting | measured | waived
@@ -183,7 +185,7 @@ fn find_holder(edit tx: Tx, turn: Turn, ticket: Str) -> Int? {
   if same is not none { return same }
 
   // Postgres can't tell which characters are blank. But blanks make a ticket longer, and leave its
-  // visible ASCII as it is, so the index unusual_tickets narrows the search to a few.
+  // visible ASCII as it is, so the index unusual_tickets usually narrows the search to a few.
   alike = tx.all<Holder>("""
     select id, ticket from {turn.loads()}
     where voided_at is null and ticket ~ '[^ -~]|  '
