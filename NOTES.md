@@ -47,7 +47,7 @@
 - Names and tickets have up to 100 characters, with no space at either end, and a reason has up to 1,000.
 - A single plain space isn't a blank character, so `Z 1` and `Z1` are different tickets.
 - An older truck whose name has a blank character can be weighed out, but can't be weighed in again under that name. Its tares don't count for the plain name.
-- A rate is up to $10,000 a cubic metre. A fallback or a measurement of over 10 m³ a tonne is refused as a slip.
+- A tare is up to 500,000 kg, and a rate is up to $10,000 a cubic metre. A fallback or a measurement of over 10 m³ a tonne is refused as a slip.
 - A scaler who sends `"confirm": true` gets 403 whatever the volume, even a likely or an impossible one.
 - A measurement that's already saved counts, however far it is from the fallback.
 - An empty season that an older build finalized stays final.

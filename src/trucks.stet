@@ -105,9 +105,9 @@ fn weigh_out(operator: Operator, edit tx: Tx, id: Int, departure: Departure) -> 
     }
   }
 
-  // So is a usual tare, unless the truck was found to have three scale tares.
-  claim before save_tare(load: weighed, source: saved) {
-    saved == :scale
+  // So is any tare but the one that was sent, unless the truck was found to have three scale tares.
+  claim before save_tare(load: weighed, tare_kg: saved) {
+    departure.tare_kg == saved
       or check_enough_tares(load: weighed) returned _
       or (access.has_role(operator.caller, :manager)
         and corrections.log(load: weighed, action: :confirm_tare) returned _)
