@@ -2,7 +2,7 @@ import json
 import keys
 import tasks
 import server/scenarios { Reply, anonymous }
-import ./helpers { add_person, admin, refusal, test_keys, with_server }
+import ./helpers { add_person, admin, refusal, test_keys, with_server, with_token }
 
 with scenarios
 with Keys, keys.KeyChecks = test_keys()
@@ -29,6 +29,28 @@ test "a token ends when it's replaced or revoked" {
     expect max.client.get("/accounts").status() == 200
     expect admin().delete("/accounts/{max.id}/token").status() == 204
     expect max.client.get("/accounts").status() == 401
+  })
+}
+
+test "asking twice for a token under one key makes two, and only the second works" {
+  with_server(() => {
+    ann = add_person("ann", "hauler")
+    keyed = admin().with_header("idempotency-key", "k")
+    replies = List.filled_by(2, _ => keyed.post("/accounts/{ann.id}/token", ""))
+    expect replies.map(reply => reply.status()) == [201, 201]
+    tokens = replies.map(reply => reply.text_at("token"))
+    expect tokens[0] != tokens[1]
+    expect tokens.map(token => with_token("ann", token).get("/loads").status()) == [401, 200]
+  })
+}
+
+test "revoking a manager's token leaves the accounts that they made" {
+  with_server(() => {
+    mia = add_person("mia", "manager")
+    id = mia.client.post("/accounts", `{"name":"max","role":"manager"}`).int_at("id")
+    max = with_token("max", mia.client.post("/accounts/{id}/token", "").text_at("token"))
+    expect admin().delete("/accounts/{mia.id}/token").status() == 204
+    expect mia.client.get("/accounts").status() == 401 and max.get("/accounts").status() == 200
   })
 }
 

@@ -35,6 +35,17 @@ test "an operator can void a load only before it's weighed" {
   })
 }
 
+test "a reason has up to 1,000 characters, however many bytes they take" {
+  with_server(() => {
+    yard = open_yard()
+    id = yard.deliver("T-1", yard.ann, 40_000)
+    for (size, status) in [(1001, 400), (1000, 200)] {
+      body = json.object().put("reason", "é".repeat(size)).finish()
+      expect admin().post("/loads/{id}/void", body).status() == status
+    }
+  })
+}
+
 test "a load whose wood has left the pile can't be voided" {
   with_server(() => {
     yard = open_yard()

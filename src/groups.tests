@@ -35,6 +35,23 @@ test "terms that make no sense are refused" {
   })
 }
 
+test "each term is accepted at its limit, and named when it's past that" {
+  with_server(() => {
+    season = new_season("Winter")
+    for (field, usual, most, too_much) in [
+      ("dollars_per_m3", "20", "10000", "10000.01"),
+      ("fallback_m3_per_tonne", "1.2", "10", "10.000001"),
+      ("min_samples", "2", "1000000", "1000001"),
+      ("sample_one_in", "1", "1000000", "1000001"),
+    ] {
+      (body, key) = (group_body(season, "for {field}", one_in: 1), "\"{field}\":")
+      refused = admin().post("/groups", body.replace(key + usual, key + too_much))
+      expect refused.status() == 400 and refused.text_at("field") == field
+      expect admin().post("/groups", body.replace(key + usual, key + most)).status() == 201
+    }
+  })
+}
+
 test "the terms of pay are fixed while the group has loads" {
   with_server(() => {
     yard = open_yard()

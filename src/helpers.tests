@@ -19,7 +19,7 @@ pub fn test_keys() -> FakeKeys {
 
 pub fn with_server(scene: fn()) { test_db.run(main.main, database.Migrations.steps, scene) }
 
-fn with_token(name: Str, token: Str) -> TestClient {
+pub fn with_token(name: Str, token: Str) -> TestClient {
   as_user(name).with_header("authorization", "Bearer {token}")
 }
 
@@ -196,6 +196,11 @@ pub fn refusal(reply: Reply) -> Text {
 pub fn lacks(load: Reply, fields: [Str]) -> Bool {
   expect load.status() == 200
   not fields.any(field => load.body.contains("\"{field}\":"))
+}
+
+// The ids of a list's items.
+pub fn ids(list: Reply) -> List<Int> {
+  List.filled_by(list.int_at("items.size"), i => list.int_at("items.{i}.id"))
 }
 
 pub fn dollars_at(reply: Reply, path: Str) -> Dollars {

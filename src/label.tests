@@ -205,3 +205,20 @@ test "a blank character doesn't get a ticket paid twice, or make a new name" {
     }
   })
 }
+
+test "a name has up to 100 characters, however many bytes they take" {
+  with_server(() => {
+    yard = open_yard()
+    expect add_named(yard, :pile, "é".repeat(100)).status() == 201
+    expect add_named(yard, :pile, "é".repeat(101)).status() == 400
+  })
+}
+
+test "a hauler's name is refused in the same words as a pile's" {
+  with_server(() => {
+    yard = open_yard()
+    (pile, hauler) = (add_named(yard, :pile, "Acme  Ltd"), add_named(yard, :hauler, "Acme  Ltd"))
+    expect pile.status() == 400 and pile.text_at("field") == "name"
+    expect hauler.status() == 400 and hauler.body == pile.body
+  })
+}

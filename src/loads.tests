@@ -3,8 +3,8 @@ import keys
 import tasks
 import server/scenarios
 import ./helpers {
-  Year, add_person, admin, is_refused, lacks, new_group, new_season, open_yard, open_year, refusal,
-  test_keys, why, with_server,
+  Person, Year, add_person, admin, is_refused, lacks, new_group, new_season, open_yard, open_year,
+  refusal, test_keys, why, with_server,
 }
 
 with scenarios
@@ -274,5 +274,22 @@ test "a gross weight over 250,000 kg is refused from anyone, and gets no draw" {
     expect admin().get(earnings).json_at("owed") == "6288.00"
     expect yard.weigh_in(yard.record("T-3", yard.ann).int_at("id"), gross_kg: 250_000).status()
       == 200
+  })
+}
+
+test "a new load is refused for its group, its hauler, its pile and its ticket, in that order" {
+  with_server(() => {
+    yard = open_year().winter
+    _ = yard.deliver("T-1", yard.ann, 40_000)
+    nobody = Person { ..yard.ann, id: 99 }
+    expect refusal(yard.record("T-1", nobody, "larch", pile: 99)) == "422 unknown_group"
+    expect refusal(yard.record("T-1", nobody, pile: 99)) == "422 unknown_hauler"
+    expect refusal(yard.record("T-1", yard.ann, pile: 99)) == "422 unknown_pile"
+    expect refusal(yard.record("T-1", yard.ann)) == "409 ticket_taken"
+
+    // A write ignores its query string, and a null season is like none.
+    body = `{"ticket":"T-2","species":"spruce","cutting_area":"CP-7","season_id":null,`
+      + "\"hauler_id\":{yard.ann.id},\"pile_id\":{yard.pile}}"
+    expect yard.operator.client.post("/loads?x=1", body).status() == 201
   })
 }

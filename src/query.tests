@@ -1,6 +1,6 @@
 import keys
 import server/scenarios { Reply, anonymous, fill_in_path, served_routes }
-import ./helpers { admin, open_year, test_keys, with_server }
+import ./helpers { admin, ids, lacks, new_group, new_pile, open_year, test_keys, with_server }
 
 with scenarios
 with Keys, keys.KeyChecks = test_keys()
@@ -98,6 +98,39 @@ test "each GET takes its own parameters, and refuses any other" {
         status = client.get(path).status()
         expect client.get("{path}?x=1").status() == if status is 401 | 403 { status } else { 400 }
       }
+    }
+  })
+}
+
+test "loads are filtered by pile and by group, and withdrawals by pile" {
+  with_server(() => {
+    yard = open_year().winter
+    (south, _) = (new_pile("South"), new_group(yard.season, "pine", one_in: 1))
+    first = yard.deliver("T-1", yard.ann, 40_000)
+    second = yard.deliver("T-2", yard.ann, 40_000, pile: south)
+    third = yard.deliver("T-3", yard.ann, 40_000, "pine", south)
+    expect ids(admin().get("/loads?pile_id={south}")) == [second, third]
+    expect ids(admin().get("/loads?group_id={yard.spruce}")) == [first, second]
+    expect ids(admin().get("/loads?pile_id={south}&group_id={yard.spruce}")) == [second]
+    expect ids(admin().get("/loads?pile_id=99")).is_empty()
+
+    expect yard.withdraw(yard.spruce, 1000).status() == 201
+    from_south = yard.withdraw(yard.spruce, 2000, south).int_at("id")
+    expect ids(admin().get("/withdrawals?pile_id={south}")) == [from_south]
+    expect admin().get("/stock").json_at("m3") == "140.400"
+  })
+}
+
+test "a page has at most 100 items, and its next leads to the rest" {
+  with_server(() => {
+    piles = List.filled_by(101, n => new_pile("pile {n}"))
+    first = admin().get("/piles")
+    expect ids(first) == piles[..100]
+    rest = admin().get("/piles?after={first.text_at("next")}")
+    expect ids(rest) == piles[100..] and lacks(rest, ["next"])
+    expect admin().get("/piles?limit=100").body == first.body
+    for paging in ["limit=0", "limit=101", "after=x"] {
+      expect admin().get("/piles?{paging}").status() == 400
     }
   })
 }

@@ -315,6 +315,23 @@ test "a pay run that meets a crash or a lost reply pays once" {
   })
 }
 
+test "under one key, a refused finalizing is run again, and a saved one gets its first reply" {
+  with_server(() => {
+    yard = open_year().winter
+    id = yard.deliver("T-1", yard.ann, 40_000)
+    expect admin().post("/seasons/{yard.season}/close", "").status() == 200
+    (path, keyed) = ("/seasons/{yard.season}/finalize", admin().with_header("idempotency-key", "k"))
+    expect refusal(keyed.post(path, "")) == "409 load_unfinished"
+
+    expect yard.measure(id, 50).status() == 200
+    saved = keyed.post(path, "")
+    expect saved.status() == 201 and saved.json_at("statements.0.owed") == "1000.00"
+    retry = keyed.post(path, "")
+    expect retry.status() == 201 and retry.body == saved.body
+    expect refusal(admin().post(path, "")) == "409 season_final"
+  })
+}
+
 // ## The loads behind a payment
 
 // Spruce is 1.2 m³ a tonne at $20, and pine is 1.1 at $18. Every load is selected, and one sample

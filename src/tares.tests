@@ -204,3 +204,26 @@ test "a usual tare needs three scale tares that still count, or a manager's reas
     expect refusal(operator.post("/loads/{fifth}/weigh-out", use_usual)) == "409 few_tares"
   })
 }
+
+test "a weigh-out is refused for its sender, its fields, its load and its tare, in that order" {
+  with_server(() => {
+    yard = open_year().winter
+    expect yard.weigh_out(yard.arrive("T-1"), 18_000).status() == 200
+    id = yard.record("T-2", yard.ann).int_at("id")
+    expect yard.weigh_in(id, gross_kg: 18_000).status() == 200
+
+    (path, operator) = ("/loads/{id}/weigh-out", yard.operator.client)
+    expect refusal(operator.post(path, use_usual)) == "409 few_tares"
+    confirmed = `{"use_usual":true,"confirm":true,"reason":"the scale was down"}`
+    expect refusal(admin().post(path, confirmed)) == "400 no_net_weight"
+    expect admin().get("/loads/{id}/corrections").int_at("items.size") == 0
+
+    expect admin().post("/loads/{id}/void", why).status() == 200
+    expect operator.post(path, `{"confirm":true}`).status() == 403
+    for body in [`{"tare_kg":17000,"confirm":true}`, `{}`] {
+      expect admin().post(path, body).status() == 400
+    }
+
+    expect refusal(yard.weigh_out(id, 17_000)) == "409 load_voided"
+  })
+}

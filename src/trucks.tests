@@ -2,16 +2,12 @@ import keys
 import tasks
 import server/scenarios { Reply }
 import ./helpers {
-  Yard, add_person, admin, lacks, open_yard, open_year, refusal, remeasure_as, test_keys, why,
+  Yard, add_person, admin, ids, lacks, open_yard, open_year, refusal, remeasure_as, test_keys, why,
   with_server,
 }
 
 with scenarios
 with Keys, keys.KeyChecks = test_keys()
-
-fn ids(list: Reply) -> List<Int> {
-  List.filled_by(list.int_at("items.size"), i => list.int_at("items.{i}.id"))
-}
 
 test "weighing in draws the selection, and leaves the load in the yard" {
   with_server(() => {
