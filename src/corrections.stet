@@ -9,7 +9,7 @@ import server/row
 import server/verbs { Verbs }
 import ./access { Login, Manager, Operator, Turn }
 import ./conversion { CubicMetres }
-import ./loads { Load }
+import ./loads { Changes, Load }
 import ./query
 import ./samples { Measured }
 import ./stock
@@ -54,8 +54,6 @@ pub fn log(edit tx: Tx, turn: Turn, by: SignedIn<Login>, load: Load, action: Act
     values ({load.id}, {action}, {reason}, {load.measured_m3}, {by.id.account})
     """)
 }
-
-type Changes = sql.Assign<access.Loads, sql.Everyone>
 
 // Logs a correction and makes it.
 fn correct(

@@ -1,4 +1,4 @@
-// Truck loads, as a scale operator records and weighs them.
+// Truck loads, as a scale operator records them and everyone reads them.
 import error
 import json { Json }
 import sql { Row }
@@ -10,7 +10,6 @@ import server/row_ids { Id }
 import server/verbs { Verbs }
 import ./access { Loads, Login, Operator, Turn }
 import ./conversion { CubicMetres }
-import ./groups { OneIn }
 import ./label { Label, UniqueLabel }
 import ./piles { Pile }
 import ./query
@@ -19,7 +18,6 @@ import ./seasons
 pub fn add_routes(edit router: http.Router<Login>) {
   router.read("GET /loads", list_loads)
   router.read("GET /loads/:id", show_load)
-  router.change("POST /loads/:id/weight", weigh_load)
 
   // A ticket with no ASCII in it may have to be compared with many others.
   router.with(http.Options { cpu: 10s }, group => { group.change("POST /loads", record_load) })
@@ -32,6 +30,9 @@ pub Sample is Row
 pub type TareSource = scale | usual
 pub TareSource is Json
 pub TareSource is Row
+
+// Any weight of a truck or its load, including those that older builds saved.
+pub type TruckKg = Int where 1 <= it <= 500_000
 
 pub data Load {
   id: Id<Loads>,
@@ -70,22 +71,15 @@ pub data Load {
 pub Load is Json
 pub Load is Row
 
+// Some columns that an update of a load sets.
+pub type Changes = sql.Assign<Loads, sql.Everyone>
+
 // Fails if the load has been voided, or its season is final.
 pub fn find_changeable(edit tx: Tx, turn: Turn, id: Int) -> Load {
   load = error.found(tx.find<Load>(turn.loads(), id))
   _ = seasons.find_changeable(edit tx, turn, load.season_id)
   if load.voided_at is not none {
     fail error.conflict("That load has been voided.", code: "load_voided")
-  }
-
-  load
-}
-
-// Finds a load that can take a gross weight, and so has had no draw.
-pub fn find_unweighed(edit tx: Tx, turn: Turn, id: Int) -> Load {
-  load = find_changeable(edit tx, turn, id)
-  if load.gross_kg is not none {
-    fail error.conflict("That load has been weighed.", code: "already_weighed")
   }
 
   load
@@ -226,72 +220,4 @@ fn record_load(operator: Operator, edit tx: Tx, new: NewLoad) -> Created<Load> {
       {new.ticket}, {season_id}, {group_id}, {hauler_id}, {pile.id}, {operator.caller.id.account})
     returning *
     """)))
-}
-
-// Any weight of a truck or its load, including those that older builds saved.
-pub type TruckKg = Int where 1 <= it <= 500_000
-
-// A new gross weight. The heaviest off-highway trucks weigh less than this.
-pub type GrossKg = Int where 1 <= it <= 250_000
-
-data Weight is Json { gross_kg: GrossKg, tare_kg: TruckKg }
-
-pub fn check_net_weight(gross_kg: Int, tare_kg: Int) {
-  if tare_kg >= gross_kg {
-    fail error.bad_request("The tare has to be less than the gross weight.", code: "no_net_weight")
-  }
-}
-
-// Each draw is independent: with a fixed interval or a quota for each block of loads, a driver who
-// counted trucks could tell that theirs was next.
-pub fn draw(one_in: OneIn) -> Sample {
-  // One fresh random number decides it, and just one of its `one_in` values selects the load.
-  claim Random.below.calls.size == 1
-  claim any Random.below(limit) returned number {
-    limit == one_in and result == if number == 0 { :awaiting } else { :not_selected }
-  }
-
-  if Random.below(one_in) == 0 { :awaiting } else { :not_selected }
-}
-
-// The selection is drawn here, and saved by the statement that saves the weight. Before that it
-// doesn't exist, so no route can leak it.
-fn weigh_load(operator: Operator, edit tx: Tx, id: Int, weight: Weight) -> Load {
-  // What's saved is the result of this request's only draw, at the odds of the load's own group.
-  claim draw.calls.size <= 1
-  claim before save_weight(load: weighed, sample: saved) {
-    any find_odds(_, group_id) returned one_in {
-      group_id == weighed.group_id and draw(one_in) returned saved
-    }
-  }
-
-  // The caller is shown the load as it was saved, and never a draw that wasn't.
-  claim if succeeds { last save_weight returned saved and saved == result }
-
-  check_net_weight(weight.gross_kg, weight.tare_kg)
-  turn = access.take_turn(edit tx, operator.caller.id)
-  load = find_unweighed(edit tx, turn, id)
-  sample = draw(find_odds(edit tx, load.group_id))
-  save_weight(edit tx, turn, operator, load, weight, sample)
-}
-
-pub fn find_odds(edit tx: Tx, group_id: Int) -> OneIn {
-  row.required(tx.one<OneIn>("select sample_one_in from {access.groups()} where id = {group_id}"))
-}
-
-fn save_weight(
-  edit tx: Tx,
-  turn: Turn,
-  operator: Operator,
-  load: Load,
-  weight: Weight,
-  sample: Sample,
-) -> Load {
-  row.required(tx.execute_one<Load>("""
-    update {turn.loads()}
-    set weighed_at = now(), weighed_by = {operator.caller.id.account},
-      gross_kg = {weight.gross_kg}, tare_kg = {weight.tare_kg}, sample = {sample},
-      period = (select s.period from {access.seasons()} s where s.id = {load.season_id})
-    where id = {load.id} returning *
-    """))
 }

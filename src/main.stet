@@ -17,7 +17,7 @@ import ./corrections
 import ./withdrawals
 import ./stock
 import ./samples
-import ./trucks
+import ./weighing
 import ./loads
 import ./piles
 import ./groups
@@ -40,10 +40,10 @@ claim before access.take_turn(_, _) inside db.change {
 }
 
 // Nothing but the weighing of a load draws a selection or saves a weight.
-claim never uses loads.draw except [loads.weigh_load, trucks.weigh_in]
-claim never uses loads.save_weight except [loads.weigh_load]
-claim never uses trucks.save_gross except [trucks.weigh_in]
-claim never uses trucks.save_tare except [trucks.weigh_out]
+claim never uses weighing.draw except [weighing.weigh_load, weighing.weigh_in]
+claim never uses weighing.save_weight except [weighing.weigh_load]
+claim never uses weighing.save_gross except [weighing.weigh_in]
+claim never uses weighing.save_tare except [weighing.weigh_out]
 
 fn add_routes(edit router: http.Router<Login>) {
   accounts.add_routes(edit router)
@@ -51,7 +51,7 @@ fn add_routes(edit router: http.Router<Login>) {
   groups.add_routes(edit router)
   piles.add_routes(edit router)
   loads.add_routes(edit router)
-  trucks.add_routes(edit router)
+  weighing.add_routes(edit router)
   samples.add_routes(edit router)
   stock.add_routes(edit router)
   withdrawals.add_routes(edit router)

@@ -1,5 +1,6 @@
 // What a truck usually weighs empty. A driver who spots a sample could leave heavy, which would
 // raise the whole group's ratio.
+import error
 import server/db { Tx }
 import ./access { Turn }
 import ./loads { TruckKg }
@@ -48,4 +49,10 @@ pub fn is_likely(tare_kg: TruckKg, usual_kg: TruckKg?) -> Bool {
 
   usual = usual_kg else return true
   (tare_kg - usual).abs() <= max_difference_kg
+}
+
+pub fn check_net_weight(gross_kg: Int, tare_kg: Int) {
+  if tare_kg >= gross_kg {
+    fail error.bad_request("The tare has to be less than the gross weight.", code: "no_net_weight")
+  }
 }

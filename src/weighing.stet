@@ -1,4 +1,5 @@
-// Weighing a load in two steps: its truck comes in full, and leaves empty.
+// Weighing a load, in one step or in two, and drawing whether it's a sample. The rules for its tare
+// are in tares.stet.
 import error
 import json { Json }
 import server/db { Tx }
@@ -7,24 +8,109 @@ import server/row
 import server/verbs { Verbs }
 import ./access { Login, Operator, Turn }
 import ./corrections { Reason }
+import ./groups { OneIn }
 import ./label { UniqueLabel }
-import ./loads { GrossKg, Load, Sample, TareSource, TruckKg }
+import ./loads { Changes, Load, Sample, TareSource, TruckKg }
 import ./tares
 
 pub fn add_routes(edit router: http.Router<Login>) {
+  router.change("POST /loads/:id/weight", weigh_load)
   router.change("POST /loads/:id/weigh-in", weigh_in)
   router.change("POST /loads/:id/weigh-out", weigh_out)
 }
 
+// ## The draw
+// A selection is saved by the statement that saves the gross weight. Before that it doesn't exist,
+// so no route can leak it.
+
+// Each draw is independent: with a fixed interval or a quota for each block of loads, a driver who
+// counted trucks could tell that theirs was next.
+fn draw(one_in: OneIn) -> Sample {
+  // One fresh random number decides it, and just one of its `one_in` values selects the load.
+  claim Random.below.calls.size == 1
+  claim any Random.below(limit) returned number {
+    limit == one_in and result == if number == 0 { :awaiting } else { :not_selected }
+  }
+
+  if Random.below(one_in) == 0 { :awaiting } else { :not_selected }
+}
+
+fn find_odds(edit tx: Tx, group_id: Int) -> OneIn {
+  row.required(tx.one<OneIn>("select sample_one_in from {access.groups()} where id = {group_id}"))
+}
+
+// ## What both ways of weighing share
+
+// A new gross weight. The heaviest off-highway trucks weigh less than this.
+type GrossKg = Int where 1 <= it <= 250_000
+
+fn already_weighed() -> error.Error {
+  error.conflict("That load has been weighed.", code: "already_weighed")
+}
+
+// Finds a load that can take a gross weight, and so has had no draw.
+fn find_unweighed(edit tx: Tx, turn: Turn, id: Int) -> Load {
+  load = loads.find_changeable(edit tx, turn, id)
+  if load.gross_kg is not none { fail already_weighed() }
+  load
+}
+
+// A tare ends the weighing, and puts the load in its season's pay period that's under way.
+fn finishing(operator: Operator, load: Load, tare_kg: TruckKg) -> Changes {
+  """
+    weighed_at = now(), weighed_by = {operator.caller.id.account}, tare_kg = {tare_kg},
+    period = (select s.period from {access.seasons()} s where s.id = {load.season_id})
+    """
+}
+
+// ## In one step
+
+data Weight is Json { gross_kg: GrossKg, tare_kg: TruckKg }
+
+fn weigh_load(operator: Operator, edit tx: Tx, id: Int, weight: Weight) -> Load {
+  // What's saved is the result of this request's only draw, at the odds of the load's own group.
+  claim draw.calls.size <= 1
+  claim before save_weight(load: weighed, sample: saved) {
+    any find_odds(_, group_id) returned one_in {
+      group_id == weighed.group_id and draw(one_in) returned saved
+    }
+  }
+
+  // The caller is shown the load as it was saved, and never a draw that wasn't.
+  claim if succeeds { last save_weight returned saved and saved == result }
+
+  tares.check_net_weight(weight.gross_kg, weight.tare_kg)
+  turn = access.take_turn(edit tx, operator.caller.id)
+  load = find_unweighed(edit tx, turn, id)
+  sample = draw(find_odds(edit tx, load.group_id))
+  save_weight(edit tx, turn, operator, load, weight, sample)
+}
+
+fn save_weight(
+  edit tx: Tx,
+  turn: Turn,
+  operator: Operator,
+  load: Load,
+  weight: Weight,
+  sample: Sample,
+) -> Load {
+  row.required(tx.execute_one<Load>("""
+    update {turn.loads()}
+    set gross_kg = {weight.gross_kg}, sample = {sample}, {finishing(operator, load, weight.tare_kg)}
+    where id = {load.id} returning *
+    """))
+}
+
+// ## In two steps: the truck comes in full, and leaves empty
+
 data Arrival is Json { gross_kg: GrossKg, truck: UniqueLabel }
 
-// As in loads.weigh_load, the selection doesn't exist until it's saved with the gross weight.
 fn weigh_in(operator: Operator, edit tx: Tx, id: Int, arrival: Arrival) -> Load {
   // What's saved is the result of this request's only draw, at the odds of the load's own group.
-  claim loads.draw.calls.size <= 1
+  claim draw.calls.size <= 1
   claim before save_gross(load: weighed, sample: saved) {
-    any loads.find_odds(_, group_id) returned one_in {
-      group_id == weighed.group_id and loads.draw(one_in) returned saved
+    any find_odds(_, group_id) returned one_in {
+      group_id == weighed.group_id and draw(one_in) returned saved
     }
   }
 
@@ -32,7 +118,7 @@ fn weigh_in(operator: Operator, edit tx: Tx, id: Int, arrival: Arrival) -> Load 
   claim if succeeds { last save_gross returned saved and saved == result }
 
   turn = access.take_turn(edit tx, operator.caller.id)
-  load = loads.find_unweighed(edit tx, turn, id)
+  load = find_unweighed(edit tx, turn, id)
   other = tx.one<Int>("""
     select id from {turn.loads()}
     where in_yard and hauler_id = {load.hauler_id} and lower(truck) = lower({arrival.truck})
@@ -42,7 +128,7 @@ fn weigh_in(operator: Operator, edit tx: Tx, id: Int, arrival: Arrival) -> Load 
   }
 
   usual_tare_kg = tares.find_usual(edit tx, turn, load.hauler_id, arrival.truck)
-  sample = loads.draw(loads.find_odds(edit tx, load.group_id))
+  sample = draw(find_odds(edit tx, load.group_id))
   save_gross(edit tx, turn, operator, load, arrival, usual_tare_kg, sample)
 }
 
@@ -127,13 +213,11 @@ fn weigh_out(operator: Operator, edit tx: Tx, id: Int, departure: Departure) -> 
   gross_kg = load.gross_kg
     else fail error.conflict("That load hasn't been weighed in.", code: "not_weighed_in")
 
-  if load.tare_kg is not none {
-    fail error.conflict("That load has been weighed.", code: "already_weighed")
-  }
+  if load.tare_kg is not none { fail already_weighed() }
 
   (tare_kg, source) = choose_tare(departure, load)
   if source == :usual and not departure.confirm { check_enough_tares(edit tx, turn, load) }
-  loads.check_net_weight(gross_kg, tare_kg)
+  tares.check_net_weight(gross_kg, tare_kg)
   if departure.reason is some(reason) {
     corrections.log(edit tx, turn, operator.caller, load, :confirm_tare, reason)
   } else if not tares.is_likely(tare_kg, load.usual_tare_kg) {
@@ -157,9 +241,8 @@ fn save_tare(
 ) -> Load {
   row.required(tx.execute_one<Load>("""
     update {turn.loads()}
-    set weighed_at = now(), weighed_by = {operator.caller.id.account}, in_yard = false,
-      tare_kg = {tare_kg}, tare_source = {source}, weigh_out_number = nextval('weigh_out_numbers'),
-      period = (select s.period from {access.seasons()} s where s.id = {load.season_id})
+    set in_yard = false, tare_source = {source}, weigh_out_number = nextval('weigh_out_numbers'),
+      {finishing(operator, load, tare_kg)}
     where id = {load.id} returning *
     """))
 }
