@@ -157,29 +157,34 @@ data Departure is Json {
   reason: Reason? = none,
 }
 
-fn choose_tare(departure: Departure, load: Load) -> (TruckKg, TareSource) {
-  if departure.tare_kg is some(tare_kg) { return (tare_kg, :scale) }
-  usual_kg = load.usual_tare_kg
-    else fail error.conflict("That truck has no usual tare.", code: "no_usual_tare")
+// Returns the reason that a manager gave as they confirmed the tare, or none if nobody confirmed
+// it.
+fn Departure.confirmation(self, sender: Operator) -> Reason? {
+  if @confirm and not access.has_role(sender.caller, :manager) { fail error.forbidden() }
+  if @confirm != (@reason is not none) {
+    fail error.bad_request("Send `confirm` and `reason` together, or neither.")
+  }
 
-  (usual_kg, :usual)
+  @reason
 }
 
-// The tares are counted now, since a load may have been voided since the weigh-in.
-fn check_enough_tares(edit tx: Tx, turn: Turn, load: Load) {
-  claim if succeeds {
-    any tares.find_latest(_, _, hauler_id, truck) returned found {
-      hauler_id == load.hauler_id and load.truck == truck and found.size >= 3
-    }
+fn Departure.choice(self) -> tares.Choice {
+  match (@tare_kg, @use_usual) {
+    (some(tare_kg), false) => :scale(tare_kg)
+    (none, true) => :usual
+    else => fail error.bad_request("Send either `tare_kg` or `use_usual`.")
+  }
+}
+
+// Finds a load that has its gross weight, and waits for its tare.
+fn find_in_yard(edit tx: Tx, turn: Turn, id: Int) -> Load {
+  load = loads.find_changeable(edit tx, turn, id)
+  if load.gross_kg is none {
+    fail error.conflict("That load hasn't been weighed in.", code: "not_weighed_in")
   }
 
-  truck = load.truck else panic("only a truck has a usual tare")
-  if tares.find_latest(edit tx, turn, load.hauler_id, truck).size < tares.min_to_use_usual {
-    fail error.conflict(
-      "That truck has fewer than three scale tares. A manager can confirm its usual tare, with a reason.",
-      code: "few_tares",
-    )
-  }
+  if load.tare_kg is not none { fail already_weighed() }
+  load
 }
 
 fn weigh_out(operator: Operator, edit tx: Tx, id: Int, departure: Departure) -> Load {
@@ -194,41 +199,21 @@ fn weigh_out(operator: Operator, edit tx: Tx, id: Int, departure: Departure) -> 
   // So is any tare but the one that was sent, unless the truck was found to have three scale tares.
   claim before save_tare(load: weighed, tare_kg: saved) {
     departure.tare_kg == saved
-      or check_enough_tares(load: weighed) returned _
+      or tares.check_enough_tares(load: weighed) returned _
       or (access.has_role(operator.caller, :manager)
         and corrections.log(load: weighed, action: :confirm_tare) returned _)
   }
 
-  if departure.confirm and not access.has_role(operator.caller, :manager) { fail error.forbidden() }
-  if departure.confirm != (departure.reason is not none) {
-    fail error.bad_request("Send `confirm` and `reason` together, or neither.")
-  }
-
-  if departure.use_usual == (departure.tare_kg is not none) {
-    fail error.bad_request("Send either `tare_kg` or `use_usual`.")
-  }
-
+  confirmation = departure.confirmation(operator)
+  choice = departure.choice()
   turn = access.take_turn(edit tx, operator.caller.id)
-  load = loads.find_changeable(edit tx, turn, id)
-  gross_kg = load.gross_kg
-    else fail error.conflict("That load hasn't been weighed in.", code: "not_weighed_in")
-
-  if load.tare_kg is not none { fail already_weighed() }
-
-  (tare_kg, source) = choose_tare(departure, load)
-  if source == :usual and not departure.confirm { check_enough_tares(edit tx, turn, load) }
-  tares.check_net_weight(gross_kg, tare_kg)
-  if departure.reason is some(reason) {
+  load = find_in_yard(edit tx, turn, id)
+  tare_kg = tares.accept(edit tx, turn, load, choice, is_confirmed: confirmation is not none)
+  if confirmation is some(reason) {
     corrections.log(edit tx, turn, operator.caller, load, :confirm_tare, reason)
-  } else if not tares.is_likely(tare_kg, load.usual_tare_kg) {
-    fail error.new(
-      422,
-      "That's over 500 kg from the truck's usual tare. A manager can confirm it, with a reason.",
-      code: "unlikely_tare",
-    )
   }
 
-  save_tare(edit tx, turn, operator, load, tare_kg, source)
+  save_tare(edit tx, turn, operator, load, tare_kg, choice.source())
 }
 
 fn save_tare(
