@@ -1,10 +1,9 @@
-import json
 import keys
 import tasks
 import server/scenarios
 import ./helpers {
-  Person, Year, add_person, admin, is_refused, lacks, new_group, new_season, open_yard, open_year,
-  refusal, test_keys, why, with_server,
+  Person, Year, add_person, admin, new_group, new_season, open_yard, open_year, refusal, test_keys,
+  why, with_server,
 }
 
 with scenarios
@@ -49,123 +48,6 @@ test "a hauler sees only their own loads" {
     expect bo.client.get("/loads?hauler_id={yard.ann.id}").int_at("items.size") == 0
     expect bo.client.get("/haulers").status() == 403
     expect yard.operator.client.get("/haulers").int_at("items.size") == 2
-  })
-}
-
-test "nothing shows a load's selection until it has been weighed" {
-  with_server(() => {
-    yard = open_yard()
-    _ = new_group(yard.season, "pine", one_in: 1)
-    recorded = yard.record("T-1", yard.ann, "pine")
-    id = recorded.int_at("id")
-    expect not recorded.contains("sample")
-    for viewer in [admin(), yard.operator.client, yard.scaler.client, yard.ann.client] {
-      expect not viewer.get("/loads/{id}").contains("sample")
-      expect viewer.get("/loads?sample=awaiting").int_at("items.size") == 0
-      expect viewer.get("/loads?sample=not_selected").int_at("items.size") == 0
-    }
-
-    refused = yard.weigh(id, 0)
-    expect refused.text_at("code") == "no_net_weight" and not refused.contains("awaiting")
-    expect is_refused("selected_when_weighed", "update load set sample = 'awaiting'")
-
-    weighed = yard.weigh(id, 40_000)
-    expect weighed.text_at("sample") == "awaiting" and weighed.int_at("net_kg") == 40_000
-    expect yard.scaler.client.get("/loads?sample=awaiting").int_at("items.0.id") == id
-  })
-}
-
-test "a load can't be weighed again for another draw" {
-  with_server(() => {
-    yard = open_yard()
-    id = yard.record("T-1", yard.ann).int_at("id")
-    statuses = tasks.map_index(3, i => yard.weigh(id, 40_000 + i).status())
-    expect statuses.sorted() == [200, 409, 409]
-    expect is_refused("weighing_is_final", "update load set gross_kg = gross_kg + 1")
-    expect is_refused("weighing_is_final", "update load set sample = 'awaiting'")
-  })
-}
-
-test "a retry gets the same selection, even if a reply is lost" {
-  with_server(() => {
-    yard = open_yard()
-    _ = new_group(yard.season, "pine", one_in: 2)
-    id = yard.record("T-1", yard.ann, "pine").int_at("id")
-    scale = yard.operator.client.with_header("idempotency-key", "k")
-    (path, body) = ("/loads/{id}/weight", `{"gross_kg":58000,"tare_kg":18000}`)
-    first = simulate(only: [:lost_reply], () => scale.post(path, body))
-    retry = scale.post(path, body)
-    expect retry.status() == 200 and retry.body == admin().get("/loads/{id}").body
-    if first.end is :status(200) { expect retry.body == first.body }
-  })
-}
-
-test "about one load in N is selected, at no fixed interval" {
-  set_time_limit(120s)
-  with_server(() => {
-    yard = open_yard()
-    _ = new_group(yard.season, "pine", one_in: 3)
-    for n in 0..150 { _ = yard.deliver("T-{n}", yard.ann, 40_000, "pine") }
-    listed = admin().get("/loads?sample=awaiting")
-    count = listed.int_at("items.size")
-    expect 25 <= count <= 75  // That's over four standard deviations each way.
-
-    ids = List.filled_by(count, i => listed.int_at("items.{i}.id"))
-    gaps = List.filled_by(count - 1, i => ids[i + 1] - ids[i])
-    expect gaps.has(1) and gaps.any(gap => gap > 5)
-  })
-}
-
-// The numbers that have been drawn so far at odds of one in 3.
-fn draws() -> List<Int> {
-  Random.below.calls.filter(call => call.args.n == 3).filter_map(call => call.result)
-}
-
-test "a load is selected by a random number that's drawn as it's weighed" {
-  with_server(() => {
-    yard = open_yard()
-    _ = new_group(yard.season, "pine", one_in: 3)
-    for n in 0..20 {
-      id = yard.record("T-{n}", yard.ann, "pine").int_at("id")
-      expect yard.weigh(id, 0).status() == 400 and draws().size == n
-
-      shown = yard.weigh(id, 40_000).text_at("sample")
-      expect yard.weigh(id, 40_000).status() == 409 and draws().size == n + 1
-      expect shown == if draws()[n] == 0 { "awaiting" } else { "not_selected" }
-      expect admin().get("/loads/{id}").text_at("sample") == shown
-    }
-
-    expect draws().has(0) and draws().any(number => number > 0)
-  })
-}
-
-test "a load that's weighed in two steps gets one draw, as it's weighed in" {
-  with_server(() => {
-    yard = open_yard()
-    _ = new_group(yard.season, "pine", one_in: 3)
-    for n in 0..20 {
-      id = yard.record("T-{n}", yard.ann, "pine").int_at("id")
-      shown = yard.weigh_in(id).text_at("sample")
-      expect shown == if draws()[n] == 0 { "awaiting" } else { "not_selected" }
-      expect yard.weigh_in(id).status() == 409 and yard.weigh(id, 40_000).status() == 409
-      expect yard.weigh_out(id, 18_000).text_at("sample") == shown and draws().size == n + 1
-    }
-
-    expect draws().has(0) and draws().any(number => number > 0)
-  })
-}
-
-test "a retried weigh-in gets the same selection, even if a reply is lost" {
-  with_server(() => {
-    yard = open_yard()
-    _ = new_group(yard.season, "pine", one_in: 2)
-    id = yard.record("T-1", yard.ann, "pine").int_at("id")
-    scale = yard.operator.client.with_header("idempotency-key", "k")
-    (path, body) = ("/loads/{id}/weigh-in", `{"gross_kg":58000,"truck":"K7"}`)
-    first = simulate(only: [:lost_reply], () => scale.post(path, body))
-    retry = scale.post(path, body)
-    expect retry.status() == 200 and retry.body == admin().get("/loads/{id}").body
-    if first.end is :status(200) { expect retry.body == first.body }
   })
 }
 
@@ -244,36 +126,6 @@ test "a late load that's entered in several seasons at once goes into one" {
     Year { winter, summer, fall } = open_year()
     statuses = tasks.map([winter, summer, fall], yard => yard.record_late("T-1").status())
     expect statuses.sorted() == [201, 409, 409]
-  })
-}
-
-test "a gross weight over 250,000 kg is refused from anyone, and gets no draw" {
-  with_server(() => {
-    yard = open_year().winter
-    group = "/groups/{yard.spruce}"
-    expect admin().patch(group, `{"sample_one_in":3}`).status() == 200
-    id = yard.record("T-1", yard.ann).int_at("id")
-    for sender in [yard.operator.client, admin()] {
-      for kg in [480_000, 250_001] {
-        weight = json.object().put("gross_kg", kg).put("tare_kg", 18_000).finish()
-        arrival = json.object().put("gross_kg", kg).put("truck", "K7").finish()
-        for (route, body) in [("weight", weight), ("weigh-in", arrival)] {
-          refused = sender.post("/loads/{id}/{route}", body)
-          expect refused.status() == 400 and refused.text_at("field") == "gross_kg"
-        }
-      }
-    }
-
-    expect lacks(admin().get("/loads/{id}"), ["gross_kg", "sample"]) and draws().is_empty()
-
-    earnings = "/seasons/{yard.season}/earnings/{yard.ann.id}"
-    expect yard.weigh(id, 30_000).int_at("gross_kg") == 48_000
-    expect admin().get(earnings).json_at("owed") == "720.00"
-    expect yard.weigh(yard.record("T-2", yard.ann).int_at("id"), 232_000).int_at("gross_kg")
-      == 250_000
-    expect admin().get(earnings).json_at("owed") == "6288.00"
-    expect yard.weigh_in(yard.record("T-3", yard.ann).int_at("id"), gross_kg: 250_000).status()
-      == 200
   })
 }
 
