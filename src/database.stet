@@ -1,5 +1,5 @@
 // The tables, and the rules that the database keeps for them. Each is a step, and they're grouped
-// here by subject. `Migrations`, at the end, has the order that they run in.
+// here by subject. The last section has the order that they run in.
 import server/db
 import server/db_rules
 import server/idempotency_sql
@@ -726,73 +726,82 @@ const final_group_never_changes = db_rules.on_update(
 )
 
 // ## The order
+// Each of these four lists is all that an older build had. upgrades.tests starts from them.
+
+pub const before_admin_token_rule: List<db.Step> = [
+  db.app_id("0ed6d49c621aba0a"),
+  idempotency_sql.create_table,
+  create_account,
+  create_yard,
+  create_season,
+  create_wood_group,
+  create_pile,
+  create_load,
+  weigh_loads,
+  weighing_is_final,
+  measure_loads,
+  create_withdrawal,
+  correct_loads,
+  create_statement,
+  statements_add_up_to_owed,
+  statement_never_changes,
+  statement_stays,
+  line_never_changes,
+  line_stays,
+  load_is_paid_once,
+  finalize_seasons,
+  final_season_stays_final,
+  written_during_period,
+  statement_ends_its_period,
+  period_never_goes_back,
+  statement_is_sum_of_lines,
+  line_is_priced,
+  line_has_right_signs,
+  load_stays,
+  load_stays_as_recorded,
+  void_load_never_changes,
+  correction_never_changes,
+  correction_stays,
+  weighed_in_current_period,
+  load_joins_unsettled_period,
+  final_load_never_changes,
+  final_season_takes_no_group,
+  final_group_never_changes,
+  terms_are_fixed_by_loads,
+  final_loads_are_finished,
+  final_pay_is_what_is_owed,
+  pile_holds_withdrawal,
+  pile_holds_voided_load,
+  withdrawal_is_only_voided,
+  withdrawal_stays,
+]
+
+pub const before_ticket_rule = before_admin_token_rule + [admin_has_no_stored_token]
+
+pub const before_weigh_ins =
+  before_ticket_rule + [new_load_has_free_ticket, final_season_has_a_load]
+
+pub const before_gross_limit = before_weigh_ins + [
+  weigh_trucks_in,
+  weigh_in_is_final,
+  terms_are_fixed_by_yard,
+  final_season_has_empty_yard,
+  weigh_trucks_out,
+  weigh_out_is_final,
+  fix_usual_tares,
+  usual_tare_is_final,
+  odd_tare_is_confirmed,
+  new_odd_tare_is_confirmed,
+  use_usual_tares,
+  index_loads_in_yard,
+]
 
 pub type Migrations {}
 
 // At startup the server runs any of these that it hasn't run before. To change a table or a rule,
 // write a new step under its heading, and add it at the end here. Never edit one that has run.
 pub Migrations is db.Schema {
-  steps = [
-    db.app_id("0ed6d49c621aba0a"),
-    idempotency_sql.create_table,
-    create_account,
-    create_yard,
-    create_season,
-    create_wood_group,
-    create_pile,
-    create_load,
-    weigh_loads,
-    weighing_is_final,
-    measure_loads,
-    create_withdrawal,
-    correct_loads,
-    create_statement,
-    statements_add_up_to_owed,
-    statement_never_changes,
-    statement_stays,
-    line_never_changes,
-    line_stays,
-    load_is_paid_once,
-    finalize_seasons,
-    final_season_stays_final,
-    written_during_period,
-    statement_ends_its_period,
-    period_never_goes_back,
-    statement_is_sum_of_lines,
-    line_is_priced,
-    line_has_right_signs,
-    load_stays,
-    load_stays_as_recorded,
-    void_load_never_changes,
-    correction_never_changes,
-    correction_stays,
-    weighed_in_current_period,
-    load_joins_unsettled_period,
-    final_load_never_changes,
-    final_season_takes_no_group,
-    final_group_never_changes,
-    terms_are_fixed_by_loads,
-    final_loads_are_finished,
-    final_pay_is_what_is_owed,
-    pile_holds_withdrawal,
-    pile_holds_voided_load,
-    withdrawal_is_only_voided,
-    withdrawal_stays,
-    admin_has_no_stored_token,
-    new_load_has_free_ticket,
-    final_season_has_a_load,
-    weigh_trucks_in,
-    weigh_in_is_final,
-    terms_are_fixed_by_yard,
-    final_season_has_empty_yard,
-    weigh_trucks_out,
-    weigh_out_is_final,
-    fix_usual_tares,
-    usual_tare_is_final,
-    odd_tare_is_confirmed,
-    new_odd_tare_is_confirmed,
-    use_usual_tares,
-    index_loads_in_yard,
+  steps = before_gross_limit + [
     gross_weight_is_possible,
     new_gross_weight_is_possible,
     index_unusual_tickets,

@@ -1,15 +1,14 @@
 // Writes that no route sends today. The database has to refuse them if one ever does.
 import keys
 import sql
-import server/db { Schema }
-import server/scenarios { anonymous }
+import server/db
+import server/scenarios
 import server/test_db
 import ./conversion { Millionths }
 import ./helpers {
-  Person, Yard, Year, add_person, admin, is_refused, lacks, new_group, new_pile, open_yard,
-  open_year, refusal, test_keys, tickets_on, why, with_server,
+  Yard, Year, add_person, admin, is_refused, new_group, new_pile, open_yard, open_year, test_keys,
+  why, with_server,
 }
-import ./main
 import ./pay { Amounts, Dollars }
 
 with scenarios
@@ -343,95 +342,6 @@ test "no write adds a hauler with another hauler's name" {
   })
 }
 
-test "no stored token opens the admin's account, even one from an older build" {
-  old_tokens: Sql = """
-    insert into account (name, role) values ('mia', 'manager');
-    update account set token_hash = sha256(('[REDACTED]' || name)::bytea)
-    """
-  test_db.run(main.main, Migrations.steps[..45], inserts: [old_tokens], () => {
-    for (name, status) in [("admin", 401), ("mia", 200)] {
-      client =
-        scenarios.as_user(name).with_header("authorization", "Bearer [REDACTED]{name}")
-      expect client.get("/accounts").status() == status
-    }
-
-    expect is_refused(
-      "admin_has_no_stored_token",
-      "update account set token_hash = 'x' where id = 1",
-    )
-  })
-}
-
-// An older build left T-1 weighed in Winter, and recorded again in Summer, which is open. The scene
-// is given those two seasons.
-fn with_old_twins(scene: fn(Yard, Yard)) {
-  old_rows: Sql = """
-    insert into account (name, role) values ('bo', 'hauler');
-    insert into pile (name) values ('North');
-    insert into season (name, status) values ('Winter', 'closed'), ('Summer', 'open');
-    insert into wood_group values
-      (default, 1, 'spruce', 'CP-7', 1.2, 1, 20, 1), (default, 2, 'spruce', 'CP-7', 1.2, 1, 25, 1);
-    insert into load (ticket, season_id, group_id, hauler_id, pile_id, recorded_by)
-    values ('T-1', 1, 1, 2, 1, 1), ('T-1', 2, 2, 2, 1, 1);
-    update load set weighed_at = now(), weighed_by = 1, gross_kg = 58000, tare_kg = 18000,
-      sample = 'awaiting', period = 1
-    where id = 1
-    """
-  test_db.run(main.main, Migrations.steps[..46], inserts: [old_rows], () => {
-    (operator, scaler) = (add_person("olga", "operator"), add_person("sam", "scaler"))
-    winter = Yard {
-      season: 1,
-      spruce: 1,
-      pile: 1,
-      operator,
-      scaler,
-      ann: add_person("ann", "hauler"),
-    }
-
-    scene(winter, Yard { ..winter, season: 2, spruce: 2 })
-  })
-}
-
-test "an older build's twins hold their ticket until both are void" {
-  with_old_twins((_, summer) => {
-    expect admin().get("/loads?ticket=T-1").int_at("items.size") == 2
-    expect summer.weigh(2, 40_000).status() == 200
-    for id in [2, 1] {
-      expect refusal(summer.record("T-1", summer.ann)) == "409 ticket_taken"
-      expect admin().post("/loads/{id}/void", why).status() == 200
-    }
-
-    expect summer.record("T-1", summer.ann).status() == 201
-  })
-}
-
-test "an older build's twins are still measured and paid" {
-  with_old_twins((winter, summer) => {
-    expect summer.weigh(2, 40_000).status() == 200
-    expect winter.measure(1, 50).status() == 200 and summer.measure(2, 50).status() == 200
-    expect winter.finalize().json_at("statements.0.owed") == "1000.00"
-    expect summer.finalize().json_at("statements.0.owed") == "1250.00"
-  })
-}
-
-test "no write makes an empty season final, and one from an older build stays so" {
-  old_rows: Sql = "insert into season (name, status) values ('Spring', 'final')"
-  test_db.run(main.main, Migrations.steps[..46], inserts: [old_rows], () => {
-    Year { winter, summer, fall } = open_year()
-    expect winter.record("T-1", winter.ann).status() == 201
-    summer.open()
-    expect summer.run_pay().status() == 201
-    for id in [summer.season, fall.season] {
-      expect is_refused(
-        "final_season_has_a_load",
-        "update season set status = 'final' where id = {id}",
-      )
-    }
-
-    expect refusal(admin().post("/seasons/1/finalize", "")) == "409 season_final"
-  })
-}
-
 fn weighing_in(id: Int, truck: Str, sample: Str) -> sql.Statement {
   """
     update load set weighed_in_at = now(), weighed_in_by = 1, truck = {truck}, gross_kg = 58000,
@@ -669,128 +579,5 @@ test "no write takes a usual tare with under three scale tares, unless a manager
 
     // A load that had its three tares at the time stays valid.
     expect admin().post("/loads/{earlier}/void", why).status() == 200
-  })
-}
-
-test "a database from before trucks were weighed in reads as it did, and goes on paying" {
-  old_rows: Sql = """
-    insert into account (name, role) values ('ann', 'hauler');
-    insert into pile (name) values ('North');
-    insert into season (name, status) values ('Winter', 'open');
-    insert into wood_group values (default, 1, 'spruce', 'CP-7', 1.2, 1, 20, 1);
-    insert into load (ticket, season_id, group_id, hauler_id, pile_id, recorded_at, recorded_by)
-    values ('T-1', 1, 1, 2, 1, '2027-01-04 08:00Z', 1), ('T-2', 1, 1, 2, 1, '2027-01-04 09:00Z', 1);
-    update load set weighed_at = '2027-01-04 08:05Z', weighed_by = 1, gross_kg = 58000,
-      tare_kg = 18000, sample = 'awaiting', period = 1
-    where id = 1;
-    do $$ begin
-      insert into statement (
-        season_id, hauler_id, period, payment, sample_adjustment, void_adjustment, owed)
-      values (1, 2, 1, 960, 0, 0, 960);
-      insert into statement_line
-      values (1, 1, 'spruce', 'CP-7', 40000, 40000, 1.2, true, 48, 20, 960, 960, 0, 0);
-      update season set period = 2;
-    end $$
-    """
-  test_db.run(main.main, Migrations.steps[..48], inserts: [old_rows], () => {
-    expect admin().get("/loads/1").body
-      == `{"id":1,"ticket":"T-1","season_id":1,"group_id":1,"hauler_id":2,"pile_id":1,`
-        + `"recorded_at":"2027-01-04T08:00:00.000Z","recorded_by":1,"in_yard":false,`
-        + `"gross_kg":58000,"sample":"awaiting","weighed_at":"2027-01-04T08:05:00.000Z",`
-        + `"weighed_by":1,"tare_kg":18000,"net_kg":40000,"period":1}`
-
-    (operator, scaler) = (add_person("olga", "operator"), add_person("sam", "scaler"))
-    ann = Person { id: 2, client: anonymous() }
-    yard = Yard { season: 1, spruce: 1, pile: 1, operator, scaler, ann }
-    expect refusal(yard.weigh_out(1, 18_000)) == "409 already_weighed"
-    expect lacks(yard.weigh_in(2), ["usual_tare_kg"]) and yard.weigh_out(2, 18_000).status() == 200
-    _ = yard.deliver("T-3", ann, 40_000)
-    run = yard.run_pay()
-    expect run.json_at("statements.0.total") == "1920.00"
-    expect run.json_at("statements.0.owed") == "2880.00"
-  })
-}
-
-// What an older build wrote as it weighed 40 t, and then as a pay run paid for them.
-const old_weighing: Sql = """
-  insert into load (ticket, season_id, group_id, hauler_id, pile_id, recorded_by, weighed_at,
-    weighed_by, gross_kg, tare_kg, sample, period)
-  select 'T-' || period, 1, 1, 2, 1, 1, '2027-01-04 08:05Z', 1, 58000, 18000, 'awaiting', period
-  from season
-  """
-
-const old_pay_run: Sql = """
-  do $$ begin
-    insert into statement (
-      season_id, hauler_id, period, issued_at, payment, sample_adjustment, void_adjustment, owed)
-    select 1, 2, period, '2027-01-04 09:00Z', 960, 0, 0, 960 * period from season;
-    insert into statement_line
-    select period, 1, 'spruce', 'CP-7', 40000 * period, 40000, 1.2, true, 48 * period, 20,
-      960 * period, 960, 0, 0
-    from season;
-    update season set period = period + 1;
-  end $$
-  """
-
-test "statements from before they listed loads list them too, and otherwise read as they did" {
-  old_yard: Sql = """
-    insert into account (name, role) values ('ann', 'hauler');
-    insert into pile (name) values ('North');
-    insert into season (name, status) values ('Winter', 'open');
-    insert into wood_group values (default, 1, 'spruce', 'CP-7', 1.2, 1, 20, 1)
-    """
-  old_rows = [old_yard, old_weighing, old_pay_run, old_weighing, old_pay_run]
-  test_db.run(main.main, Migrations.steps[..60], inserts: old_rows, () => {
-    second = admin().get("/statements/2")
-    expect second.body
-      == `{"id":2,"season_id":1,"hauler_id":2,"period":2,"status":"provisional",`
-        + `"issued_at":"2027-01-04T09:00:00.000Z",`
-        + `"amounts":{"payment":960.00,"sample_adjustment":0.00,"void_adjustment":0.00},`
-        + `"total":960.00,"owed":1920.00,`
-        + `"lines":[{"group_id":1,"species":"spruce","cutting_area":"CP-7","kg":80000,"new_kg":40000,`
-        + `"m3_per_tonne":1.200000,"provisional":true,"m3":96.000,"dollars_per_m3":20.00,`
-        + `"owed":1920.00,`
-        + `"amounts":{"payment":960.00,"sample_adjustment":0.00,"void_adjustment":0.00}}],`
-        + `"loads":[{"id":2,"ticket":"T-2","group_id":1,"weighed_at":"2027-01-04T08:05:00.000Z",`
-        + `"net_kg":40000,"m3":48.000}]}`
-    expect tickets_on(admin().get("/statements/1")) == ["T-1 48.000"]
-
-    expect admin().post("/loads/2/void", why).status() == 200
-    expect admin().get("/statements/2").body == second.body
-  })
-}
-
-test "weights, tickets and haulers that would now be refused stay valid in an older database" {
-  old_rows: Sql = """
-    insert into account (name, role) values ('Acme', 'hauler'), ('Acme', 'hauler');
-    insert into pile (name) values ('North');
-    insert into season (name, status) values ('Winter', 'open');
-    insert into wood_group values (default, 1, 'spruce', 'CP-7', 1.2, 1, 20, 1);
-    insert into load (ticket, season_id, group_id, hauler_id, pile_id, recorded_by, weighed_at,
-      weighed_by, gross_kg, tare_kg, sample, period)
-    values ('T-1', 1, 1, 2, 1, 1, now(), 1, 480000, 18000, 'awaiting', 1),
-      ('Z-1\u{2800}', 1, 1, 3, 1, 1, now(), 1, 58000, 18000, 'awaiting', 1);
-    insert into load (ticket, season_id, group_id, hauler_id, pile_id, recorded_by, weighed_in_at,
-      weighed_in_by, truck, gross_kg, sample, in_yard)
-    values ('T-2', 1, 1, 2, 1, 1, now(), 1, 'K7\u{2800}', 480000, 'awaiting', true)
-    """
-  test_db.run(main.main, Migrations.steps[..60], inserts: [old_rows], () => {
-    (operator, scaler) = (add_person("olga", "operator"), add_person("sam", "scaler"))
-    (first, second) = (Person { id: 2, client: anonymous() }, Person { id: 3, client: anonymous() })
-    yard = Yard { season: 1, spruce: 1, pile: 1, operator, scaler, ann: first }
-    expect yard.weigh_out(3, 18_000).int_at("net_kg") == 462_000
-    run = yard.run_pay()
-    expect run.json_at("statements.0.total") == "22176.00"
-    expect run.json_at("statements.1.total") == "960.00"
-    expect tickets_on(admin().get("/statements/1")) == ["T-1 554.400", "T-2 554.400"]
-
-    expect admin().get("/loads?ticket=Z-1%E2%A0%80").int_at("items.0.id") == 2
-    expect refusal(yard.record("Z-1", second)) == "409 ticket_taken"
-    for id in [1, 2] { expect admin().post("/loads/{id}/void", why).status() == 200 }
-    expect yard.record("T-3", first).status() == 201 and yard.record("Z-1", second).status() == 201
-
-    // Neither Acme has a token, and either can still be given one.
-    expect refusal(admin().post("/accounts", `{"name":"Acme","role":"hauler"}`)) == "409 name_taken"
-    expect admin().post("/accounts/3/token", "").status() == 201
   })
 }
