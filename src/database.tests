@@ -1,13 +1,11 @@
 // Writes that no route sends today. The database has to refuse them if one ever does.
 import keys
 import sql
-import server/db
 import server/scenarios
-import server/test_db
 import ./conversion { Millionths }
 import ./helpers {
-  Yard, Year, add_person, admin, is_refused, new_group, new_pile, open_yard, open_year, test_keys,
-  why, with_server,
+  HandLoad, Yard, Year, add_person, admin, is_refused, new_group, new_pile, open_yard, open_year,
+  test_keys, try_by_hand, why, with_server, write_by_hand,
 }
 import ./pay { Amounts, Dollars }
 
@@ -49,29 +47,25 @@ data HandRun {
 // Returns "saved", or else the database's complaint.
 fn HandRun.send(self, yard: Yard) -> Text {
   (total, line) = (@amounts, @line_amounts else @amounts)
-  with db.Pool = db.new_pool(), db.Db = test_db.of_scene() {
-    db.transaction(tx => {
-      tx.execute("""
-        insert into statement (
-          season_id, hauler_id, period, status, payment, sample_adjustment, void_adjustment, owed)
-        values (
-          {yard.season}, {yard.ann.id}, {@period}, {@status},
-          {total.payment}, {total.sample_adjustment}, {total.void_adjustment}, {@owed})
-        """)
-      tx.execute("""
-        insert into statement_line
-        select (select max(id) from statement), {yard.spruce}, 'spruce', 'CP-7', {@kg}, 10000, {@ratio},
-          true, 60, {@rate}, {@owed}, {line.payment}, {line.sample_adjustment}, {line.void_adjustment}
-        where {@has_line}
-        """)
-      tx.execute("update season set period = {@next_period}, status = {@season_status}")
-    }) catch e {
-      expect e.status == 500  // It's the server's bug, and the request search looks for those.
-      return e.operator_message()
-    }
-  }
-
-  "saved"
+  writes: List<sql.Statement> = [
+    """
+      insert into statement (
+        season_id, hauler_id, period, status, payment, sample_adjustment, void_adjustment, owed)
+      values (
+        {yard.season}, {yard.ann.id}, {@period}, {@status},
+        {total.payment}, {total.sample_adjustment}, {total.void_adjustment}, {@owed})
+      """,
+    """
+      insert into statement_line
+      select (select max(id) from statement), {yard.spruce}, 'spruce', 'CP-7', {@kg}, 10000, {@ratio},
+        true, 60, {@rate}, {@owed}, {line.payment}, {line.sample_adjustment}, {line.void_adjustment}
+      where {@has_line}
+      """,
+    "update season set period = {@next_period}, status = {@season_status}",
+  ]
+  failure = try_by_hand(writes) else return "saved"
+  expect failure.status == 500  // It's the server's bug, and the request search looks for those.
+  failure.operator_message()
 }
 
 test "a statement has to agree with its lines, and come from a pay run" {
@@ -142,13 +136,7 @@ test "a load can't be deleted, moved or brought back, nor its log rewritten" {
 }
 
 fn refuses_ticket(yard: Yard, ticket: Str) -> Bool {
-  is_refused(
-    "new_load_has_free_ticket",
-    """
-      insert into load (ticket, season_id, group_id, hauler_id, pile_id, recorded_by)
-      values ({ticket}, {yard.season}, {yard.spruce}, {yard.ann.id}, {yard.pile}, 1)
-      """,
-  )
+  is_refused("new_load_has_free_ticket", yard.inserting(HandLoad { ticket }))
 }
 
 test "no new load gets the ticket of another season's, unless that one is void" {
@@ -166,26 +154,13 @@ test "no new load gets the ticket of another season's, unless that one is void" 
   })
 }
 
-// Copies the first load, weight and all, into this period.
-fn refuses_copy(period: Int) -> Bool {
-  is_refused(
-    "load_joins_unsettled_period",
-    """
-      insert into load (ticket, season_id, group_id, hauler_id, pile_id, recorded_by, weighed_at,
-        weighed_by, gross_kg, tare_kg, sample, period)
-      select 'copy', season_id, group_id, hauler_id, pile_id, recorded_by, weighed_at,
-        weighed_by, gross_kg, tare_kg, sample, {period}
-      from load where id = 1
-      """,
-  )
-}
-
 test "a load can only be weighed into the pay period that's under way" {
   with_server(() => {
     yard = yard_with_pay_due()
     id = yard.record("T-3", yard.ann).int_at("id")
     for period in [1, 3] {
-      expect refuses_copy(period)
+      weighed = HandLoad { gross_kg: 58_000, period }
+      expect is_refused("load_joins_unsettled_period", yard.inserting(weighed))
       expect is_refused(
         "weighed_in_current_period",
         """
@@ -223,13 +198,7 @@ test "nothing that decides a final season's pay can be written" {
       "update load set sample = 'waived', measured_m3 = null",
     )
     expect is_refused("load_stays", "delete from load")
-    expect is_refused(
-      "load_joins_unsettled_period",
-      """
-        insert into load (ticket, season_id, group_id, hauler_id, pile_id, recorded_by)
-        select 'late', season_id, group_id, hauler_id, pile_id, recorded_by from load
-        """,
-    )
+    expect is_refused("load_joins_unsettled_period", yard.inserting(HandLoad {}))
     expect is_refused("final_group_never_changes", "update wood_group set sample_one_in = 2")
     expect is_refused(
       "final_season_takes_no_group",
@@ -355,10 +324,8 @@ fn weighing_in(id: Int, truck: Str, sample: Str) -> sql.Statement {
 fn yard_with_trucks() -> Yard {
   yard = open_yard()
   for n in 1..=3 { expect yard.record("T-{n}", yard.ann).int_at("id") == n }
-  with db.Pool = db.new_pool(), db.Db = test_db.of_scene() {
-    _ = db.execute(weighing_in(1, "K7", "not_selected"))
-    _ = db.execute(weighing_in(2, "K8", "awaiting"))
-  }
+  write_by_hand(weighing_in(1, "K7", "not_selected"))
+  write_by_hand(weighing_in(2, "K8", "awaiting"))
 
   yard
 }
@@ -398,14 +365,8 @@ test "no write gives a load a gross weight over 250,000 kg" {
         weighed_in_at = now(), weighed_in_by = 1, truck = 'K9', gross_kg = {kg},
         sample = 'awaiting', in_yard = true
         """)
-      expect is_too_heavy == is_refused(
-        "new_gross_weight_is_possible",
-        """
-          insert into load (ticket, season_id, group_id, hauler_id, pile_id, recorded_by, weighed_at,
-            weighed_by, gross_kg, tare_kg, sample, period)
-          values ('T-4', 1, 1, {yard.ann.id}, 1, 1, now(), 1, {kg}, 18000, 'awaiting', 1)
-          """,
-      )
+      expect is_too_heavy
+        == is_refused("new_gross_weight_is_possible", yard.inserting(HandLoad { gross_kg: kg }))
     }
 
     for at in [2, 3] {
@@ -439,9 +400,7 @@ test "no write changes the terms of a load in the yard, or makes its season fina
     expect is_refused("terms_are_fixed_by_yard", "update wood_group set min_samples = 1")
     expect is_refused("terms_are_fixed_by_yard", "update wood_group set fallback_m3_per_tonne = 1")
 
-    with db.Pool = db.new_pool(), db.Db = test_db.of_scene() {
-      _ = db.execute("update load set voided_at = now(), in_yard = false where id > 1")
-    }
+    write_by_hand("update load set voided_at = now(), in_yard = false where id > 1")
 
     expect is_refused("final_season_has_empty_yard", "update season set status = 'final'")
   })
@@ -496,12 +455,10 @@ fn refuses_usual_tare(id: Int) -> Bool {
 }
 
 fn log_by_hand(load: Int, action: Str, reason: Str, by: Int) {
-  with db.Pool = db.new_pool(), db.Db = test_db.of_scene() {
-    _ = db.execute("""
-      insert into correction (load_id, action, reason, made_by)
-      values ({load}, {action}, {reason}, {by})
-      """)
-  }
+  write_by_hand("""
+    insert into correction (load_id, action, reason, made_by)
+    values ({load}, {action}, {reason}, {by})
+    """)
 }
 
 test "no write saves an unlikely tare without a manager's reason in that load's log" {
@@ -509,18 +466,8 @@ test "no write saves an unlikely tare without a manager's reason in that load's 
     yard = open_yard()
     first = yard.arrive("T-1")
     expect yard.weigh_out(first, 18_000).status() == 200
-    expect is_refused(
-      "new_odd_tare_is_confirmed",
-      """
-        insert into load (ticket, season_id, group_id, hauler_id, pile_id, recorded_by, weighed_at,
-          weighed_by, gross_kg, tare_kg, sample, period, truck, weighed_in_at, weighed_in_by,
-          tare_source, weigh_out_number, usual_tare_kg)
-        select 'copy', season_id, group_id, hauler_id, pile_id, recorded_by, weighed_at,
-          weighed_by, gross_kg, tare_kg, sample, period, truck, weighed_in_at, weighed_in_by,
-          tare_source, 99, 17499
-        from load
-        """,
-    )
+    odd = HandLoad { gross_kg: 58_000, tare_source: "scale", usual_tare_kg: 17_499 }
+    expect is_refused("new_odd_tare_is_confirmed", yard.inserting(odd))
 
     id = yard.arrive("T-2")
     log_by_hand(first, "confirm_tare", "ice", 1)
@@ -560,18 +507,8 @@ test "no write takes a usual tare with under three scale tares, unless a manager
     log_by_hand(id, "confirm_tare", " ", 1)
     log_by_hand(id, "waive", "ice", 1)
     expect refuses_usual_tare(id)
-    expect is_refused(
-      "usual_tare_needs_a_weigh_out",
-      """
-        insert into load (ticket, season_id, group_id, hauler_id, pile_id, recorded_by, weighed_at,
-          weighed_by, gross_kg, tare_kg, sample, period, truck, weighed_in_at, weighed_in_by,
-          tare_source, weigh_out_number, usual_tare_kg)
-        select 'copy', season_id, group_id, hauler_id, pile_id, recorded_by, weighed_at,
-          weighed_by, gross_kg, tare_kg, sample, 2, truck, weighed_in_at, weighed_in_by,
-          tare_source, 99, usual_tare_kg
-        from load where id = {earlier}
-        """,
-    )
+    usual = HandLoad { gross_kg: 58_000, period: 2, tare_source: "usual", usual_tare_kg: 18_000 }
+    expect is_refused("usual_tare_needs_a_weigh_out", yard.inserting(usual))
 
     log_by_hand(id, "confirm_tare", "ice", 1)
     expect not refuses_usual_tare(id)

@@ -1,4 +1,5 @@
 // Steps that the scenes share. A scene runs the real server beside an empty database.
+import error
 import json { Json }
 import keys { FakeKeys }
 import sql
@@ -223,11 +224,50 @@ pub fn tickets_on(statement: Reply) -> List<Text> {
 
 pub const why: Str = `{"reason":"entered by mistake"}`
 
-// Whether the database refuses a write by this rule, as it should whichever route were to send it.
-pub fn is_refused(rule: Str, statement: sql.Statement) -> Bool {
+// ## Writing to the database by hand
+
+// Sends these writes in one transaction, past the server. Returns the failure, if it's refused.
+pub fn try_by_hand(writes: [sql.Statement]) -> error.Error? {
   with db.Pool = db.new_pool(), db.Db = test_db.of_scene() {
-    _ = db.execute(statement) catch e { return e.operator_message().contains(rule) }
+    db.transaction(tx => {
+      for write in writes { tx.execute(write) }
+    }) catch e {
+      return e
+    }
   }
 
-  false
+  none
+}
+
+pub fn write_by_hand(write: sql.Statement) {
+  expect try_by_hand([write])?.operator_message() is none
+}
+
+// Whether the database refuses a write by this rule, as it should whichever route were to send it.
+pub fn is_refused(rule: Str, write: sql.Statement) -> Bool {
+  try_by_hand([write]) is some(e) and e.operator_message().contains(rule)
+}
+
+// A new row for a load of Ann's spruce. It's weighed if it has a gross weight, with a tare of
+// 18,000 kg, and that was in two steps on K7 if it has a tare source too.
+pub data HandLoad {
+  ticket: Text = "by hand",
+  gross_kg: Int? = none,
+  period: Int = 1,
+  tare_source: Text? = none,
+  usual_tare_kg: Int? = none,
+}
+
+pub fn Yard.inserting(self, load: HandLoad) -> sql.Statement {
+  """
+    insert into load (
+      ticket, season_id, group_id, hauler_id, pile_id, recorded_by, gross_kg, tare_source,
+      usual_tare_kg, weighed_at, weighed_by, tare_kg, sample, period,
+      truck, weighed_in_at, weighed_in_by, weigh_out_number)
+    select {load.ticket}, {@season}, {@spruce}, {@ann.id}, {@pile}, 1, given.*, weighing.*, visit.*
+    from (select {load.gross_kg}::bigint as gross_kg, {load.tare_source}::text as tare_source,
+        {load.usual_tare_kg}::bigint) given
+      left join (select now(), 1, 18000, 'awaiting', {load.period}) weighing on gross_kg is not null
+      left join (select 'K7', now(), 1, 99) visit on tare_source is not null
+    """
 }

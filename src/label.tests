@@ -1,14 +1,10 @@
 import json
 import keys
-import sql
-import server/db { Schema }
 import server/scenarios { Reply }
-import server/test_db
-import ./database
 import ./helpers {
-  Yard, admin, group_body, open_yard, open_year, refusal, test_keys, why, with_server,
+  HandLoad, Yard, admin, group_body, open_yard, open_year, refusal, test_keys, why, with_server,
+  write_by_hand,
 }
-import ./main
 
 with scenarios
 with Keys, keys.KeyChecks = test_keys()
@@ -104,13 +100,7 @@ test "an older build's ticket with blanks in it holds the plain one until it's v
   older = with_blank(with_blank(name, blanks[0]), blanks[1])
   with_server(() => {
     yard = open_yard()
-    with db.Pool = db.new_pool(), db.Db = test_db.of_scene() {
-      _ = db.execute("""
-        insert into load (ticket, season_id, group_id, hauler_id, pile_id, recorded_by)
-        values ({older}, {yard.season}, {yard.spruce}, {yard.ann.id}, {yard.pile}, 1)
-        """)
-    }
-
+    write_by_hand(yard.inserting(HandLoad { ticket: older }))
     for same in [name, name.upper_ascii()] {
       expect refusal(yard.record(same, yard.ann)) == "409 ticket_taken"
     }
@@ -133,9 +123,7 @@ test "an older build's hauler keeps their name, however it was typed" (
   older = disguised(name, disguise)
   with_server(() => {
     yard = open_yard()
-    with db.Pool = db.new_pool(), db.Db = test_db.of_scene() {
-      _ = db.execute("insert into account (name, role) values ({older}, 'hauler')")
-    }
+    write_by_hand("insert into account (name, role) values ({older}, 'hauler')")
 
     expect refusal(add_named(yard, :hauler, name)) == "409 name_taken"
     expect add_named(yard, :hauler, name + "木").status() == 201
@@ -178,11 +166,9 @@ test "every other letter, accent, number, punctuation mark and symbol does" {
 }
 
 test "an older group still takes loads, though its name would now be refused" {
-  old_rows: Sql = """
-    insert into season (name) values ('Autumn');
-    insert into wood_group values (default, 1, 'jack  pine', 'CP-7', 1.2, 2, 20, 1)
-    """
-  test_db.run(main.main, database.Migrations.steps, inserts: [old_rows], () => {
+  with_server(() => {
+    write_by_hand("insert into season (name) values ('Autumn')")
+    write_by_hand("insert into wood_group values (default, 1, 'jack  pine', 'CP-7', 1.2, 2, 20, 1)")
     yard = open_yard()
     expect admin().post("/seasons/1/open", "").status() == 200
     expect yard.record("T-1", yard.ann, "jack  pine").int_at("group_id") == 1
