@@ -5,8 +5,8 @@ import server/request_search
 import server/scenarios { Reply, anonymous }
 import server/two_worlds
 import ./helpers {
-  Yard, add_person, admin, measure_as, new_group, new_pile, new_season, open_yard, test_keys, why,
-  with_server,
+  Yard, add_person, admin, measure_as, new_group, new_pile, new_season, open_yard, test_keys, void,
+  why, with_server,
 }
 import ./loads { Sample }
 
@@ -221,7 +221,7 @@ test "a hauler can't tell the selection of a load that has no tare" {
       () => weigh_in_at_odds(yard, [id, voided], 1_000_000),
     )
 
-    expect admin().post("/loads/{voided}/void", why).status() == 200
+    void(voided)
 
     // two_worlds can't make up this request by itself.
     expect measure_as(yard.ann.client, id, 50).status() == 403

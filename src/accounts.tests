@@ -1,8 +1,7 @@
-import json
 import keys
 import tasks
-import server/scenarios { Reply, anonymous }
-import ./helpers { add_person, admin, refusal, test_keys, with_server, with_token }
+import server/scenarios { anonymous }
+import ./helpers { add_person, admin, post_account, refusal, test_keys, with_server, with_token }
 
 with scenarios
 with Keys, keys.KeyChecks = test_keys()
@@ -82,27 +81,26 @@ test "the admin's token can't be replaced or revoked, and no reply says that it 
   })
 }
 
-fn add_named(name: Str, role: Str = "hauler") -> Reply {
-  admin().post("/accounts", json.object().put("name", name).put("role", role).finish())
-}
-
 test "a hauler's name is theirs alone, and other roles may share one" {
   with_server(() => {
-    expect add_named("Acme").status() == 201
-    for name in ["Acme", "ACME"] { expect refusal(add_named(name)) == "409 name_taken" }
+    expect post_account("Acme", "hauler").status() == 201
+    for name in ["Acme", "ACME"] {
+      expect refusal(post_account(name, "hauler")) == "409 name_taken"
+    }
+
     for name in ["Ac\u{ad}me", "Acme  Ltd"] {
-      refused = add_named(name)
+      refused = post_account(name, "hauler")
       expect refused.status() == 400 and refused.text_at("field") == "name"
     }
 
-    expect add_named("Acme Ltd").status() == 201
+    expect post_account("Acme Ltd", "hauler").status() == 201
     for role in ["operator", "scaler", "manager"] {
       for name in ["Acme", "Acme", "Acme  Ltd", "Boreal"] {
-        expect add_named(name, role).status() == 201
+        expect post_account(name, role).status() == 201
       }
     }
 
-    statuses = tasks.map_index(8, _ => add_named("Boreal").status())
+    statuses = tasks.map_index(8, _ => post_account("Boreal", "hauler").status())
     expect statuses.sorted() == [201, 409, 409, 409, 409, 409, 409, 409]
   })
 }

@@ -1,7 +1,7 @@
 import keys
 import server/scenarios
 import ./helpers {
-  add_person, admin, measure_as, new_group, open_yard, test_keys, why, with_server,
+  add_person, admin, measure_as, new_group, open_yard, test_keys, void, void_as, why, with_server,
 }
 
 with scenarios
@@ -14,7 +14,7 @@ test "a voided load is neither stock nor a sample, and frees its ticket" {
     measured = yard.deliver("T-1", yard.ann, 40_000, "pine")
     awaiting = yard.deliver("T-2", yard.ann, 40_000, "pine")
     _ = yard.measure(measured, 50)
-    for id in [measured, awaiting] { expect admin().post("/loads/{id}/void", why).status() == 200 }
+    for id in [measured, awaiting] { void(id) }
     expect admin().get("/groups/{pine}").int_at("samples.count") == 0
     expect admin().get("/stock").int_at("kg") == 0
     expect admin().get("/loads?sample=awaiting").int_at("items.size") == 0
@@ -28,9 +28,9 @@ test "an operator can void a load only before it's weighed" {
     yard = open_yard()
     unweighed = yard.record("T-1", yard.ann).int_at("id")
     weighed = yard.deliver("T-2", yard.ann, 40_000)
-    expect yard.operator.client.post("/loads/{weighed}/void", why).status() == 403
+    expect void_as(yard.operator.client, weighed).status() == 403
     expect yard.operator.client.post("/loads/{unweighed}/void", `{"reason":" "}`).status() == 400
-    expect yard.operator.client.post("/loads/{unweighed}/void", why).status() == 200
+    expect void_as(yard.operator.client, unweighed).status() == 200
     expect yard.weigh(unweighed, 40_000).text_at("code") == "load_voided"
   })
 }
@@ -51,7 +51,7 @@ test "a load whose wood has left the pile can't be voided" {
     yard = open_yard()
     id = yard.deliver("T-1", yard.ann, 40_000)
     _ = yard.withdraw(yard.spruce, 1)
-    expect admin().post("/loads/{id}/void", why).text_at("code") == "not_in_pile"
+    expect void_as(admin(), id).text_at("code") == "not_in_pile"
   })
 }
 

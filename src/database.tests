@@ -5,7 +5,7 @@ import server/scenarios
 import ./conversion { Millionths }
 import ./helpers {
   HandLoad, Yard, Year, add_person, admin, is_refused, new_group, new_pile, open_yard, open_year,
-  test_keys, try_by_hand, why, with_server, write_by_hand,
+  test_keys, try_by_hand, void, why, with_server, write_by_hand,
 }
 import ./pay { Amounts, Dollars }
 
@@ -128,7 +128,7 @@ test "a load can't be deleted, moved or brought back, nor its log rewritten" {
       "load_stays_as_recorded",
       "update load set hauler_id = {bo.id} where id = {id}",
     )
-    expect admin().post("/loads/{id}/void", why).status() == 200
+    void(id)
     expect is_refused("void_load_never_changes", "update load set voided_at = null where id = {id}")
     expect is_refused("correction_never_changes", "update correction set reason = 'none'")
     expect is_refused("correction_stays", "delete from correction")
@@ -147,7 +147,7 @@ test "no new load gets the ticket of another season's, unless that one is void" 
     expect refuses_ticket(summer, "t-1") and refuses_ticket(summer, "T-2")
 
     expect winter.weigh(id, 40_000).status() == 200 and winter.measure(id, 50).status() == 200
-    expect admin().post("/loads/{voided}/void", why).status() == 200
+    void(voided)
     expect winter.finalize().status() == 201
     expect refuses_ticket(summer, "T-1") and not refuses_ticket(summer, "T-2")
     expect admin().get("/loads?season_id={summer.season}").text_at("items.0.ticket") == "T-2"
@@ -229,7 +229,7 @@ test "a season can't be made final until each hauler has had what their loads ar
     expect is_refused("final_pay_is_what_is_owed", "update season set status = 'final'")
     unweighed = yard.record("T-3", yard.ann).int_at("id")
     expect last.send(yard).contains("final_loads_are_finished")
-    expect admin().post("/loads/{unweighed}/void", why).status() == 200
+    void(unweighed)
     expect last.send(yard) == "saved"
   })
 }
@@ -254,7 +254,7 @@ test "a season can't be made final with a sample or a void that's unaccounted fo
 
     voided = yard.deliver("T-4", bo, 40_000)
     expect yard.run_pay().status() == 201
-      and admin().post("/loads/{voided}/void", why).status() == 200
+    void(voided)
     expect is_refused("final_pay_is_what_is_owed", "update season set status = 'final'")
     expect yard.finalize().json_at("statements.0.owed") == "13000.14"
   })
@@ -272,7 +272,7 @@ test "no write leaves a pile with less than nothing" {
     yard = open_yard()
     (pine, south) = (new_group(yard.season, "pine"), new_pile("South"))
     _ = yard.deliver("T-1", yard.ann, 40_000)
-    expect admin().post("/loads/{yard.deliver("T-2", yard.ann, 40_000)}/void", why).status() == 200
+    void(yard.deliver("T-2", yard.ann, 40_000))
     undone = yard.withdraw(yard.spruce, 30_000).int_at("id")
     expect admin().post("/withdrawals/{undone}/void", "").status() == 200
     kept = yard.withdraw(yard.spruce, 15_000).int_at("id")
@@ -492,15 +492,14 @@ test "no write takes a usual tare with under three scale tares, unless a manager
     })
 
     // None of these is a scale tare of that truck's.
-    use_usual = `{"use_usual":true}`
     earlier = yard.arrive("T-3")
-    expect yard.operator.client.post("/loads/{earlier}/weigh-out", use_usual).status() == 200
+    expect yard.use_usual(earlier).status() == 200
     expect yard.weigh_out(yard.arrive("T-4", "K8"), 18_000).status() == 200
     other = yard.record("T-5", add_person("bo", "hauler")).int_at("id")
     expect yard.weigh_in(other).status() == 200 and yard.weigh_out(other, 18_000).status() == 200
 
     id = yard.arrive("T-6")
-    expect admin().post("/loads/{scaled[0]}/void", why).status() == 200
+    void(scaled[0])
     expect yard.run_pay().status() == 201
     log_by_hand(scaled[1], "confirm_tare", "ice", 1)
     log_by_hand(id, "confirm_tare", "ice", yard.operator.id)
@@ -515,6 +514,6 @@ test "no write takes a usual tare with under three scale tares, unless a manager
     expect admin().get("/loads/{id}").text_at("tare_source") == "usual"
 
     // A load that had its three tares at the time stays valid.
-    expect admin().post("/loads/{earlier}/void", why).status() == 200
+    void(earlier)
   })
 }

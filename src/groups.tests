@@ -1,7 +1,7 @@
 import keys
 import server/scenarios
 import ./helpers {
-  admin, group_body, new_group, new_season, open_yard, open_year, test_keys, why, with_server,
+  admin, group_body, new_group, new_season, open_yard, open_year, test_keys, void, with_server,
 }
 
 with scenarios
@@ -65,7 +65,7 @@ test "the terms of pay are fixed while the group has loads" {
     expect admin().patch(path, `{"sample_one_in":1}`).int_at("sample_one_in") == 1
     expect yard.run_pay().json_at("statements.0.total") == "1200.00"
 
-    _ = admin().post("/loads/{first}/void", why)
+    void(first)
     expect admin().patch(path, `{"dollars_per_m3":20}`).status() == 200
     again = yard.deliver("T-1", yard.ann, 40_000)
     expect yard.measure(again, 50).status() == 200

@@ -28,9 +28,13 @@ pub fn admin() -> TestClient { with_token("admin", admin_token) }
 
 pub data Person { id: Int, client: TestClient }
 
+pub fn post_account(name: Str, role: Str) -> Reply {
+  admin().post("/accounts", json.object().put("name", name).put("role", role).finish())
+}
+
+// Adds an account, and gives it a token.
 pub fn add_person(name: Str, role: Str) -> Person {
-  body = json.object().put("name", name).put("role", role).finish()
-  id = admin().post("/accounts", body).int_at("id")
+  id = post_account(name, role).int_at("id")
   Person { id, client: with_token(name, admin().post("/accounts/{id}/token", "").text_at("token")) }
 }
 
@@ -156,6 +160,11 @@ pub fn Yard.weigh_out(self, load: Int, tare_kg: Int) -> Reply {
   @operator.client.post("/loads/{load}/weigh-out", json.object().put("tare_kg", tare_kg).finish())
 }
 
+// Weighs a load out on its usual tare.
+pub fn Yard.use_usual(self, load: Int, sender: TestClient? = none) -> Reply {
+  (sender else @operator.client).post("/loads/{load}/weigh-out", `{"use_usual":true}`)
+}
+
 pub fn Yard.measure(self, load: Int, m3: CubicMetres) -> Reply {
   measure_as(@scaler.client, load, m3)
 }
@@ -174,6 +183,13 @@ pub fn remeasure_as(
 ) -> Reply {
   client.post("/loads/{load}/remeasure", json.encode(Volume { m3, confirm, reason: "checked" }))
 }
+
+pub const why: Str = `{"reason":"entered by mistake"}`
+
+pub fn void_as(client: TestClient, load: Int) -> Reply { client.post("/loads/{load}/void", why) }
+
+// A manager voids the load.
+pub fn void(load: Int) { expect void_as(admin(), load).status() == 200 }
 
 pub fn Yard.withdraw(self, group: Int, kg: Int, pile: Int? = none) -> Reply {
   body = json.object().put("pile_id", pile else @pile).put("group_id", group).put("kg", kg)
@@ -221,8 +237,6 @@ pub fn tickets_on(statement: Reply) -> List<Text> {
     i => "{statement.text_at("loads.{i}.ticket")} {statement.json_at("loads.{i}.m3")}",
   )
 }
-
-pub const why: Str = `{"reason":"entered by mistake"}`
 
 // ## Writing to the database by hand
 

@@ -2,8 +2,8 @@ import json
 import keys
 import server/scenarios { Reply }
 import ./helpers {
-  HandLoad, Yard, admin, group_body, open_yard, open_year, refusal, test_keys, why, with_server,
-  write_by_hand,
+  HandLoad, Yard, admin, group_body, open_yard, open_year, post_account, refusal, test_keys, void,
+  with_server, write_by_hand,
 }
 
 with scenarios
@@ -20,8 +20,7 @@ fn add_named(yard: Yard, field: Field, name: Str) -> Reply {
       ticket = "load {admin().get("/loads").int_at("items.size")}"
       yard.weigh_in(yard.record(ticket, yard.ann).int_at("id"), name)
     }
-    :hauler =>
-      admin().post("/accounts", json.object().put("name", name).put("role", "hauler").finish())
+    :hauler => post_account(name, "hauler")
     :pile => admin().post("/piles", named)
     :season => admin().post("/seasons", named)
     :species => admin().post("/groups", group_body(yard.season, name))
@@ -109,7 +108,7 @@ test "an older build's ticket with blanks in it holds the plain one until it's v
       expect yard.record(other, yard.ann).status() == 201
     }
 
-    expect admin().post("/loads/1/void", why).status() == 200
+    void(1)
     expect yard.record(name, yard.ann).status() == 201
   })
 }

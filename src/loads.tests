@@ -3,7 +3,7 @@ import tasks
 import server/scenarios
 import ./helpers {
   Person, Year, add_person, admin, new_group, new_season, open_yard, open_year, refusal, test_keys,
-  why, with_server,
+  void, with_server,
 }
 
 with scenarios
@@ -23,7 +23,7 @@ test "a load goes to the open season's group for its species and cutting area" {
     summer = new_season("Summer")
     group = new_group(summer, "spruce")
     _ = admin().post("/seasons/{summer}/open", "")
-    expect admin().post("/loads/1/void", why).status() == 200
+    void(1)
     expect yard.record("T-1", yard.ann).int_at("group_id") == group
     expect admin().get("/loads?ticket=t-1").int_at("items.size") == 2
     expect admin().get("/loads?season_id={summer}").int_at("items.size") == 1
@@ -71,7 +71,7 @@ test "a ticket isn't accepted in the next season until its load is voided" {
     summer.open()
     expect refusal(summer.record("t-1", summer.ann)) == "409 ticket_taken"
 
-    expect admin().post("/loads/{first}/void", why).status() == 200
+    void(first)
     again = summer.deliver("t-1", summer.ann, 40_000)
     expect admin().get("/loads/{again}").int_at("season_id") == summer.season
     expect winter.run_pay().int_at("statements.size") == 0
@@ -96,7 +96,7 @@ test "a manager enters a late load in a closed season, while trucks go to the op
     first = winter.deliver("T-1", winter.ann, 40_000)
     expect winter.run_pay().json_at("statements.0.total") == "960.00"
     summer.open()
-    expect admin().post("/loads/{first}/void", why).status() == 200
+    void(first)
 
     for season_id in [winter.season, summer.season, 99] {
       expect winter.record("T-1", winter.ann, season_id: season_id).status() == 403

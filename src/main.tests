@@ -8,7 +8,7 @@ import server/scenarios { Reply }
 import ./conversion { CubicMetres, Millionths }
 import ./helpers {
   Person, Yard, add_person, admin, dollars_at, lacks, measure_as, new_pile, new_season, open_yard,
-  remeasure_as, test_keys, why, with_server,
+  remeasure_as, test_keys, void_as, why, with_server,
 }
 import ./model { Entry, Listed, Model, ScaleTare, Stage, Taken, Truck, Visit, rounded, terms }
 import ./pay { Dollars }
@@ -243,7 +243,7 @@ fn Game.waive(edit self, at: Int) {
 fn Game.void_load(edit self, at: Int) {
   truck = @model.trucks[at]
   has_left = truck.counts() and @model.kg_on(truck.pile, truck.group) < truck.kg
-  if @can_change(truck, admin().post("/loads/{truck.id}/void", why), [(has_left, "not_in_pile")]) {
+  if @can_change(truck, void_as(admin(), truck.id), [(has_left, "not_in_pile")]) {
     @model.trucks[at].is_void = true
   }
 }

@@ -4,7 +4,7 @@ import server/scenarios { Reply }
 import ./conversion { CubicMetres }
 import ./helpers {
   Yard, Year, add_person, admin, dollars_at, group_body, is_refused, lacks, new_group, new_season,
-  open_yard, open_year, refusal, test_keys, tickets_on, why, with_server,
+  open_yard, open_year, refusal, test_keys, tickets_on, void, void_as, why, with_server,
 }
 
 with scenarios
@@ -39,7 +39,7 @@ test "a load that's voided after it was paid is taken back, once" {
     yard = open_yard()
     id = yard.deliver("T-1", yard.ann, 40_000)
     _ = yard.run_pay()
-    _ = admin().post("/loads/{id}/void", why)
+    void(id)
     run = yard.run_pay()
     expect run.json_at("statements.0.amounts.void_adjustment") == "-960.00"
     expect run.json_at("statements.0.owed") == "0.00"
@@ -172,7 +172,7 @@ test "an empty season can't be finalized, but one whose only load is void can" {
     expect refusal(admin().post(path, "")) == "409 season_open"
 
     id = fall.record("T-1", fall.ann).int_at("id")
-    expect admin().post("/loads/{id}/void", why).status() == 200
+    void(id)
     expect fall.finalize().int_at("statements.size") == 0
     expect refusal(admin().post(path, "")) == "409 season_final"
   })
@@ -185,10 +185,7 @@ test "voided loads, waived samples and other seasons' loads don't hold up a seas
     unweighed = yard.record("T-1", yard.ann).int_at("id")
     unmeasured = yard.deliver("T-2", yard.ann, 30_000, "pine")
     lost = yard.deliver("T-3", yard.ann, 40_000, "pine")
-    for id in [unweighed, unmeasured] {
-      expect admin().post("/loads/{id}/void", why).status() == 200
-    }
-
+    for id in [unweighed, unmeasured] { void(id) }
     expect admin().post("/loads/{lost}/waive", why).status() == 200
 
     summer = new_season("Summer")
@@ -354,10 +351,6 @@ fn yard_with_pine() -> Yard {
 // Ann reads the first statement of a pay run.
 fn Yard.read(self, run: Reply) -> Reply {
   @ann.client.get("/statements/{run.int_at("statements.0.id")}")
-}
-
-fn void(load: Int) {
-  expect admin().post("/loads/{load}/void", why).status() == 200
 }
 
 test "a statement lists its loads by number, each with its truck if it has one" {
@@ -543,7 +536,7 @@ test "when voids and a weighing race a pay run, each load is listed just where i
     statuses = simulate(only: [], () => tasks.map_index(4, n => match n {
       0 => yard.run_pay().status()
       3 => yard.weigh(late, 80_000).status()
-      else => admin().post("/loads/{ids[n]}/void", why).status()
+      else => void_as(admin(), ids[n]).status()
     }))
 
     expect statuses == [201, 200, 200, 200] and yard.run_pay().status() == 201

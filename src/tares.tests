@@ -1,7 +1,7 @@
 import keys
 import server/scenarios
 import ./helpers {
-  Yard, add_person, admin, lacks, open_yard, open_year, refusal, test_keys, why, with_server,
+  Yard, add_person, admin, lacks, open_yard, open_year, refusal, test_keys, void, with_server,
 }
 
 with scenarios
@@ -31,7 +31,7 @@ test "the usual tare is the median of the last five that were weighed out" {
 
     (t6, t7, t8) = (3, 2, 1)
     expect yard.fix_usual(t7) == 18_400
-    expect admin().post("/loads/{t6}/void", why).status() == 200
+    void(t6)
     expect admin().get("/loads/{t7}").int_at("usual_tare_kg") == 18_400
     for tare_kg in [18_901, 17_899] {
       expect refusal(yard.weigh_out(t7, tare_kg)) == "422 unlikely_tare"
@@ -110,24 +110,22 @@ test "every confirmed tare is logged, and enters later medians" {
   })
 }
 
-const use_usual: Str = `{"use_usual":true}`
-
 test "a truck that left unweighed gets its usual tare, which enters no later median" {
   with_server(() => {
     yard = open_year().winter
     operator = yard.operator.client
     first = yard.arrive("T-1")
-    expect refusal(operator.post("/loads/{first}/weigh-out", use_usual)) == "409 no_usual_tare"
+    expect refusal(yard.use_usual(first)) == "409 no_usual_tare"
     expect yard.weigh_out(first, 18_400).status() == 200
     expect yard.weigh_out(yard.arrive("T-2"), 18_200).status() == 200
     expect yard.weigh_out(yard.arrive("T-3"), 18_000).status() == 200
 
-    path = "/loads/{yard.arrive("T-4")}/weigh-out"
+    fourth = yard.arrive("T-4")
     for body in [`{}`, `{"use_usual":false}`, `{"use_usual":true,"tare_kg":18000}`] {
-      expect operator.post(path, body).status() == 400
+      expect operator.post("/loads/{fourth}/weigh-out", body).status() == 400
     }
 
-    shown = operator.post(path, use_usual)
+    shown = yard.use_usual(fourth)
     expect shown.int_at("tare_kg") == 18_200 and shown.text_at("tare_source") == "usual"
 
     scaled = `{"tare_kg":18000,"use_usual":false,"confirm":false}`
@@ -146,7 +144,7 @@ test "a usual tare has to leave a net weight, and is logged if it's confirmed" {
 
     light = yard.record("T-4", yard.ann).int_at("id")
     expect yard.weigh_in(light, gross_kg: 18_000).status() == 200
-    expect refusal(admin().post("/loads/{light}/weigh-out", use_usual)) == "400 no_net_weight"
+    expect refusal(yard.use_usual(light, admin())) == "400 no_net_weight"
     expect yard.weigh_out(light, 17_999).int_at("net_kg") == 1
 
     id = yard.arrive("T-5")
@@ -159,35 +157,33 @@ test "a usual tare has to leave a net weight, and is logged if it's confirmed" {
 test "a slip in a truck's first tare isn't paid again" {
   with_server(() => {
     yard = open_year().winter
-    operator = yard.operator.client
     confirmed = `{"tare_kg":18000,"confirm":true,"reason":"the first tare was a slip"}`
     expect yard.weigh_out(yard.arrive("T-1"), 1800).status() == 200
     expect admin().post("/loads/{yard.arrive("T-2")}/weigh-out", confirmed).status() == 200
 
     third = yard.record("T-3", yard.ann).int_at("id")
     expect yard.fix_usual(third) == 1800
-    expect refusal(operator.post("/loads/{third}/weigh-out", use_usual)) == "409 few_tares"
+    expect refusal(yard.use_usual(third)) == "409 few_tares"
     expect admin().get("/loads/{third}").json_at("in_yard") == "true"
     expect refusal(yard.weigh_out(third, 18_000)) == "422 unlikely_tare"
     expect admin().post("/loads/{third}/weigh-out", confirmed).status() == 200
 
     fourth = yard.record("T-4", yard.ann).int_at("id")
     expect yard.fix_usual(fourth) == 18_000
-    expect operator.post("/loads/{fourth}/weigh-out", use_usual).int_at("net_kg") == 40_000
+    expect yard.use_usual(fourth).int_at("net_kg") == 40_000
   })
 }
 
 test "a usual tare needs three scale tares that still count, or a manager's reason" {
   with_server(() => {
     yard = open_year().winter
-    operator = yard.operator.client
     first = yard.arrive("T-1", "K8")
-    expect refusal(operator.post("/loads/{first}/weigh-out", use_usual)) == "409 no_usual_tare"
+    expect refusal(yard.use_usual(first)) == "409 no_usual_tare"
     expect yard.weigh_out(first, 18_000).status() == 200
 
     second = yard.arrive("T-2", "K8")
-    for sender in [operator, admin()] {
-      expect refusal(sender.post("/loads/{second}/weigh-out", use_usual)) == "409 few_tares"
+    for sender in [yard.operator.client, admin()] {
+      expect refusal(yard.use_usual(second, sender)) == "409 few_tares"
     }
 
     confirmed = `{"use_usual":true,"confirm":true,"reason":"the scale was down"}`
@@ -196,12 +192,12 @@ test "a usual tare needs three scale tares that still count, or a manager's reas
     expect yard.weigh_out(yard.arrive("T-3", "K8"), 18_000).status() == 200
 
     fourth = yard.arrive("T-4", "K8")
-    expect refusal(operator.post("/loads/{fourth}/weigh-out", use_usual)) == "409 few_tares"
+    expect refusal(yard.use_usual(fourth)) == "409 few_tares"
     expect yard.weigh_out(fourth, 18_000).status() == 200
 
     fifth = yard.arrive("T-5", "K8")
-    expect admin().post("/loads/{first}/void", why).status() == 200
-    expect refusal(operator.post("/loads/{fifth}/weigh-out", use_usual)) == "409 few_tares"
+    void(first)
+    expect refusal(yard.use_usual(fifth)) == "409 few_tares"
   })
 }
 
@@ -213,12 +209,12 @@ test "a weigh-out is refused for its sender, its fields, its load and its tare, 
     expect yard.weigh_in(id, gross_kg: 18_000).status() == 200
 
     (path, operator) = ("/loads/{id}/weigh-out", yard.operator.client)
-    expect refusal(operator.post(path, use_usual)) == "409 few_tares"
+    expect refusal(yard.use_usual(id)) == "409 few_tares"
     confirmed = `{"use_usual":true,"confirm":true,"reason":"the scale was down"}`
     expect refusal(admin().post(path, confirmed)) == "400 no_net_weight"
     expect admin().get("/loads/{id}/corrections").int_at("items.size") == 0
 
-    expect admin().post("/loads/{id}/void", why).status() == 200
+    void(id)
     expect operator.post(path, `{"confirm":true}`).status() == 403
     for body in [`{"tare_kg":17000,"confirm":true}`, `{}`] {
       expect admin().post(path, body).status() == 400

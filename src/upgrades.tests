@@ -6,8 +6,8 @@ import server/scenarios { anonymous }
 import server/test_db
 import ./database
 import ./helpers {
-  Person, Yard, Year, add_person, admin, is_refused, lacks, open_year, refusal, test_keys,
-  tickets_on, why, with_token,
+  Person, Yard, Year, add_person, admin, is_refused, lacks, open_year, post_account, refusal,
+  test_keys, tickets_on, void, with_token,
 }
 import ./main
 
@@ -114,7 +114,7 @@ test "an older build's twins hold their ticket until both are void" {
     bo = add_person("bo", "hauler")
     for id in [2, 1] {
       expect refusal(summer.record("T-1", bo)) == "409 ticket_taken"
-      expect admin().post("/loads/{id}/void", why).status() == 200
+      void(id)
     }
 
     expect summer.record("T-1", bo).status() == 201
@@ -190,7 +190,7 @@ test "statements from before they listed loads list them too, and otherwise read
         + `"net_kg":40000,"m3":48.000}]}`
     expect tickets_on(admin().get("/statements/1")) == ["T-1 48.000"]
 
-    expect admin().post("/loads/2/void", why).status() == 200
+    void(2)
     expect admin().get("/statements/2").body == second.body
   })
 }
@@ -221,11 +221,11 @@ test "weights, tickets and haulers that would now be refused stay valid in an ol
 
     expect admin().get("/loads?ticket=Z-1%E2%A0%80").int_at("items.0.id") == 2
     expect refusal(yard.record("Z-1", second)) == "409 ticket_taken"
-    for id in [1, 2] { expect admin().post("/loads/{id}/void", why).status() == 200 }
+    for id in [1, 2] { void(id) }
     expect yard.record("T-3", first).status() == 201 and yard.record("Z-1", second).status() == 201
 
     // Neither Acme has a token, and either can still be given one.
-    expect refusal(admin().post("/accounts", `{"name":"Acme","role":"hauler"}`)) == "409 name_taken"
+    expect refusal(post_account("Acme", "hauler")) == "409 name_taken"
     expect admin().post("/accounts/3/token", "").status() == 201
   })
 }

@@ -4,7 +4,7 @@ import tasks
 import server/scenarios { Reply }
 import ./helpers {
   add_person, admin, ids, is_refused, lacks, new_group, open_yard, open_year, refusal, remeasure_as,
-  test_keys, why, with_server,
+  test_keys, void, void_as, why, with_server,
 }
 
 with scenarios
@@ -202,7 +202,7 @@ test "weighing in or out has the limits of any weighing" {
     }
 
     expect yard.weigh_in(99).status() == 404 and yard.weigh_out(99, 18_000).status() == 404
-    expect admin().post("/loads/{id}/void", why).status() == 200
+    void(id)
     expect refusal(yard.weigh_in(id)) == "409 load_voided"
     expect refusal(yard.weigh_out(id, 18_000)) == "409 load_voided"
     expect yard.finalize().status() == 201
@@ -245,7 +245,7 @@ test "staff see the selection of a load in the yard, and its hauler doesn't" {
     expect ids(yard.ann.client.get("/loads?sample=awaiting")) == [id]
 
     voided = yard.arrive("T-2")
-    expect admin().post("/loads/{voided}/void", why).status() == 200
+    void(voided)
     expect lacks(yard.ann.client.get("/loads/{voided}"), ["sample"])
     expect ids(yard.ann.client.get("/loads?sample=waived")).is_empty()
   })
@@ -271,9 +271,9 @@ test "a load in the yard holds its terms and its season until a manager voids it
     (group, rate) = ("/groups/{yard.spruce}", `{"dollars_per_m3":25}`)
     expect refusal(admin().patch(group, rate)) == "409 terms_fixed"
     expect refusal(yard.finalize()) == "409 load_unfinished"
-    expect yard.operator.client.post("/loads/{id}/void", why).status() == 403
+    expect void_as(yard.operator.client, id).status() == 403
 
-    voided = admin().post("/loads/{id}/void", why)
+    voided = void_as(admin(), id)
     expect voided.json_at("in_yard") == "false" and voided.int_at("gross_kg") == 58_000
     expect admin().patch(group, rate).status() == 200
     expect yard.finalize().int_at("statements.size") == 0
@@ -313,7 +313,7 @@ test "a load is weighed in once and then out once, on a truck that's free" {
     expect yard.weigh_in(yard.record("T-3", add_person("bo", "hauler")).int_at("id")).status()
       == 200
 
-    expect admin().post("/loads/{first}/void", why).status() == 200
+    void(first)
     expect yard.weigh_in(second, "k7").status() == 200
     expect refusal(yard.weigh_out(second, 58_000)) == "400 no_net_weight"
     expect yard.weigh_out(second, 18_000).status() == 200

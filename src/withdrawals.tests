@@ -1,7 +1,7 @@
 import keys
 import tasks
 import server/scenarios
-import ./helpers { admin, new_group, new_pile, open_yard, test_keys, why, with_server }
+import ./helpers { admin, new_group, new_pile, open_yard, test_keys, void_as, with_server }
 
 with scenarios
 with Keys, keys.KeyChecks = test_keys()
@@ -46,7 +46,7 @@ test "wood can't be both withdrawn and voided" {
       if n == 0 {
         yard.withdraw(yard.spruce, 15_000).status()
       } else {
-        admin().post("/loads/{id}/void", why).status()
+        void_as(admin(), id).status()
       }
     }))
 
