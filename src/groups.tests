@@ -1,7 +1,8 @@
 import keys
 import server/scenarios
 import ./helpers {
-  admin, group_body, new_group, new_season, open_yard, open_year, test_keys, void, with_server,
+  admin, group_body, new_group, new_season, open_sampled_yard, open_yard, test_keys, void,
+  with_server,
 }
 
 with scenarios
@@ -77,7 +78,7 @@ test "the terms of pay are fixed while the group has loads" {
 
 test "only a manager sees a group's odds" {
   with_server(() => {
-    yard = open_year().winter
+    yard = open_sampled_yard()
     path = "/groups/{yard.spruce}"
     others = [yard.ann.client, yard.operator.client, yard.scaler.client]
     before = others.map(other => (other.get(path), other.get("/groups")))

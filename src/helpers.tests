@@ -74,24 +74,34 @@ pub fn open_yard() -> Yard {
   }
 }
 
-// One yard in three seasons, of which Winter is open. Every load of spruce is selected, and one
-// sample is enough. Winter pays $20 a cubic metre, and the others $25.
+// The same, but every load of spruce is selected, and one sample is enough.
+pub fn open_sampled_yard() -> Yard {
+  yard = open_yard()
+  yard.sample_every_load(dollars_per_m3: 20)
+  yard
+}
+
+fn Yard.sample_every_load(self, dollars_per_m3: Int) {
+  terms = json.object()
+    .put("min_samples", 1)
+    .put("sample_one_in", 1)
+    .put("dollars_per_m3", dollars_per_m3)
+  expect admin().patch("/groups/{@spruce}", terms.finish()).status() == 200
+}
+
+// That yard in three seasons. Winter is open and pays $20 a cubic metre, and the others pay $25.
 pub data Year { winter: Yard, summer: Yard, fall: Yard }
 
 pub fn open_year() -> Year {
-  winter = open_yard()
-  year = Year { winter, summer: winter.in_new_season("Summer"), fall: winter.in_new_season("Fall") }
-  for (yard, rate) in [(year.winter, 20), (year.summer, 25), (year.fall, 25)] {
-    terms = json.object().put("min_samples", 1).put("sample_one_in", 1).put("dollars_per_m3", rate)
-    expect admin().patch("/groups/{yard.spruce}", terms.finish()).status() == 200
-  }
-
-  year
+  winter = open_sampled_yard()
+  Year { winter, summer: winter.in_new_season("Summer"), fall: winter.in_new_season("Fall") }
 }
 
 fn Yard.in_new_season(self, name: Str) -> Yard {
   season = new_season(name)
-  Yard { ..self, season, spruce: new_group(season, "spruce") }
+  yard = Yard { ..self, season, spruce: new_group(season, "spruce") }
+  yard.sample_every_load(dollars_per_m3: 25)
+  yard
 }
 
 pub fn Yard.open(self) {

@@ -2,8 +2,8 @@ import json
 import keys
 import server/scenarios { Reply }
 import ./helpers {
-  HandLoad, Yard, admin, group_body, open_yard, open_year, post_account, refusal, test_keys, void,
-  with_server, write_by_hand,
+  HandLoad, Yard, admin, group_body, open_sampled_yard, open_yard, post_account, refusal, test_keys,
+  void, with_server, write_by_hand,
 }
 
 with scenarios
@@ -176,7 +176,7 @@ test "an older group still takes loads, though its name would now be refused" {
 
 test "a blank character doesn't get a ticket paid twice, or make a new name" {
   with_server(() => {
-    yard = open_year().winter
+    yard = open_sampled_yard()
     _ = yard.deliver("Z-1", yard.ann, 40_000)
     for blank in "\u{2800}\u{fff9}\u{13430}\u{1d159}\u{e000}\u{ffff}".chars {
       expect yard.record("Z-1{blank}", yard.ann).status() == 400

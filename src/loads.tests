@@ -2,8 +2,8 @@ import keys
 import tasks
 import server/scenarios
 import ./helpers {
-  Person, Year, add_person, admin, new_group, new_season, open_yard, open_year, refusal, test_keys,
-  void, with_server,
+  Person, Year, add_person, admin, new_group, new_season, open_sampled_yard, open_yard, open_year,
+  refusal, test_keys, void, with_server,
 }
 
 with scenarios
@@ -131,7 +131,7 @@ test "a late load that's entered in several seasons at once goes into one" {
 
 test "a new load is refused for its group, its hauler, its pile and its ticket, in that order" {
   with_server(() => {
-    yard = open_year().winter
+    yard = open_sampled_yard()
     _ = yard.deliver("T-1", yard.ann, 40_000)
     nobody = Person { ..yard.ann, id: 99 }
     expect refusal(yard.record("T-1", nobody, "larch", pile: 99)) == "422 unknown_group"

@@ -1,6 +1,8 @@
 import keys
 import server/scenarios { Reply, anonymous, fill_in_path, served_routes }
-import ./helpers { admin, ids, lacks, new_group, new_pile, open_year, test_keys, with_server }
+import ./helpers {
+  admin, ids, lacks, new_group, new_pile, open_sampled_yard, test_keys, with_server,
+}
 
 with scenarios
 with Keys, keys.KeyChecks = test_keys()
@@ -11,7 +13,7 @@ fn is_refused_for(reply: Reply, parameter: Str) -> Bool {
 
 test "a filter that's unknown or empty is refused, and paging works as before" {
   with_server(() => {
-    yard = open_year().winter
+    yard = open_sampled_yard()
     for ticket in ["T-1", "T-2"] { _ = yard.deliver(ticket, yard.ann, 40_000) }
     for (path, parameter) in [
       ("/statements?period=1", "period"),
@@ -65,7 +67,7 @@ fn value_for(parameter: Str) -> Str {
 test "each GET takes its own parameters, and refuses any other" {
   set_time_limit(120s)
   with_server(() => {
-    yard = open_year().winter
+    yard = open_sampled_yard()
     _ = yard.deliver("T-1", yard.ann, 40_000)
     expect yard.run_pay().status() == 201
     names = Set.of(lists.flat_map(list => list.1.words().list()) + ["x", "id", "Ticket", "page"])
@@ -104,7 +106,7 @@ test "each GET takes its own parameters, and refuses any other" {
 
 test "loads are filtered by pile and by group, and withdrawals by pile" {
   with_server(() => {
-    yard = open_year().winter
+    yard = open_sampled_yard()
     (south, _) = (new_pile("South"), new_group(yard.season, "pine", one_in: 1))
     first = yard.deliver("T-1", yard.ann, 40_000)
     second = yard.deliver("T-2", yard.ann, 40_000, pile: south)

@@ -2,7 +2,8 @@ import keys
 import tasks
 import server/scenarios
 import ./helpers {
-  admin, measure_as, new_group, open_yard, open_year, refusal, remeasure_as, test_keys, with_server,
+  admin, measure_as, new_group, open_sampled_yard, open_yard, refusal, remeasure_as, test_keys,
+  with_server,
 }
 
 with scenarios
@@ -52,7 +53,7 @@ test "only a selected load is measured, once, and by a scaler" {
 
 test "a volume that's under half or over double the fallback's is refused" {
   with_server(() => {
-    yard = open_year().winter
+    yard = open_sampled_yard()
     first = yard.deliver("T-1", yard.ann, 40_000)
     second = yard.deliver("T-2", yard.ann, 40_000)
     for reply in [
@@ -75,7 +76,7 @@ test "a volume that's under half or over double the fallback's is refused" {
 
 test "a manager can confirm an unlikely volume, but not an impossible one" {
   with_server(() => {
-    yard = open_year().winter
+    yard = open_sampled_yard()
     id = yard.deliver("T-1", yard.ann, 40_000)
     expect measure_as(yard.scaler.client, id, 20, confirm: true).status() == 403
     expect refusal(measure_as(admin(), id, 20)) == "422 unlikely_volume"

@@ -4,7 +4,8 @@ import server/scenarios { Reply }
 import ./conversion { CubicMetres }
 import ./helpers {
   Yard, Year, add_person, admin, dollars_at, group_body, is_refused, lacks, new_group, new_season,
-  open_yard, open_year, refusal, test_keys, tickets_on, void, void_as, why, with_server,
+  open_sampled_yard, open_yard, open_year, refusal, test_keys, tickets_on, void, void_as, why,
+  with_server,
 }
 
 with scenarios
@@ -314,7 +315,7 @@ test "a pay run that meets a crash or a lost reply pays once" {
 
 test "under one key, a refused finalizing is run again, and a saved one gets its first reply" {
   with_server(() => {
-    yard = open_year().winter
+    yard = open_sampled_yard()
     id = yard.deliver("T-1", yard.ann, 40_000)
     expect admin().post("/seasons/{yard.season}/close", "").status() == 200
     (path, keyed) = ("/seasons/{yard.season}/finalize", admin().with_header("idempotency-key", "k"))
@@ -331,20 +332,12 @@ test "under one key, a refused finalizing is run again, and a saved one gets its
 
 // ## The loads behind a payment
 
-// Spruce is 1.2 m³ a tonne at $20, and pine is 1.1 at $18. Every load is selected, and one sample
-// is enough.
+// Beside the sampled yard's spruce, its pine is 1.1 m³ a tonne at $18.
 fn yard_with_pine() -> Yard {
-  yard = open_yard()
-  for (group, terms) in [
-    (yard.spruce, `{"min_samples":1,"sample_one_in":1}`),
-    (
-      new_group(yard.season, "pine", one_in: 1),
-      `{"min_samples":1,"fallback_m3_per_tonne":1.1,"dollars_per_m3":18}`,
-    ),
-  ] {
-    expect admin().patch("/groups/{group}", terms).status() == 200
-  }
-
+  yard = open_sampled_yard()
+  pine = new_group(yard.season, "pine", one_in: 1)
+  terms = `{"min_samples":1,"fallback_m3_per_tonne":1.1,"dollars_per_m3":18}`
+  expect admin().patch("/groups/{pine}", terms).status() == 200
   yard
 }
 
@@ -355,7 +348,7 @@ fn Yard.read(self, run: Reply) -> Reply {
 
 test "a statement lists its loads by number, each with its truck if it has one" {
   with_server(() => {
-    yard = yard_with_pine()
+    yard = open_sampled_yard()
     one = yard.record("T-1", yard.ann).int_at("id")
     two = yard.arrive("T-2", "K7")
     scenarios.wait(1s)
@@ -399,7 +392,7 @@ test "a statement lists only its hauler's loads, and no other reply lists any" {
 
 test "a sampled load is listed at its group's ratio, and not as it was measured" {
   with_server(() => {
-    yard = yard_with_pine()
+    yard = open_sampled_yard()
     expect yard.measure(yard.deliver("T-1", yard.ann, 40_000), 52).status() == 200
     expect yard.measure(yard.deliver("T-2", yard.ann, 40_000), 48).status() == 200
     shown = yard.read(yard.run_pay())
@@ -410,7 +403,7 @@ test "a sampled load is listed at its group's ratio, and not as it was measured"
 
 test "a load isn't listed until it has its tare, nor if it was void by the pay run" {
   with_server(() => {
-    yard = yard_with_pine()
+    yard = open_sampled_yard()
     _ = yard.deliver("T-1", yard.ann, 40_000)
     expect yard.record("T-2", yard.ann).status() == 201
     in_yard = yard.arrive("T-3")
@@ -438,7 +431,7 @@ test "each listed volume is rounded by itself, with halves up" {
 
 test "a final statement that pays for nothing new lists no loads" {
   with_server(() => {
-    yard = yard_with_pine()
+    yard = open_sampled_yard()
     expect admin().post("/loads/{yard.deliver("T-1", yard.ann, 40_000)}/waive", why).status() == 200
     first = yard.read(yard.run_pay())
     expect first.json_at("amounts.payment") == "960.00" and tickets_on(first) == ["T-1 48.000"]
@@ -453,7 +446,7 @@ test "a final statement that pays for nothing new lists no loads" {
 test "a statement's loads come in one reply, with no paging" {
   set_time_limit(5m)
   with_server(() => {
-    yard = yard_with_pine()
+    yard = open_sampled_yard()
     for n in 1..=250 { _ = yard.deliver("T-{n}", yard.ann, 40_000) }
     shown = yard.read(yard.run_pay())
     expect shown.json_at("amounts.payment") == "240000.00"
@@ -464,7 +457,7 @@ test "a statement's loads come in one reply, with no paging" {
 // The loads weigh the same, so weight alone can't tell a paid one from one that never was.
 test "a load that's voided after its pay run stays on that statement, and is on no other" {
   with_server(() => {
-    yard = yard_with_pine()
+    yard = open_sampled_yard()
     ids = List.filled_by(5, at => yard.deliver("T-{at + 1}", yard.ann, 40_000))
     void(ids[1])
     void(ids[3])
@@ -486,7 +479,7 @@ test "a load that's voided after its pay run stays on that statement, and is on 
 
 test "later samples don't move a listed volume, and an adjustment lists no loads" {
   with_server(() => {
-    yard = yard_with_pine()
+    yard = open_sampled_yard()
     id = yard.deliver("T-1", yard.ann, 40_000)
     run = yard.run_pay()
     expect yard.measure(id, 50).status() == 200
@@ -513,7 +506,7 @@ test "a statement lists its own season's loads, even on the final one" {
 
 test "a clock that's set back doesn't change which voided loads are listed" {
   with_server(() => {
-    yard = yard_with_pine()
+    yard = open_sampled_yard()
     ids = List.filled_by(2, at => yard.deliver("T-{at + 1}", yard.ann, 40_000))
     void(ids[0])
     scenarios.move_clock(-1h)
@@ -530,7 +523,7 @@ test "a clock that's set back doesn't change which voided loads are listed" {
 test "when voids and a weighing race a pay run, each load is listed just where it was paid" {
   set_time_limit(5m)
   with_server(() => {
-    yard = yard_with_pine()
+    yard = open_sampled_yard()
     ids = List.filled_by(3, at => yard.deliver("T-{at}", yard.ann, 10_000 << at))
     late = yard.record("T-3", yard.ann).int_at("id")
     statuses = simulate(only: [], () => tasks.map_index(4, n => match n {

@@ -1,7 +1,8 @@
 import keys
 import server/scenarios
 import ./helpers {
-  Yard, add_person, admin, lacks, open_yard, open_year, refusal, test_keys, void, with_server,
+  Yard, add_person, admin, lacks, open_sampled_yard, open_yard, open_year, refusal, test_keys, void,
+  with_server,
 }
 
 with scenarios
@@ -15,7 +16,7 @@ fn Yard.fix_usual(self, load: Int, truck: Str = "K7") -> Int? {
 
 test "the usual tare is the median of the last five that were weighed out" {
   with_server(() => {
-    yard = open_year().winter
+    yard = open_sampled_yard()
     for n in reverse 1..=8 { expect yard.record("T-{n}", yard.ann).int_at("id") == 9 - n }
     visits: List<(Int?, Int)> = [
       (none, 18_000),
@@ -67,7 +68,7 @@ test "a load is weighed out into its closed season, and its truck's tare carries
 
 test "only a manager can confirm an unlikely tare, and the hauler reads why" {
   with_server(() => {
-    yard = open_year().winter
+    yard = open_sampled_yard()
     expect yard.weigh_out(yard.arrive("T-1"), 18_000).status() == 200
     id = yard.arrive("T-2")
     (path, operator) = ("/loads/{id}/weigh-out", yard.operator.client)
@@ -99,7 +100,7 @@ test "only a manager can confirm an unlikely tare, and the hauler reads why" {
 
 test "every confirmed tare is logged, and enters later medians" {
   with_server(() => {
-    yard = open_year().winter
+    yard = open_sampled_yard()
     id = yard.arrive("T-1")
     confirmed = `{"tare_kg":19000,"confirm":true,"reason":"a new trailer"}`
     expect admin().post("/loads/{id}/weigh-out", confirmed).text_at("tare_source") == "scale"
@@ -112,7 +113,7 @@ test "every confirmed tare is logged, and enters later medians" {
 
 test "a truck that left unweighed gets its usual tare, which enters no later median" {
   with_server(() => {
-    yard = open_year().winter
+    yard = open_sampled_yard()
     operator = yard.operator.client
     first = yard.arrive("T-1")
     expect refusal(yard.use_usual(first)) == "409 no_usual_tare"
@@ -156,7 +157,7 @@ test "a usual tare has to leave a net weight, and is logged if it's confirmed" {
 
 test "a slip in a truck's first tare isn't paid again" {
   with_server(() => {
-    yard = open_year().winter
+    yard = open_sampled_yard()
     confirmed = `{"tare_kg":18000,"confirm":true,"reason":"the first tare was a slip"}`
     expect yard.weigh_out(yard.arrive("T-1"), 1800).status() == 200
     expect admin().post("/loads/{yard.arrive("T-2")}/weigh-out", confirmed).status() == 200
@@ -176,7 +177,7 @@ test "a slip in a truck's first tare isn't paid again" {
 
 test "a usual tare needs three scale tares that still count, or a manager's reason" {
   with_server(() => {
-    yard = open_year().winter
+    yard = open_sampled_yard()
     first = yard.arrive("T-1", "K8")
     expect refusal(yard.use_usual(first)) == "409 no_usual_tare"
     expect yard.weigh_out(first, 18_000).status() == 200
@@ -203,7 +204,7 @@ test "a usual tare needs three scale tares that still count, or a manager's reas
 
 test "a weigh-out is refused for its sender, its fields, its load and its tare, in that order" {
   with_server(() => {
-    yard = open_year().winter
+    yard = open_sampled_yard()
     expect yard.weigh_out(yard.arrive("T-1"), 18_000).status() == 200
     id = yard.record("T-2", yard.ann).int_at("id")
     expect yard.weigh_in(id, gross_kg: 18_000).status() == 200

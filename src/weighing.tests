@@ -3,8 +3,8 @@ import keys
 import tasks
 import server/scenarios { Reply }
 import ./helpers {
-  add_person, admin, ids, is_refused, lacks, new_group, open_yard, open_year, refusal, remeasure_as,
-  test_keys, void, void_as, why, with_server,
+  add_person, admin, ids, is_refused, lacks, new_group, open_sampled_yard, open_yard, refusal,
+  remeasure_as, test_keys, void, void_as, why, with_server,
 }
 
 with scenarios
@@ -131,7 +131,7 @@ test "a retried weigh-in gets the same selection, even if a reply is lost" {
 
 test "a gross weight over 250,000 kg is refused from anyone, and gets no draw" {
   with_server(() => {
-    yard = open_year().winter
+    yard = open_sampled_yard()
     group = "/groups/{yard.spruce}"
     expect admin().patch(group, `{"sample_one_in":3}`).status() == 200
     id = yard.record("T-1", yard.ann).int_at("id")
@@ -163,7 +163,7 @@ test "a gross weight over 250,000 kg is refused from anyone, and gets no draw" {
 
 test "weighing in draws the selection, and leaves the load in the yard" {
   with_server(() => {
-    yard = open_year().winter
+    yard = open_sampled_yard()
     recorded = yard.record("T-1", yard.ann)
     id = recorded.int_at("id")
     expect recorded.json_at("in_yard") == "false"
@@ -190,7 +190,7 @@ test "weighing in draws the selection, and leaves the load in the yard" {
 
 test "weighing in or out has the limits of any weighing" {
   with_server(() => {
-    yard = open_year().winter
+    yard = open_sampled_yard()
     id = yard.record("T-1", yard.ann).int_at("id")
     for kg in [-1, 0, 500_001] {
       expect yard.weigh_in(id, gross_kg: kg).status() == 400
@@ -213,7 +213,7 @@ test "weighing in or out has the limits of any weighing" {
 
 test "of weighings that come at once, a load takes one, and a truck brings one load" {
   with_server(() => {
-    yard = open_year().winter
+    yard = open_sampled_yard()
     for n in 1..=4 { expect yard.record("T-{n}", yard.ann).int_at("id") == n }
     one_load = tasks.map_index(3, n => {
       if n == 0 { yard.weigh(1, 40_000).status() } else { yard.weigh_in(1, "L{n}").status() }
@@ -226,7 +226,7 @@ test "of weighings that come at once, a load takes one, and a truck brings one l
 
 test "staff see the selection of a load in the yard, and its hauler doesn't" {
   with_server(() => {
-    yard = open_year().winter
+    yard = open_sampled_yard()
     id = yard.arrive("T-1")
     for staff in [yard.scaler.client, yard.operator.client, admin()] {
       expect ids(staff.get("/loads?sample=awaiting")) == [id]
@@ -253,7 +253,7 @@ test "staff see the selection of a load in the yard, and its hauler doesn't" {
 
 test "a load in the yard isn't measured or waived, whether or not it was selected" {
   with_server(() => {
-    yard = open_year().winter
+    yard = open_sampled_yard()
     selected = yard.arrive("T-1")
     expect admin().patch("/groups/{yard.spruce}", `{"sample_one_in":1000000}`).status() == 200
     for id in [selected, yard.arrive("T-2", "K8")] {
@@ -282,7 +282,7 @@ test "a load in the yard holds its terms and its season until a manager voids it
 
 test "a load counts for stock and pay once it's weighed out" {
   with_server(() => {
-    yard = open_year().winter
+    yard = open_sampled_yard()
     id = yard.arrive("T-1")
     expect admin().get("/stock").int_at("piles.size") == 0
     expect yard.run_pay().int_at("statements.size") == 0
@@ -300,7 +300,7 @@ test "a load counts for stock and pay once it's weighed out" {
 
 test "a load is weighed in once and then out once, on a truck that's free" {
   with_server(() => {
-    yard = open_year().winter
+    yard = open_sampled_yard()
     first = yard.record("T-1", yard.ann).int_at("id")
     expect refusal(yard.weigh_out(first, 18_000)) == "409 not_weighed_in"
     expect yard.weigh_in(first).status() == 200
