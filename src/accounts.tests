@@ -76,7 +76,7 @@ test "the admin's token can't be replaced or revoked, and no reply says that it 
   with_server(() => {
     mia = add_person("mia", "manager").client
     for reply in [mia.post("/accounts/1/token", ""), mia.delete("/accounts/1/token")] {
-      expect reply.status() == 409 and reply.text_at("code") == "admin_token"
+      expect refusal(reply) == "409 admin_token"
     }
   })
 }

@@ -1,7 +1,8 @@
 import keys
 import server/scenarios
 import ./helpers {
-  add_person, admin, measure_as, new_group, open_yard, test_keys, void, void_as, why, with_server,
+  add_person, admin, measure_as, new_group, open_yard, refusal, test_keys, void, void_as, why,
+  with_server,
 }
 
 with scenarios
@@ -18,7 +19,7 @@ test "a voided load is neither stock nor a sample, and frees its ticket" {
     expect admin().get("/groups/{pine}").int_at("samples.count") == 0
     expect admin().get("/stock").int_at("kg") == 0
     expect admin().get("/loads?sample=awaiting").int_at("items.size") == 0
-    expect yard.measure(awaiting, 50).text_at("code") == "load_voided"
+    expect refusal(yard.measure(awaiting, 50)) == "409 load_voided"
     expect yard.record("T-1", yard.ann).status() == 201
   })
 }
@@ -31,7 +32,7 @@ test "an operator can void a load only before it's weighed" {
     expect void_as(yard.operator.client, weighed).status() == 403
     expect yard.operator.client.post("/loads/{unweighed}/void", `{"reason":" "}`).status() == 400
     expect void_as(yard.operator.client, unweighed).status() == 200
-    expect yard.weigh(unweighed, 40_000).text_at("code") == "load_voided"
+    expect refusal(yard.weigh(unweighed, 40_000)) == "409 load_voided"
   })
 }
 
@@ -51,7 +52,7 @@ test "a load whose wood has left the pile can't be voided" {
     yard = open_yard()
     id = yard.deliver("T-1", yard.ann, 40_000)
     _ = yard.withdraw(yard.spruce, 1)
-    expect void_as(admin(), id).text_at("code") == "not_in_pile"
+    expect refusal(void_as(admin(), id)) == "409 not_in_pile"
   })
 }
 
@@ -63,7 +64,8 @@ test "a manager mends or waives a sample, and its hauler can see why" {
     _ = measure_as(admin(), id, 5, confirm: true)
     mended = `{"m3":50,"reason":"a slip of the pen"}`
     expect yard.scaler.client.post("/loads/{id}/remeasure", mended).status() == 403
-    expect admin().post("/loads/{id}/remeasure", mended.replace("50", "500")).status() == 422
+    expect refusal(admin().post("/loads/{id}/remeasure", mended.replace("50", "500")))
+      == "422 impossible_volume"
     expect admin().post("/loads/{id}/remeasure", mended).status() == 200
     expect admin().get("/groups/{pine}").json_at("samples.m3") == "50.000"
     expect admin().post("/loads/{id}/waive", why).text_at("sample") == "waived"
@@ -76,7 +78,7 @@ test "a manager mends or waives a sample, and its hauler can see why" {
     expect add_person("bo", "hauler").client.get("/loads/{id}/corrections").status() == 404
 
     passed_over = yard.deliver("T-2", yard.ann, 40_000)
-    expect admin().post("/loads/{passed_over}/waive", why).text_at("code") == "not_a_sample"
-    expect admin().post("/loads/{passed_over}/remeasure", mended).text_at("code") == "not_measured"
+    expect refusal(admin().post("/loads/{passed_over}/waive", why)) == "409 not_a_sample"
+    expect refusal(admin().post("/loads/{passed_over}/remeasure", mended)) == "409 not_measured"
   })
 }

@@ -1,7 +1,7 @@
 import keys
 import server/scenarios
 import ./helpers {
-  admin, group_body, new_group, new_season, open_sampled_yard, open_yard, test_keys, void,
+  admin, group_body, new_group, new_season, open_sampled_yard, open_yard, refusal, test_keys, void,
   with_server,
 }
 
@@ -13,7 +13,7 @@ test "a season has one group for each species and cutting area" {
     (winter, summer) = (new_season("Winter"), new_season("Summer"))
     id = new_group(winter, "spruce")
     _ = new_group(summer, "spruce")
-    expect admin().post("/groups", group_body(winter, "Spruce")).text_at("code") == "group_exists"
+    expect refusal(admin().post("/groups", group_body(winter, "Spruce"))) == "409 group_exists"
     expect admin().post("/groups", group_body(99, "pine")).status() == 404
     expect admin().get("/groups?season_id={winter}").int_at("items.size") == 1
     expect admin().get("/groups/{id}").json_at("dollars_per_m3") == "20.00"
@@ -60,7 +60,7 @@ test "the terms of pay are fixed while the group has loads" {
     expect admin().patch(path, `{"dollars_per_m3":25}`).json_at("dollars_per_m3") == "25.00"
     first = yard.deliver("T-1", yard.ann, 40_000)
     for change in [`{"dollars_per_m3":20}`, `{"min_samples":1}`, `{"fallback_m3_per_tonne":1}`] {
-      expect admin().patch(path, change).text_at("code") == "terms_fixed"
+      expect refusal(admin().patch(path, change)) == "409 terms_fixed"
     }
 
     expect admin().patch(path, `{"sample_one_in":1}`).int_at("sample_one_in") == 1
@@ -72,7 +72,7 @@ test "the terms of pay are fixed while the group has loads" {
     expect yard.measure(again, 50).status() == 200
     expect yard.finalize().json_at("statements.0.amounts")
       == `{"payment":960.00,"sample_adjustment":0.00,"void_adjustment":-1200.00}`
-    expect admin().patch(path, `{"sample_one_in":2}`).text_at("code") == "season_final"
+    expect refusal(admin().patch(path, `{"sample_one_in":2}`)) == "409 season_final"
   })
 }
 

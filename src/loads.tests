@@ -13,12 +13,12 @@ test "a load goes to the open season's group for its species and cutting area" {
   with_server(() => {
     yard = open_yard()
     expect yard.record("T-1", yard.ann, "SPRUCE").int_at("group_id") == yard.spruce
-    expect yard.record("T-2", yard.ann, "larch").text_at("code") == "unknown_group"
-    expect yard.record("T-2", yard.operator).text_at("code") == "unknown_hauler"
-    expect yard.record("T-2", yard.ann, pile: 99).text_at("code") == "unknown_pile"
+    expect refusal(yard.record("T-2", yard.ann, "larch")) == "422 unknown_group"
+    expect refusal(yard.record("T-2", yard.operator)) == "422 unknown_hauler"
+    expect refusal(yard.record("T-2", yard.ann, pile: 99)) == "422 unknown_pile"
 
     _ = admin().post("/seasons/{yard.season}/close", "")
-    expect yard.record("T-2", yard.ann).text_at("code") == "no_open_season"
+    expect refusal(yard.record("T-2", yard.ann)) == "409 no_open_season"
 
     summer = new_season("Summer")
     group = new_group(summer, "spruce")

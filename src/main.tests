@@ -8,7 +8,7 @@ import server/scenarios { Reply }
 import ./conversion { CubicMetres, Millionths }
 import ./helpers {
   Person, Yard, add_person, admin, dollars_at, lacks, measure_as, new_pile, new_season, open_yard,
-  remeasure_as, test_keys, void_as, why, with_server,
+  refusal, remeasure_as, test_keys, void_as, why, with_server,
 }
 import ./model { Entry, Listed, Model, ScaleTare, Stage, Taken, Truck, Visit, rounded, terms }
 import ./pay { Dollars }
@@ -57,8 +57,8 @@ fn Game.new(seed: u64) -> Game {
 
 // Expects the reply to be the first of these refusals that applies, or else a success.
 fn is_accepted(reply: Reply, refusals: [(Bool, Str)]) -> Bool {
-  if refusals.first_where(refusal => refusal.0) is some((_, code)) {
-    expect reply.text_at("code") == code
+  if refusals.first_where(((applies, _)) => applies) is some((_, expected)) {
+    expect refusal(reply) == expected
     return false
   }
 
@@ -70,8 +70,8 @@ fn is_accepted(reply: Reply, refusals: [(Bool, Str)]) -> Bool {
 
 fn Game.can_change(self, truck: Truck, reply: Reply, refusals: [(Bool, Str)]) -> Bool {
   var all: List<(Bool, Str)> = [
-    (@model.is_final[truck.season()], "season_final"),
-    (truck.is_void, "load_voided"),
+    (@model.is_final[truck.season()], "409 season_final"),
+    (truck.is_void, "409 load_voided"),
   ]
   all.extend(refusals)
   is_accepted(reply, all)
@@ -94,9 +94,9 @@ fn Game.deliver(edit self) {
   )
   season: Int? = if named is some(at) { some(at) } else { @model.open_season }
   is_saved = is_accepted(reply, [
-    (season is none, "no_open_season"),
-    (season is some(at) and @model.is_final[at], "season_final"),
-    (@model.is_taken(ticket), "ticket_taken"),
+    (season is none, "409 no_open_season"),
+    (season is some(at) and @model.is_final[at], "409 season_final"),
+    (@model.is_taken(ticket), "409 ticket_taken"),
   ])
   if not is_saved { return }
 
@@ -121,7 +121,7 @@ fn drawn(reply: Reply) -> Stage {
 fn Game.weigh(edit self, at: Int) {
   truck = @model.trucks[at]
   reply = @yards[0].weigh(truck.id, truck.kg)
-  if @can_change(truck, reply, [(truck.stage != :recorded, "already_weighed")]) {
+  if @can_change(truck, reply, [(truck.stage != :recorded, "409 already_weighed")]) {
     expect reply.int_at("period") == @model.periods[truck.season()]
     @model.trucks[at].stage = drawn(reply)
   }
@@ -134,8 +134,8 @@ fn Game.weigh_in(edit self, at: Int) {
   typed = if @rng.below(2) == 0 { "K{name}" } else { "k{name}" }
   reply = @yards[0].weigh_in(truck.id, typed, gross_kg)
   is_saved = @can_change(truck, reply, [
-    (truck.stage != :recorded, "already_weighed"),
-    (@model.has_in_yard(truck.hauler, name), "truck_in_yard"),
+    (truck.stage != :recorded, "409 already_weighed"),
+    (@model.has_in_yard(truck.hauler, name), "409 truck_in_yard"),
   ])
   if not is_saved { return }
 
@@ -170,12 +170,12 @@ fn Game.weigh_out(edit self, at: Int) {
   net_kg = (truck.visit?.gross_kg else 0) - tare_kg
   has_few_tares = truck.visit is some(visit) and @model.tares_of(truck.hauler, visit.name).size < 3
   is_saved = @can_change(truck, reply, [
-    (truck.stage == :recorded, "not_weighed_in"),
-    (not truck.is_in_yard(), "already_weighed"),
-    (uses_usual and usual is none, "no_usual_tare"),
-    (uses_usual and not is_confirmed and has_few_tares, "few_tares"),
-    (net_kg <= 0, "no_net_weight"),
-    (not is_confirmed and usual is some(kg) and (tare_kg - kg).abs() > 500, "unlikely_tare"),
+    (truck.stage == :recorded, "409 not_weighed_in"),
+    (not truck.is_in_yard(), "409 already_weighed"),
+    (uses_usual and usual is none, "409 no_usual_tare"),
+    (uses_usual and not is_confirmed and has_few_tares, "409 few_tares"),
+    (net_kg <= 0, "400 no_net_weight"),
+    (not is_confirmed and usual is some(kg) and (tare_kg - kg).abs() > 500, "422 unlikely_tare"),
   ])
   if not is_saved { return }
 
@@ -206,10 +206,10 @@ fn Game.measure(edit self, at: Int, is_again: Bool) {
   (reply, wrong_stage) = if is_again {
     (
       remeasure_as(client, truck.id, m3, confirm),
-      (truck.stage is not :measured | :waived, "not_measured"),
+      (truck.stage is not :measured | :waived, "409 not_measured"),
     )
   } else {
-    (measure_as(client, truck.id, m3, confirm), (truck.stage != :awaiting, "not_awaiting"))
+    (measure_as(client, truck.id, m3, confirm), (truck.stage != :awaiting, "409 not_awaiting"))
   }
 
   if is_scaler and confirm == true {
@@ -219,10 +219,10 @@ fn Game.measure(edit self, at: Int, is_again: Bool) {
 
   (least, most) = truck.likely_litres()
   is_saved = @can_change(truck, reply, [
-    (truck.is_in_yard(), "in_yard"),
+    (truck.is_in_yard(), "409 in_yard"),
     wrong_stage,
-    (litres > truck.kg * 10, "impossible_volume"),
-    (confirm != true and (litres < least or litres > most), "unlikely_volume"),
+    (litres > truck.kg * 10, "422 impossible_volume"),
+    (confirm != true and (litres < least or litres > most), "422 unlikely_volume"),
   ])
   if is_saved {
     @model.trucks[at] = Truck { ..truck, stage: :measured, litres }
@@ -233,8 +233,8 @@ fn Game.waive(edit self, at: Int) {
   truck = @model.trucks[at]
   reply = admin().post("/loads/{truck.id}/waive", why)
   if @can_change(truck, reply, [
-    (truck.is_in_yard(), "in_yard"),
-    (truck.stage is not :awaiting | :measured, "not_a_sample"),
+    (truck.is_in_yard(), "409 in_yard"),
+    (truck.stage is not :awaiting | :measured, "409 not_a_sample"),
   ]) {
     @model.trucks[at].stage = :waived
   }
@@ -243,7 +243,7 @@ fn Game.waive(edit self, at: Int) {
 fn Game.void_load(edit self, at: Int) {
   truck = @model.trucks[at]
   has_left = truck.counts() and @model.kg_on(truck.pile, truck.group) < truck.kg
-  if @can_change(truck, void_as(admin(), truck.id), [(has_left, "not_in_pile")]) {
+  if @can_change(truck, void_as(admin(), truck.id), [(has_left, "409 not_in_pile")]) {
     @model.trucks[at].is_void = true
   }
 }
@@ -253,7 +253,7 @@ fn Game.withdraw(edit self, pile: Int, group: Int) {
   held = @model.kg_on(pile, group)
   kg = max([held / 5, held / 2, held, held + 1][@rng.below(4)], 1)
   reply = @yards[0].withdraw(@groups[group], kg, @piles[pile])
-  if is_accepted(reply, [(kg > held, "not_in_pile")]) {
+  if is_accepted(reply, [(kg > held, "409 not_in_pile")]) {
     @model.taken.push(Taken { id: reply.int_at("id"), pile, group, kg })
   }
 }
@@ -279,7 +279,9 @@ fn Game.check_pile(self, pile: Int) {
 
 fn Game.open(edit self, season: Int) {
   reply = admin().post("/seasons/{@yards[season].season}/open", "")
-  if is_accepted(reply, [(@model.is_final[season], "season_final")]) { @model.open_season = season }
+  if is_accepted(reply, [(@model.is_final[season], "409 season_final")]) {
+    @model.open_season = season
+  }
 }
 
 fn Game.check_statuses(self) {
@@ -344,7 +346,7 @@ fn Game.check_earnings(self, hauler: Int, season: Int) -> Reply {
 
 fn Game.run_pay(edit self, season: Int) {
   reply = @yards[season].run_pay()
-  if is_accepted(reply, [(@model.is_final[season], "season_final")]) {
+  if is_accepted(reply, [(@model.is_final[season], "409 season_final")]) {
     @check_pay_run(reply, season, is_final: false)
   }
 }
@@ -354,8 +356,8 @@ fn Game.finalize(edit self, season: Int) {
   if @model.open_season == season { @model.open_season = none }
   is_unfinished = @model.trucks.any(truck => truck.season() == season and truck.is_unfinished())
   if is_accepted(reply, [
-    (@model.is_final[season], "season_final"),
-    (is_unfinished, "load_unfinished"),
+    (@model.is_final[season], "409 season_final"),
+    (is_unfinished, "409 load_unfinished"),
   ]) {
     @check_pay_run(reply, season, is_final: true)
   }

@@ -34,7 +34,7 @@ test "only a selected load is measured, once, and by a scaler" {
     _ = new_group(yard.season, "pine", one_in: 1)
     passed_over = yard.deliver("T-1", yard.ann, 40_000)
     unweighed = yard.record("T-2", yard.ann, "pine").int_at("id")
-    expect yard.measure(passed_over, 50).text_at("code") == "not_awaiting"
+    expect refusal(yard.measure(passed_over, 50)) == "409 not_awaiting"
     expect yard.measure(unweighed, 50).body == yard.measure(passed_over, 50).body
 
     id = yard.deliver("T-3", yard.ann, 40_000, "pine")
@@ -43,7 +43,7 @@ test "only a selected load is measured, once, and by a scaler" {
     }
 
     expect yard.measure(id, 0).status() == 400
-    expect yard.measure(id, 400.001).text_at("code") == "impossible_volume"
+    expect refusal(yard.measure(id, 400.001)) == "422 impossible_volume"
     expect tasks.map_index(2, _ => yard.measure(id, 50).status()).sorted() == [200, 409]
 
     lightest = yard.deliver("T-4", yard.ann, 40_000, "pine")

@@ -1,7 +1,7 @@
 import keys
 import tasks
 import server/scenarios
-import ./helpers { new_season, admin, test_keys, with_server }
+import ./helpers { admin, new_season, refusal, test_keys, with_server }
 
 with scenarios
 with Keys, keys.KeyChecks = test_keys()
@@ -21,7 +21,7 @@ test "opening a season closes the last one" {
     expect statuses() == ["closed", "open"]
     expect admin().post("/seasons/{summer}/close", "").status() == 200
     expect statuses() == ["closed", "closed"]
-    expect admin().post("/seasons", `{"name":"WINTER"}`).text_at("code") == "name_taken"
+    expect refusal(admin().post("/seasons", `{"name":"WINTER"}`)) == "409 name_taken"
   })
 }
 

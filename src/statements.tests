@@ -148,10 +148,10 @@ test "a season is final only once it's closed, and every load is weighed and mea
     yard = open_yard()
     _ = new_group(yard.season, "pine", one_in: 1)
     id = yard.record("T-1", yard.ann, "pine").int_at("id")
-    expect admin().post("/seasons/{yard.season}/finalize", "").text_at("code") == "season_open"
-    expect yard.finalize().text_at("code") == "load_unfinished"
+    expect refusal(admin().post("/seasons/{yard.season}/finalize", "")) == "409 season_open"
+    expect refusal(yard.finalize()) == "409 load_unfinished"
     expect yard.weigh(id, 40_000).status() == 200
-    expect yard.finalize().text_at("code") == "load_unfinished"
+    expect refusal(yard.finalize()) == "409 load_unfinished"
     _ = yard.run_pay()
     _ = yard.measure(id, 60)
 
@@ -214,7 +214,7 @@ test "nothing changes a final season's pay, though its wood can still leave" {
       ("/seasons/{yard.season}/close", ""),
       ("/seasons/{yard.season}/pay-runs", ""),
     ] {
-      expect admin().post(path, body).text_at("code") == "season_final"
+      expect refusal(admin().post(path, body)) == "409 season_final"
     }
 
     expect is_refused("final_season_stays_final", "update season set status = 'open'")
@@ -243,7 +243,7 @@ test "a correction that races the last pay run is either in it or refused" {
     replies =
       simulate(only: [], () => tasks.map(requests, ((path, body)) => admin().post(path, body)))
     is_in_time = replies[1].status() == 200
-    expect is_in_time or replies[1].text_at("code") == "season_final"
+    expect is_in_time or refusal(replies[1]) == "409 season_final"
 
     owed = if is_in_time { owed_after } else { "2000.00" }
     expect replies[0].json_at("statements.0.owed") == owed
@@ -266,9 +266,9 @@ test "a late load that races the last pay run either holds it up or is refused" 
     }))
 
     if replies[0].status() == 201 {
-      expect replies[1].text_at("code") == "load_unfinished"
+      expect refusal(replies[1]) == "409 load_unfinished"
     } else {
-      expect replies[0].text_at("code") == "season_final" and replies[1].status() == 201
+      expect refusal(replies[0]) == "409 season_final" and replies[1].status() == 201
     }
   })
 }
@@ -290,7 +290,7 @@ test "a last pay run that meets a crash settles every hauler or none" {
     if retry.status() == 201 {
       expect reply.end is not :status(201)
     } else {
-      expect retry.text_at("code") == "season_final"
+      expect refusal(retry) == "409 season_final"
     }
 
     listed = admin().get("/statements")

@@ -26,7 +26,7 @@ test "nothing shows a load's selection until it has been weighed" {
     }
 
     refused = yard.weigh(id, 0)
-    expect refused.text_at("code") == "no_net_weight" and not refused.contains("awaiting")
+    expect refusal(refused) == "400 no_net_weight" and not refused.contains("awaiting")
     expect is_refused("selected_when_weighed", "update load set sample = 'awaiting'")
 
     weighed = yard.weigh(id, 40_000)
@@ -90,7 +90,7 @@ test "a load is selected by a random number that's drawn as it's weighed" {
       expect yard.weigh(id, 0).status() == 400 and draws().size == n
 
       shown = yard.weigh(id, 40_000).text_at("sample")
-      expect yard.weigh(id, 40_000).status() == 409 and draws().size == n + 1
+      expect refusal(yard.weigh(id, 40_000)) == "409 already_weighed" and draws().size == n + 1
       expect shown == if draws()[n] == 0 { "awaiting" } else { "not_selected" }
       expect admin().get("/loads/{id}").text_at("sample") == shown
     }
@@ -107,7 +107,8 @@ test "a load that's weighed in two steps gets one draw, as it's weighed in" {
       id = yard.record("T-{n}", yard.ann, "pine").int_at("id")
       shown = yard.weigh_in(id).text_at("sample")
       expect shown == if draws()[n] == 0 { "awaiting" } else { "not_selected" }
-      expect yard.weigh_in(id).status() == 409 and yard.weigh(id, 40_000).status() == 409
+      expect refusal(yard.weigh_in(id)) == "409 already_weighed"
+      expect refusal(yard.weigh(id, 40_000)) == "409 already_weighed"
       expect yard.weigh_out(id, 18_000).text_at("sample") == shown and draws().size == n + 1
     }
 

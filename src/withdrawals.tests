@@ -1,7 +1,7 @@
 import keys
 import tasks
 import server/scenarios
-import ./helpers { admin, new_group, new_pile, open_yard, test_keys, void_as, with_server }
+import ./helpers { admin, new_group, new_pile, open_yard, refusal, test_keys, void_as, with_server }
 
 with scenarios
 with Keys, keys.KeyChecks = test_keys()
@@ -12,7 +12,7 @@ test "a withdrawal takes wood off a pile, and voiding it puts that back" {
     _ = yard.deliver("T-1", yard.ann, 40_000)
     id = yard.withdraw(yard.spruce, 15_000).int_at("id")
     expect admin().get("/piles/{yard.pile}").json_at("m3") == "30.000"
-    expect yard.withdraw(yard.spruce, 25_001).text_at("code") == "not_in_pile"
+    expect refusal(yard.withdraw(yard.spruce, 25_001)) == "409 not_in_pile"
     expect yard.withdraw(yard.spruce, 25_000).status() == 201
     expect admin().get("/stock").int_at("piles.size") == 0
 
@@ -29,8 +29,8 @@ test "a pile gives out only its own wood, even to several at once" {
   with_server(() => {
     yard = open_yard()
     _ = yard.deliver("T-1", yard.ann, 40_000)
-    expect yard.withdraw(new_group(yard.season, "pine"), 1).status() == 409
-    expect yard.withdraw(yard.spruce, 1, new_pile("South")).status() == 409
+    expect refusal(yard.withdraw(new_group(yard.season, "pine"), 1)) == "409 not_in_pile"
+    expect refusal(yard.withdraw(yard.spruce, 1, new_pile("South"))) == "409 not_in_pile"
     expect yard.withdraw(yard.spruce, -1).status() == 400
     statuses = tasks.map_index(4, _ => yard.withdraw(yard.spruce, 15_000).status())
     expect statuses.sorted() == [201, 201, 409, 409]
