@@ -1,51 +1,17 @@
 #!/usr/bin/env python3
 """Runs a season of 200,000 loads on two copies of the built server, which race for one database."""
-import json
-import os
-import subprocess
-import time
-import urllib.error
-import urllib.request
 from concurrent.futures import ThreadPoolExecutor
-from decimal import Decimal
 from fractions import Fraction
 
-TOKEN = "an-admin-token-for-this-script"
-PORTS = [int(os.environ["PORT"]), int(os.environ["PORT"]) + 1]
+from harness import call, running_server, sql, timed
+
 HAULERS, GROUPS, PILES, LOADS = 100, 60, 40, 200_000
 TRUCK = "K" * 100  # Each hauler has a truck of this name.
 
 
-def call(method, path, body=None, copy=0):
-    request = urllib.request.Request(
-        f"http://127.0.0.1:{PORTS[copy % 2]}{path}",
-        method=method,
-        data=None if body is None else json.dumps(body).encode(),
-        headers={"authorization": f"Bearer {TOKEN}", "content-type": "application/json"},
-    )
-    with urllib.request.urlopen(request, timeout=60) as reply:
-        return json.loads(reply.read(), parse_float=Decimal)
-
-
-def timed(method, path):
-    began = time.monotonic()
-    reply = call(method, path)
-    print(f"{method} {path}: {time.monotonic() - began:.2f} s")
-    return reply
-
-
-def sql(statement):
-    command = ["psql", os.environ["DATABASE_URL"], "-XAtq", "-v", "ON_ERROR_STOP=1", "-c", statement]
-    return [line.split("|") for line in subprocess.check_output(command, text=True).splitlines()]
-
-
-def wait_for(copy):
-    for _ in range(300):
-        try:
-            return call("GET", "/seasons", copy=copy)
-        except (urllib.error.URLError, ConnectionError):
-            time.sleep(0.1)
-    raise SystemExit("the server didn't start")
+def call_either(turn, method, path, body=None):
+    """Calls the first copy of the server on an even turn, and the second on an odd one."""
+    return call(method, path, body, copy=turn % 2)
 
 
 def set_up():
@@ -79,9 +45,10 @@ def set_up():
 
 
 def weigh_in_and_out(path, n):
-    arrived = call("POST", f"{path}/weigh-in", {"gross_kg": 250_000, "truck": TRUCK}, n + 1)
+    arrived = call_either(n + 1, "POST", f"{path}/weigh-in", {"gross_kg": 250_000, "truck": TRUCK})
     assert arrived["usual_tare_kg"] == 18_000
-    left = call("POST", f"{path}/weigh-out", {"tare_kg": 1, "confirm": True, "reason": "x" * 1000}, n)
+    departure = {"tare_kg": 1, "confirm": True, "reason": "x" * 1000}
+    left = call_either(n, "POST", f"{path}/weigh-out", departure)
     assert left["sample"] == arrived["sample"]
     return left
 
@@ -89,18 +56,18 @@ def weigh_in_and_out(path, n):
 def work(n):
     """Delivers the heaviest load that's allowed, and now and then runs the pay."""
     if n % 40 == 20:
-        call("POST", "/seasons/1/pay-runs", copy=n // 40)
-    load = call("POST", "/loads", {
+        call_either(n // 40, "POST", "/seasons/1/pay-runs")
+    load = call_either(n, "POST", "/loads", {
         "ticket": f"new-{n}", "species": "spruce", "cutting_area": f"CP-{n % GROUPS}",
         "hauler_id": 2 + n % HAULERS, "pile_id": 1 + n % PILES,
-    }, n)
+    })
     path = f"/loads/{load['id']}"
     if n < HAULERS:  # So no two of these share a truck.
         weighed = weigh_in_and_out(path, n)
     else:
-        weighed = call("POST", f"{path}/weight", {"gross_kg": 250_000, "tare_kg": 1}, n + 1)
+        weighed = call_either(n + 1, "POST", f"{path}/weight", {"gross_kg": 250_000, "tare_kg": 1})
     if weighed["sample"] == "awaiting":
-        call("POST", f"{path}/measurement", {"m3": 2499.99, "confirm": True}, n)
+        call_either(n, "POST", f"{path}/measurement", {"m3": 2499.99, "confirm": True})
 
 
 def rounded(value):
@@ -127,7 +94,7 @@ def check_lists():
     listed = [
         (load["id"], int(hauler))
         for statement, hauler in sql("select id, hauler_id from statement")
-        for load in call("GET", f"/statements/{statement}", copy=int(statement))["loads"]
+        for load in call_either(int(statement), "GET", f"/statements/{statement}")["loads"]
     ]
     hauled = sql("select id, hauler_id from load order by id")
     assert sorted(listed) == [(int(load), int(hauler)) for load, hauler in hauled]
@@ -151,30 +118,11 @@ def check():
     owed = cents_owed()
     assert {each["hauler_id"]: each["owed"] * 100 for each in final} == owed
     for hauler, cents in owed.items():
-        statements = call("GET", f"/statements?hauler_id={hauler}", copy=hauler)["items"]
+        statements = call_either(hauler, "GET", f"/statements?hauler_id={hauler}")["items"]
         assert sum(sum(each["amounts"].values()) for each in statements) * 100 == cents
     assert sql("select sum(new_kg) from statement_line") == [[all_kg]]
     check_lists()
 
 
-with open("servers.log", "w") as log:
-    servers = [
-        subprocess.Popen(
-            [os.environ["PROGRAM"]],
-            env={**os.environ, "PORT": str(port), "ADMIN_TOKEN": TOKEN},
-            stderr=log,
-        )
-        for port in PORTS
-    ]
-    try:
-        wait_for(0)
-        wait_for(1)
-        check()
-    except BaseException:
-        print("".join(open("servers.log").readlines()[-20:]))
-        raise
-    finally:
-        for server in servers:
-            server.terminate()
-        for server in servers:
-            server.wait()
+with running_server(copies=2):
+    check()

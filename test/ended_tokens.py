@@ -3,17 +3,11 @@
 
 A scene can't do this, since it can't hold a lock in the database while requests come in.
 """
-import json
-import os
 import subprocess
-import time
-import urllib.error
-import urllib.request
 from concurrent.futures import ThreadPoolExecutor
 from contextlib import contextmanager
 
-ADMIN = "an-admin-token-for-this-script"
-PSQL = ["psql", os.environ["DATABASE_URL"], "-XAtq", "-v", "ON_ERROR_STOP=1"]
+from harness import PSQL, call, running_server, send, sql, wait_until
 
 WOOD = {"species": "spruce", "cutting_area": "CP-7"}
 TERMS = {"fallback_m3_per_tonne": 1, "min_samples": 1, "dollars_per_m3": 20, "sample_one_in": 1}
@@ -46,39 +40,11 @@ WRITES = [
 ]
 
 
-def call(method, path, body=None, token=ADMIN):
-    request = urllib.request.Request(
-        f"http://127.0.0.1:{os.environ['PORT']}{path}",
-        method=method,
-        data=None if body is None else json.dumps(body).encode(),
-        headers={"authorization": f"Bearer {token}", "content-type": "application/json"},
-    )
-    try:
-        with urllib.request.urlopen(request, timeout=60) as reply:
-            return reply.status, json.loads(reply.read() or "null")
-    except urllib.error.HTTPError as refusal:
-        return refusal.code, None
-
-
-def wait_until(condition):
-    deadline = time.monotonic() + 60
-    while not condition():
-        assert time.monotonic() < deadline, "it never happened"
-        time.sleep(0.01)
-
-
-def is_up():
-    try:
-        return call("GET", "/seasons")[0] == 200
-    except (urllib.error.URLError, ConnectionError):
-        return False
-
-
 def count_waiting():
-    query = """
+    [[count]] = sql("""
         select count(*) from pg_stat_activity
-        where datname = current_database() and wait_event_type = 'Lock'"""
-    return int(subprocess.check_output([*PSQL, "-c", query]))
+        where datname = current_database() and wait_event_type = 'Lock'""")
+    return int(count)
 
 
 @contextmanager
@@ -92,36 +58,30 @@ def changes_held_up():
 
 def send_behind(ending, write):
     """Returns the status of a write that signs in while its token is being revoked or replaced."""
-    _, mia = call("POST", "/accounts", {"name": "mia", "role": "manager"})
+    mia = call("POST", "/accounts", {"name": "mia", "role": "manager"})
     path = f"/accounts/{mia['id']}/token"
-    token = call("POST", path)[1]["token"]
+    token = call("POST", path)["token"]
     with ThreadPoolExecutor(2) as pool, changes_held_up():
-        ended = pool.submit(call, ending, path)
-        wait_until(lambda: count_waiting() == 1)
-        late = pool.submit(call, *write, token)
-        wait_until(lambda: late.done() or count_waiting() == 2)
+        ended = pool.submit(send, ending, path)
+        wait_until(lambda: count_waiting() == 1, "the end of the token to queue")
+        late = pool.submit(send, *write, token=token)
+        wait_until(lambda: late.done() or count_waiting() == 2, "the write to queue")
 
     assert ended.result()[0] == {"DELETE": 204, "POST": 201}[ending]
     return late.result()[0]
 
 
 def check():
-    wait_until(is_up)
-    assert call("POST", "/accounts", {"name": "ann", "role": "hauler"})[1]["id"] == 2
+    assert call("POST", "/accounts", {"name": "ann", "role": "hauler"})["id"] == 2
     let_through = []
     for write in WRITES:
         if all(send_behind(ending, write) == 401 for ending in ["DELETE", "POST"]):
-            assert call(*write)[0] < 300, write
+            call(*write)
         else:
             let_through.append(write[:2])
 
     assert not let_through, f"{len(let_through)} of {len(WRITES)} weren't refused: {let_through}"
 
 
-with open("server.log", "w") as log:
-    env = {**os.environ, "ADMIN_TOKEN": ADMIN}
-    with subprocess.Popen([os.environ["PROGRAM"]], env=env, stderr=log) as server:
-        try:
-            check()
-        finally:
-            server.terminate()
+with running_server():
+    check()

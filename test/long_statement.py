@@ -1,35 +1,10 @@
 #!/usr/bin/env python3
 """Reads one statement that pays for 100,000 of the heaviest loads, with the longest names."""
-import json
-import os
-import subprocess
-import time
-import urllib.error
-import urllib.request
 from decimal import Decimal
 
-TOKEN = "an-admin-token-for-this-script"
+from harness import call, running_server, sql, timed
+
 LOADS = 100_000
-
-
-def call(method, path, body=None):
-    request = urllib.request.Request(
-        f"http://127.0.0.1:{os.environ['PORT']}{path}",
-        method=method,
-        data=None if body is None else json.dumps(body).encode(),
-        headers={"authorization": f"Bearer {TOKEN}", "content-type": "application/json"},
-    )
-    with urllib.request.urlopen(request, timeout=60) as reply:
-        return json.loads(reply.read(), parse_float=Decimal)
-
-
-def wait_for_server():
-    for _ in range(300):
-        try:
-            return call("GET", "/seasons")
-        except (urllib.error.URLError, ConnectionError):
-            time.sleep(0.1)
-    raise SystemExit("the server didn't start")
 
 
 def set_up():
@@ -43,34 +18,26 @@ def set_up():
 
     # The loads go straight into the database, to keep this quick. Those characters take 4 bytes each.
     # Without `analyze`, the rule about tickets would scan the whole table for each load.
-    subprocess.check_call(["psql", os.environ["DATABASE_URL"], "-Xq", "-v", "ON_ERROR_STOP=1", "-c", f"""
+    sql(f"""
         insert into load (ticket, season_id, group_id, hauler_id, pile_id, recorded_by, weighed_at,
           weighed_by, gross_kg, tare_kg, period, sample,
           truck, weighed_in_at, weighed_in_by, tare_source, weigh_out_number)
         select rpad(n::text, 100, chr(127794)), 1, 1, 2, 1, 1, now(), 1, 250000, 1, 1, 'not_selected',
           repeat(chr(128667), 100), now(), 1, 'scale', nextval('weigh_out_numbers')
         from generate_series(1, {LOADS}) n;
-        analyze load"""])
+        analyze load""")
 
 
 def check():
-    wait_for_server()
     set_up()
     call("POST", "/loads/1/void", {"reason": "before the pay run"})
     call("POST", "/seasons/1/pay-runs")
     call("POST", "/loads/2/void", {"reason": "after it"})
 
-    began = time.monotonic()
-    loads = call("GET", "/statements/1")["loads"]
-    print(f"GET /statements/1: {time.monotonic() - began:.2f} s")
+    loads = timed("GET", "/statements/1")["loads"]
     assert [load["id"] for load in loads] == list(range(2, LOADS + 1))
     assert {load["m3"] for load in loads} == {Decimal("2499.990")}
 
 
-with open("server.log", "w") as log:
-    env = {**os.environ, "ADMIN_TOKEN": TOKEN}
-    with subprocess.Popen([os.environ["PROGRAM"]], env=env, stderr=log) as server:
-        try:
-            check()
-        finally:
-            server.terminate()
+with running_server():
+    check()
