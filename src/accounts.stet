@@ -10,7 +10,7 @@ import server/row
 import server/row_ids { Id }
 import server/verbs { Verbs }
 import ./access { Accounts, Employee, Login, Manager, Role, Turn }
-import ./label { Label, UniqueLabel }
+import ./label { Label, PlainLabel }
 import ./query
 
 pub fn add_routes(edit router: http.Router<Login>) {
@@ -42,13 +42,9 @@ fn list_haulers(_: Employee, paging: owned.Wanted<100>, _query: query.Paged) -> 
 data NewAccount is Json { name: Label, role: Role }
 
 // An operator picks a hauler by name, so each has to have one that can be told from the others.
-fn check_hauler_name(edit tx: Tx, _: Turn, name: Label) {
-  _ = error.check_field(
-    "name",
-    UniqueLabel.of(name),
-    "must have no invisible characters, unusual or double spaces, or loose accents",
-  )
+data NewHauler is Json { name: PlainLabel, role: Role }
 
+fn check_hauler_name(edit tx: Tx, _: Turn, name: PlainLabel) {
   // The database's idea of case depends on its locale, and it can't tell an older name's blanks.
   same = tx.one<Int>("select id from {access.haulers()} where lower(name) = lower({name}) limit 1")
   if same is not none
@@ -58,9 +54,14 @@ fn check_hauler_name(edit tx: Tx, _: Turn, name: Label) {
   }
 }
 
-fn add_account(manager: Manager, edit tx: Tx, new: NewAccount) -> Created<Account> {
+fn add_account(
+  manager: Manager,
+  edit tx: Tx,
+  as_hauler: http.Later<NewHauler>,  // The same body, which is only read this way for a hauler.
+  new: NewAccount,
+) -> Created<Account> {
   turn = access.take_turn(edit tx, manager.id)
-  if new.role == :hauler { check_hauler_name(edit tx, turn, new.name) }
+  if new.role == :hauler { check_hauler_name(edit tx, turn, as_hauler.read().name) }
   Created(row.required(tx.execute_one<Account>("""
     insert into {turn.accounts(manager)} (name, role) values ({new.name}, {new.role})
     returning *

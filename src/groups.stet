@@ -11,7 +11,7 @@ import server/row_ids { Id }
 import server/verbs { Verbs }
 import ./access { Groups, Login, Manager, Turn }
 import ./conversion { Conversion, MinSamples, Ratio, Samples }
-import ./label { UniqueLabel }
+import ./label { PlainLabel }
 import ./pay { Rate }
 import ./query
 import ./seasons
@@ -104,8 +104,8 @@ fn show_group(user: SignedIn<Login>, id: Int, _query: query.Empty) -> GroupView 
 
 data NewGroup is Json {
   season_id: Int,
-  species: UniqueLabel,
-  cutting_area: UniqueLabel,
+  species: PlainLabel,
+  cutting_area: PlainLabel,
   fallback_m3_per_tonne: Fallback,
   min_samples: MinSamples,
   dollars_per_m3: Rate,

@@ -14,23 +14,23 @@ expect is_label("Épinette noire") and is_label("x".repeat(100))
 expect not is_label(each("", " ", "T-1 ", " T-1", "T\n1"))
 expect not is_label("x".repeat(101))
 
-// A new label that has to differ from the others in a way that shows. Otherwise one ticket could be
-// entered in two spellings, and be paid twice. Lookups take any Label, since older rows may not
-// fit.
-pub type UniqueLabel = Label
-  where hides_nothing(it),
+// A label in which everything shows. Otherwise one ticket could be entered in two spellings that
+// look the same, and be paid twice. Lookups take any Label, since older rows may not fit.
+pub type PlainLabel = Label
+  where is_plain(it),
     "must have no invisible characters, unusual or double spaces, or loose accents"
 
-fn hides_nothing(text: Str) -> Bool { unicode.nfc(text) == text and not has_blanks(text) }
+fn is_plain(text: Str) -> Bool { unicode.nfc(text) == text and not can_be_misread(text) }
 
-fn has_blanks(text: Str) -> Bool { text.contains("  ") or text.chars.any(c => is_blank(c)) }
+// Whether a reader could get the wrong idea of what's between its visible characters.
+fn can_be_misread(text: Str) -> Bool { text.contains("  ") or text.chars.any(c => has_no_mark(c)) }
 
 // Unicode counts these as letters, marks or symbols, but they're drawn empty: the Braille blank,
 // the stand-in for an object, two Egyptian blanks, the Khitan filler and the null notehead.
 const empty_symbols = "\u{2800}\u{fffc}\u{13441}\u{13442}\u{16fe4}\u{1d159}"
 
-// Whether the character has no mark of its own. A plain space, which parts words, isn't blank.
-fn is_blank(c: Char) -> Bool {
+// Whether it's what README.md calls a blank character. A plain space, which parts words, isn't one.
+fn has_no_mark(c: Char) -> Bool {
   not unicode.is_printable(c)
     or unicode.is_default_ignorable(c)
     or empty_symbols.chars.any(empty => empty == c)
@@ -40,11 +40,11 @@ fn is_blank(c: Char) -> Bool {
 // have blanks, each of which shows as a space or as nothing, depending on the font.
 pub fn reads_as(saved: Str, new: Str) -> Bool {
   (saved_key, new_key) = (unicode.name_key(saved), unicode.name_key(new))
-  if not has_blanks(saved) { return saved_key == new_key }
+  if not can_be_misread(saved) { return saved_key == new_key }
 
   var rest = new_key[..]
   for c in saved_key.chars {
-    rest = if c == ' ' or is_blank(c) {
+    rest = if c == ' ' or has_no_mark(c) {
       rest.trim_prefix(" ")
     } else {
       rest.strip_prefix("{c}") else return false

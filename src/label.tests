@@ -142,7 +142,7 @@ fn chars_with(property: Str) -> List<Char> {
   chars
 }
 
-fn is_accepted(c: Char) -> Bool { UniqueLabel.of(unicode.nfc("K{c}7")) is not none }
+fn is_accepted(c: Char) -> Bool { PlainLabel.of(unicode.nfc("K{c}7")) is not none }
 
 // Unicode's charts draw nothing for these letters, marks and symbols, though no property says so.
 const drawn_empty = "\u{2800}\u{fffc}\u{13441}\u{13442}\u{16fe4}\u{1d159}"

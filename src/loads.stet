@@ -10,7 +10,7 @@ import server/row_ids { Id }
 import server/verbs { Verbs }
 import ./access { Loads, Login, Operator, Turn }
 import ./conversion { CubicMetres }
-import ./label { Label, UniqueLabel }
+import ./label { Label, PlainLabel }
 import ./piles { Pile }
 import ./query
 import ./seasons
@@ -146,7 +146,7 @@ fn show_load(user: SignedIn<Login>, id: Int, _query: query.Empty) -> Load {
 }
 
 data NewLoad is Json {
-  ticket: UniqueLabel,
+  ticket: PlainLabel,
   species: Label,
   cutting_area: Label,
   hauler_id: Int,

@@ -8,7 +8,7 @@ import server/owned
 import server/row_ids { Id }
 import server/verbs { Verbs }
 import ./access { Employee, Login, Operator, Piles }
-import ./label { UniqueLabel }
+import ./label { PlainLabel }
 import ./query
 
 pub fn add_routes(edit router: http.Router<Login>) {
@@ -24,7 +24,7 @@ fn list_piles(_: Employee, paging: owned.Wanted<100>, _query: query.Paged) -> Pa
   db.page<Pile>(access.piles(), "id", paging.page())
 }
 
-data NewPile is Json { name: UniqueLabel }
+data NewPile is Json { name: PlainLabel }
 
 fn add_pile(operator: Operator, edit tx: Tx, new: NewPile) -> Created<Pile> {
   turn = access.take_turn(edit tx, operator.caller.id)

@@ -8,7 +8,7 @@ import server/owned
 import server/row_ids { Id }
 import server/verbs { Verbs }
 import ./access { Login, Manager, Seasons, Turn }
-import ./label { UniqueLabel }
+import ./label { PlainLabel }
 import ./query
 
 pub fn add_routes(edit router: http.Router<Login>) {
@@ -45,7 +45,7 @@ fn list_seasons(
   db.page<Season>(access.seasons(), "id", paging.page())
 }
 
-data NewSeason is Json { name: UniqueLabel }
+data NewSeason is Json { name: PlainLabel }
 
 fn add_season(manager: Manager, edit tx: Tx, new: NewSeason) -> Created<Season> {
   turn = access.take_turn(edit tx, manager.id)

@@ -9,7 +9,7 @@ import server/verbs { Verbs }
 import ./access { Login, Operator, Turn }
 import ./corrections { Reason }
 import ./groups { OneIn }
-import ./label { UniqueLabel }
+import ./label { PlainLabel }
 import ./loads { Changes, Load, Sample, TareSource, TruckKg }
 import ./tares
 
@@ -103,7 +103,7 @@ fn save_weight(
 
 // ## In two steps: the truck comes in full, and leaves empty
 
-data Arrival is Json { gross_kg: GrossKg, truck: UniqueLabel }
+data Arrival is Json { gross_kg: GrossKg, truck: PlainLabel }
 
 fn weigh_in(operator: Operator, edit tx: Tx, id: Int, arrival: Arrival) -> Load {
   // What's saved is the result of this request's only draw, at the odds of the load's own group.
