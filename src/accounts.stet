@@ -10,6 +10,7 @@ import server/row
 import server/row_ids { Id }
 import server/verbs { Verbs }
 import ./access { Accounts, Employee, Login, Manager, Role, Turn }
+import ./holders
 import ./label { Label, PlainLabel }
 import ./query
 
@@ -44,12 +45,8 @@ data NewAccount is Json { name: Label, role: Role }
 // An operator picks a hauler by name, so each has to have one that can be told from the others.
 data NewHauler is Json { name: PlainLabel, role: Role }
 
-fn check_hauler_name(edit tx: Tx, _: Turn, name: PlainLabel) {
-  // The database's idea of case depends on its locale, and it can't tell an older name's blanks.
-  same = tx.one<Int>("select id from {access.haulers()} where lower(name) = lower({name}) limit 1")
-  if same is not none
-      or tx.all<Text>("select name from {access.haulers()}")
-        .any(other => label.reads_as(other, name)) {
+fn check_name_is_free(edit tx: Tx, turn: Turn, name: PlainLabel) {
+  if holders.find_hauler(edit tx, turn, name) is not none {
     fail error.conflict("A hauler has that name.", code: "name_taken")
   }
 }
@@ -61,7 +58,7 @@ fn add_account(
   new: NewAccount,
 ) -> Created<Account> {
   turn = access.take_turn(edit tx, manager.id)
-  if new.role == :hauler { check_hauler_name(edit tx, turn, as_hauler.read().name) }
+  if new.role == :hauler { check_name_is_free(edit tx, turn, as_hauler.read().name) }
   Created(row.required(tx.execute_one<Account>("""
     insert into {turn.accounts(manager)} (name, role) values ({new.name}, {new.role})
     returning *

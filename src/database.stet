@@ -152,7 +152,7 @@ const new_load_has_free_ticket = db_rules.on_insert(
     """,
 )
 
-// For loads.find_holder, whose query has to use these same expressions.
+// For holders.find_load, whose query has to use these same expressions.
 const index_unusual_tickets = db.step(
   "index_unusual_tickets",
   """

@@ -10,6 +10,7 @@ import server/row_ids { Id }
 import server/verbs { Verbs }
 import ./access { Loads, Login, Operator, Turn }
 import ./conversion { CubicMetres }
+import ./holders
 import ./label { Label, PlainLabel }
 import ./piles { Pile }
 import ./query
@@ -168,28 +169,6 @@ fn choose_season(edit tx: Tx, turn: Turn, named: Int?) -> Int {
     else fail error.conflict("No season is open.", code: "no_open_season")
 }
 
-data Holder is Row { id: Int, ticket: Text }
-
-// Returns the id of an unvoided load that has this ticket, or an older spelling of it with blanks.
-fn find_holder(edit tx: Tx, turn: Turn, ticket: Str) -> Int? {
-  same = tx.one<Int>("""
-    select id from {turn.loads()}
-    where lower(ticket) = lower({ticket}) and voided_at is null limit 1
-    """)
-  if same is not none { return same }
-
-  // Postgres can't tell which characters are blank. But blanks make a ticket longer, and leave its
-  // visible ASCII as it is, so the index unusual_tickets usually narrows the search to a few.
-  alike = tx.all<Holder>("""
-    select id, ticket from {turn.loads()}
-    where voided_at is null and ticket ~ '[^ -~]|  '
-      and regexp_replace(lower(ticket), '[^!-~]', '', 'g')
-        = regexp_replace(lower({ticket}), '[^!-~]', '', 'g')
-      and octet_length(lower(ticket)) > octet_length(lower({ticket}))
-    """)
-  alike.first_where(other => label.reads_as(other.ticket, ticket))?.id
-}
-
 fn record_load(operator: Operator, edit tx: Tx, new: NewLoad) -> Created<Load> {
   if new.season_id is not none and not access.has_role(operator.caller, :manager) {
     fail error.forbidden()
@@ -210,7 +189,7 @@ fn record_load(operator: Operator, edit tx: Tx, new: NewLoad) -> Created<Load> {
   pile = tx.find<Pile>(access.piles(), new.pile_id)
     else fail error.new(422, "There's no such pile.", code: "unknown_pile")
 
-  if find_holder(edit tx, turn, new.ticket) is some(load_id) {
+  if holders.find_load(edit tx, turn, new.ticket) is some(load_id) {
     fail error.conflict("Load {load_id} has that ticket.", code: "ticket_taken")
   }
 
