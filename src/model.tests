@@ -42,7 +42,7 @@ pub const terms = [
 
 pub type Stage = recorded | not_selected | awaiting | measured | waived
 
-pub data Truck {
+pub data Load {
   id: Int,
   ticket: Int,
   hauler: Int,
@@ -56,22 +56,23 @@ pub data Truck {
   visit: Visit? = none,  // If it was weighed in.
 }
 
-pub data Visit { name: Int, gross_kg: Int, usual_tare_kg: Int?, is_out: Bool = false }
+// A load's weighing in two steps. Each hauler numbers their own trucks.
+pub data Visit { truck: Int, gross_kg: Int, usual_tare_kg: Int?, is_out: Bool = false }
 
 // A tare from the scale, and the position of its load.
 pub data ScaleTare { at: Int, kg: Int }
 
-pub fn Truck.season(self) -> Int { terms[@group].season }
-pub fn Truck.is_in_yard(self) -> Bool { @visit?.is_out == false and not @is_void }
-pub fn Truck.counts(self) -> Bool { @stage != :recorded and not @is_in_yard() and not @is_void }
+pub fn Load.season(self) -> Int { terms[@group].season }
+pub fn Load.is_in_yard(self) -> Bool { @visit?.is_out == false and not @is_void }
+pub fn Load.counts(self) -> Bool { @stage != :recorded and not @is_in_yard() and not @is_void }
 
 // The least and the most litres that are accepted without being confirmed.
-pub fn Truck.likely_litres(self) -> (Int, Int) {
+pub fn Load.likely_litres(self) -> (Int, Int) {
   microlitres = @kg * terms[@group].fallback_millionths
   (microlitres.ceil_div(2_000_000), microlitres / 500_000)
 }
 
-pub fn Truck.is_unfinished(self) -> Bool {
+pub fn Load.is_unfinished(self) -> Bool {
   not @is_void and (@stage == :recorded or @stage == :awaiting or @is_in_yard())
 }
 
@@ -91,7 +92,7 @@ pub data Entry {
 }
 
 pub data Model {
-  trucks: List<Truck> = [],
+  loads: List<Load> = [],
   scale_tares: List<ScaleTare> = [],  // In order of weighing out.
   taken: List<Taken> = [],
   last_entries: Map<(Int, Int), Entry> = Map(),  // By hauler and group.
@@ -103,29 +104,29 @@ pub data Model {
 pub fn rounded(top: Int, bottom: Int) -> Int { (2 * top + bottom) / (2 * bottom) }
 
 pub fn Model.is_taken(self, ticket: Int) -> Bool {
-  @trucks.any(truck => truck.ticket == ticket and not truck.is_void)
+  @loads.any(load => load.ticket == ticket and not load.is_void)
 }
 
-pub fn Model.has_in_yard(self, hauler: Int, name: Int) -> Bool {
-  @trucks.any(truck => truck.is_in_yard() and truck.hauler == hauler and truck.visit?.name == name)
+pub fn Model.has_in_yard(self, hauler: Int, truck: Int) -> Bool {
+  @loads.any(load => load.is_in_yard() and load.hauler == hauler and load.visit?.truck == truck)
 }
 
 // A truck's scale tares on unvoided loads.
-pub fn Model.tares_of(self, hauler: Int, name: Int) -> List<ScaleTare> {
+pub fn Model.tares_of(self, hauler: Int, truck: Int) -> List<ScaleTare> {
   @scale_tares.filter(tare => {
-    truck = @trucks[tare.at]
-    truck.hauler == hauler and truck.visit?.name == name and not truck.is_void
+    load = @loads[tare.at]
+    load.hauler == hauler and load.visit?.truck == truck and not load.is_void
   })
 }
 
 // The lightest of the last five tares that at least half of them don't exceed.
-pub fn Model.usual_tare(self, hauler: Int, name: Int) -> Int? {
-  last = @tares_of(hauler, name).last_items(5).map(tare => tare.kg)
+pub fn Model.usual_tare(self, hauler: Int, truck: Int) -> Int? {
+  last = @tares_of(hauler, truck).last_items(5).map(tare => tare.kg)
   last.filter(kg => 2 * last.count(other => other <= kg) >= last.size).min()
 }
 
-fn Model.samples(self, group: Int) -> List<Truck> {
-  @trucks.filter(truck => truck.group == group and truck.counts() and truck.stage == :measured)
+fn Model.samples(self, group: Int) -> List<Load> {
+  @loads.filter(load => load.group == group and load.counts() and load.stage == :measured)
 }
 
 pub fn Model.is_provisional(self, group: Int) -> Bool {
@@ -135,13 +136,13 @@ pub fn Model.is_provisional(self, group: Int) -> Bool {
 pub fn Model.millionths(self, group: Int) -> Int {
   if @is_provisional(group) { return terms[group].fallback_millionths }
   samples = @samples(group)
-  rounded(samples.sum(truck => truck.litres) * 1_000_000, samples.sum(truck => truck.kg))
+  rounded(samples.sum(load => load.litres) * 1_000_000, samples.sum(load => load.kg))
 }
 
 pub fn Model.kg_on(self, pile: Int, group: Int) -> Int {
-  put_on = @trucks.filter(truck => truck.pile == pile and truck.group == group and truck.counts())
+  put_on = @loads.filter(load => load.pile == pile and load.group == group and load.counts())
   taken_off = @taken.filter(each => each.pile == pile and each.group == group and not each.is_void)
-  put_on.sum(truck => truck.kg) - taken_off.sum(each => each.kg)
+  put_on.sum(load => load.kg) - taken_off.sum(each => each.kg)
 }
 
 fn cents(kg: Int, millionths: Int, group: Int) -> Int {
@@ -150,13 +151,12 @@ fn cents(kg: Int, millionths: Int, group: Int) -> Int {
 
 // It's none if the hauler has no load that counts in the group, and was never paid for one.
 fn Model.next_entry(self, hauler: Int, group: Int) -> Entry? {
-  hauled =
-    @trucks.filter(truck => truck.hauler == hauler and truck.group == group and truck.counts())
+  hauled = @loads.filter(load => load.hauler == hauler and load.group == group and load.counts())
   last = @last_entries.get((hauler, group))
   if hauled.is_empty() and last is none { return none }
 
-  kg = hauled.sum(truck => truck.kg)
-  earlier_kg = hauled.filter(truck => truck.is_stated).sum(truck => truck.kg)
+  kg = hauled.sum(load => load.kg)
+  earlier_kg = hauled.filter(load => load.is_stated).sum(load => load.kg)
   (millionths, last_millionths) = (@millionths(group), last?.millionths else 0)
   Entry {
     group,
@@ -184,14 +184,14 @@ pub data Listed { id: Int, group: Int, kg: Int, litres: Int }
 
 // The loads that the hauler's next statement would pay for, in the order that they were recorded.
 pub fn Model.next_listed(self, hauler: Int, season: Int) -> List<Listed> {
-  @trucks
-    .filter(truck => truck.hauler == hauler and truck.season() == season)
-    .filter(truck => truck.counts() and not truck.is_stated)
-    .map(truck => Listed {
-      id: truck.id,
-      group: truck.group,
-      kg: truck.kg,
-      litres: rounded(truck.kg * @millionths(truck.group), 1_000_000),
+  @loads
+    .filter(load => load.hauler == hauler and load.season() == season)
+    .filter(load => load.counts() and not load.is_stated)
+    .map(load => Listed {
+      id: load.id,
+      group: load.group,
+      kg: load.kg,
+      litres: rounded(load.kg * @millionths(load.group), 1_000_000),
     })
 }
 
@@ -209,8 +209,8 @@ pub fn Model.run_pay(edit self, season: Int, is_final: Bool) -> Map<Int, List<En
     }
   }
 
-  for edit truck in @trucks {
-    if truck.season() == season and truck.counts() { truck.is_stated = true }
+  for edit load in @loads {
+    if load.season() == season and load.counts() { load.is_stated = true }
   }
 
   @periods[season] += 1

@@ -10,7 +10,7 @@ import ./helpers {
   Person, Yard, add_person, admin, dollars_at, lacks, measure_as, new_pile, new_season, open_yard,
   refusal, remeasure_as, test_keys, void_as, why, with_server,
 }
-import ./model { Entry, Listed, Model, ScaleTare, Stage, Taken, Truck, Visit, rounded, terms }
+import ./model { Entry, Listed, Load, Model, ScaleTare, Stage, Taken, Visit, rounded, terms }
 import ./pay { Dollars }
 
 with scenarios
@@ -68,10 +68,10 @@ fn is_accepted(reply: Reply, refusals: [(Bool, Str)]) -> Bool {
 
 // ## Loads and piles
 
-fn Game.can_change(self, truck: Truck, reply: Reply, refusals: [(Bool, Str)]) -> Bool {
+fn Game.can_change(self, load: Load, reply: Reply, refusals: [(Bool, Str)]) -> Bool {
   var all: List<(Bool, Str)> = [
-    (@model.is_final[truck.season()], "409 season_final"),
-    (truck.is_void, "409 load_voided"),
+    (@model.is_final[load.season()], "409 season_final"),
+    (load.is_void, "409 load_voided"),
   ]
   all.extend(refusals)
   is_accepted(reply, all)
@@ -81,7 +81,7 @@ fn Game.can_change(self, truck: Truck, reply: Reply, refusals: [(Bool, Str)]) ->
 // weighed at once, in one step or two, and the rest wait.
 fn Game.deliver(edit self) {
   (hauler, species, pile) = (@rng.below(2), @rng.below(2), @rng.below(2))
-  ticket = if @rng.below(4) == 0 { @rng.below(@model.trucks.size + 1) } else { @model.trucks.size }
+  ticket = if @rng.below(4) == 0 { @rng.below(@model.loads.size + 1) } else { @model.loads.size }
   typed = if @rng.below(2) == 0 { "T-{ticket}" } else { "t-{ticket}" }
   named = if @rng.below(4) == 0 { some(@rng.below(2)) } else { none }
   reply = @yards[0].record(
@@ -102,8 +102,8 @@ fn Game.deliver(edit self) {
 
   group = 2 * (season else panic("it was accepted")) + species
   kg = 20_000 + @rng.below(30_000)
-  @model.trucks.push(Truck { id: reply.int_at("id"), ticket, hauler, group, pile, kg })
-  at = @model.trucks.size - 1
+  @model.loads.push(Load { id: reply.int_at("id"), ticket, hauler, group, pile, kg })
+  at = @model.loads.size - 1
   match @rng.below(8) {
     0..=1 => {}
     2..=3 => @weigh(at)
@@ -119,59 +119,59 @@ fn drawn(reply: Reply) -> Stage {
 }
 
 fn Game.weigh(edit self, at: Int) {
-  truck = @model.trucks[at]
-  reply = @yards[0].weigh(truck.id, truck.kg)
-  if @can_change(truck, reply, [(truck.stage != :recorded, "409 already_weighed")]) {
-    expect reply.int_at("period") == @model.periods[truck.season()]
-    @model.trucks[at].stage = drawn(reply)
+  load = @model.loads[at]
+  reply = @yards[0].weigh(load.id, load.kg)
+  if @can_change(load, reply, [(load.stage != :recorded, "409 already_weighed")]) {
+    expect reply.int_at("period") == @model.periods[load.season()]
+    @model.loads[at].stage = drawn(reply)
   }
 }
 
 // Each hauler has two trucks, and mostly sends the first.
 fn Game.weigh_in(edit self, at: Int) {
-  truck = @model.trucks[at]
-  (name, gross_kg) = (@rng.below(4) / 3, truck.kg + 18_000)
-  typed = if @rng.below(2) == 0 { "K{name}" } else { "k{name}" }
-  reply = @yards[0].weigh_in(truck.id, typed, gross_kg)
-  is_saved = @can_change(truck, reply, [
-    (truck.stage != :recorded, "409 already_weighed"),
-    (@model.has_in_yard(truck.hauler, name), "409 truck_in_yard"),
+  load = @model.loads[at]
+  (truck, gross_kg) = (@rng.below(4) / 3, load.kg + 18_000)
+  typed = if @rng.below(2) == 0 { "K{truck}" } else { "k{truck}" }
+  reply = @yards[0].weigh_in(load.id, typed, gross_kg)
+  is_saved = @can_change(load, reply, [
+    (load.stage != :recorded, "409 already_weighed"),
+    (@model.has_in_yard(load.hauler, truck), "409 truck_in_yard"),
   ])
   if not is_saved { return }
 
-  usual_tare_kg = @model.usual_tare(truck.hauler, name)
+  usual_tare_kg = @model.usual_tare(load.hauler, truck)
   if usual_tare_kg is some(kg) {
     expect reply.int_at("usual_tare_kg") == kg
   } else {
     expect lacks(reply, ["usual_tare_kg"])
   }
 
-  visit = Visit { name, gross_kg, usual_tare_kg }
-  @model.trucks[at] = Truck { ..truck, stage: drawn(reply), visit }
+  visit = Visit { truck, gross_kg, usual_tare_kg }
+  @model.loads[at] = Load { ..load, stage: drawn(reply), visit }
 }
 
 // Half of the tares are ordinary. The rest are at a limit, just past one, or the gross weight.
-fn Game.draw_tare(edit self, truck: Truck) -> Int {
-  usual = truck.visit?.usual_tare_kg else 18_000
-  odd = [usual - 501, usual - 500, usual + 500, usual + 501, truck.kg + 18_000]
+fn Game.draw_tare(edit self, load: Load) -> Int {
+  usual = load.visit?.usual_tare_kg else 18_000
+  odd = [usual - 501, usual - 500, usual + 500, usual + 501, load.kg + 18_000]
   if @rng.below(2) == 0 { usual - 400 + @rng.below(800) } else { odd[@rng.below(odd.size)] }
 }
 
 fn Game.weigh_out(edit self, at: Int) {
-  truck = @model.trucks[at]
+  load = @model.loads[at]
   (uses_usual, is_confirmed) = (@rng.below(6) == 0, @rng.below(4) == 0)
-  (scaled, usual) = (@draw_tare(truck), truck.visit?.usual_tare_kg)
+  (scaled, usual) = (@draw_tare(load), load.visit?.usual_tare_kg)
   var body = json.object().put("use_usual", uses_usual).put("confirm", is_confirmed)
   if not uses_usual { body = body.put("tare_kg", scaled) }
   if is_confirmed { body = body.put("reason", "mud") }
-  reply = admin().post("/loads/{truck.id}/weigh-out", body.finish())
+  reply = admin().post("/loads/{load.id}/weigh-out", body.finish())
 
   tare_kg = if uses_usual { usual else 0 } else { scaled }
-  net_kg = (truck.visit?.gross_kg else 0) - tare_kg
-  has_few_tares = truck.visit is some(visit) and @model.tares_of(truck.hauler, visit.name).size < 3
-  is_saved = @can_change(truck, reply, [
-    (truck.stage == :recorded, "409 not_weighed_in"),
-    (not truck.is_in_yard(), "409 already_weighed"),
+  net_kg = (load.visit?.gross_kg else 0) - tare_kg
+  has_few_tares = load.visit is some(visit) and @model.tares_of(load.hauler, visit.truck).size < 3
+  is_saved = @can_change(load, reply, [
+    (load.stage == :recorded, "409 not_weighed_in"),
+    (not load.is_in_yard(), "409 already_weighed"),
     (uses_usual and usual is none, "409 no_usual_tare"),
     (uses_usual and not is_confirmed and has_few_tares, "409 few_tares"),
     (net_kg <= 0, "400 no_net_weight"),
@@ -179,37 +179,37 @@ fn Game.weigh_out(edit self, at: Int) {
   ])
   if not is_saved { return }
 
-  expect reply.int_at("period") == @model.periods[truck.season()] and drawn(reply) == truck.stage
-  expect admin().get("/loads/{truck.id}/corrections").int_at("items.size")
+  expect reply.int_at("period") == @model.periods[load.season()] and drawn(reply) == load.stage
+  expect admin().get("/loads/{load.id}/corrections").int_at("items.size")
     == if is_confirmed { 1 } else { 0 }
-  visit = truck.visit.map(visit => Visit { ..visit, is_out: true })
-  @model.trucks[at] = Truck { ..truck, kg: net_kg, visit }
+  visit = load.visit.map(visit => Visit { ..visit, is_out: true })
+  @model.loads[at] = Load { ..load, kg: net_kg, visit }
   if not uses_usual { @model.scale_tares.push(ScaleTare { at, kg: tare_kg }) }
 }
 
 // Half of the volumes are ordinary. The rest are at a limit, just past one, or have a slipped
 // decimal.
-fn Game.draw_litres(edit self, truck: Truck) -> Int {
-  usual = truck.kg * (800 + @rng.below(700)) / 1000
-  (least, most) = truck.likely_litres()
-  odd = [usual / 10, least - 1, least, most, most + 1, usual * 10, truck.kg * 10, truck.kg * 10 + 1]
+fn Game.draw_litres(edit self, load: Load) -> Int {
+  usual = load.kg * (800 + @rng.below(700)) / 1000
+  (least, most) = load.likely_litres()
+  odd = [usual / 10, least - 1, least, most, most + 1, usual * 10, load.kg * 10, load.kg * 10 + 1]
   if @rng.below(2) == 0 { usual } else { odd[@rng.below(odd.size)] }
 }
 
 fn Game.measure(edit self, at: Int, is_again: Bool) {
-  truck = @model.trucks[at]
-  litres = @draw_litres(truck)
+  load = @model.loads[at]
+  litres = @draw_litres(load)
   m3 = CubicMetres.units(litres)
   confirm = if @rng.below(2) == 0 { some(@rng.below(2) == 0) } else { none }
   is_scaler = not is_again and @rng.below(2) == 0
   client = if is_scaler { @yards[0].scaler.client } else { admin() }
   (reply, wrong_stage) = if is_again {
     (
-      remeasure_as(client, truck.id, m3, confirm),
-      (truck.stage is not :measured | :waived, "409 not_measured"),
+      remeasure_as(client, load.id, m3, confirm),
+      (load.stage is not :measured | :waived, "409 not_measured"),
     )
   } else {
-    (measure_as(client, truck.id, m3, confirm), (truck.stage != :awaiting, "409 not_awaiting"))
+    (measure_as(client, load.id, m3, confirm), (load.stage != :awaiting, "409 not_awaiting"))
   }
 
   if is_scaler and confirm == true {
@@ -217,34 +217,32 @@ fn Game.measure(edit self, at: Int, is_again: Bool) {
     return
   }
 
-  (least, most) = truck.likely_litres()
-  is_saved = @can_change(truck, reply, [
-    (truck.is_in_yard(), "409 in_yard"),
+  (least, most) = load.likely_litres()
+  is_saved = @can_change(load, reply, [
+    (load.is_in_yard(), "409 in_yard"),
     wrong_stage,
-    (litres > truck.kg * 10, "422 impossible_volume"),
+    (litres > load.kg * 10, "422 impossible_volume"),
     (confirm != true and (litres < least or litres > most), "422 unlikely_volume"),
   ])
-  if is_saved {
-    @model.trucks[at] = Truck { ..truck, stage: :measured, litres }
-  }
+  if is_saved { @model.loads[at] = Load { ..load, stage: :measured, litres } }
 }
 
 fn Game.waive(edit self, at: Int) {
-  truck = @model.trucks[at]
-  reply = admin().post("/loads/{truck.id}/waive", why)
-  if @can_change(truck, reply, [
-    (truck.is_in_yard(), "409 in_yard"),
-    (truck.stage is not :awaiting | :measured, "409 not_a_sample"),
+  load = @model.loads[at]
+  reply = admin().post("/loads/{load.id}/waive", why)
+  if @can_change(load, reply, [
+    (load.is_in_yard(), "409 in_yard"),
+    (load.stage is not :awaiting | :measured, "409 not_a_sample"),
   ]) {
-    @model.trucks[at].stage = :waived
+    @model.loads[at].stage = :waived
   }
 }
 
 fn Game.void_load(edit self, at: Int) {
-  truck = @model.trucks[at]
-  has_left = truck.counts() and @model.kg_on(truck.pile, truck.group) < truck.kg
-  if @can_change(truck, void_as(admin(), truck.id), [(has_left, "409 not_in_pile")]) {
-    @model.trucks[at].is_void = true
+  load = @model.loads[at]
+  has_left = load.counts() and @model.kg_on(load.pile, load.group) < load.kg
+  if @can_change(load, void_as(admin(), load.id), [(has_left, "409 not_in_pile")]) {
+    @model.loads[at].is_void = true
   }
 }
 
@@ -354,7 +352,7 @@ fn Game.run_pay(edit self, season: Int) {
 fn Game.finalize(edit self, season: Int) {
   reply = @yards[season].finalize()  // This closes it first.
   if @model.open_season == season { @model.open_season = none }
-  is_unfinished = @model.trucks.any(truck => truck.season() == season and truck.is_unfinished())
+  is_unfinished = @model.loads.any(load => load.season() == season and load.is_unfinished())
   if is_accepted(reply, [
     (@model.is_final[season], "409 season_final"),
     (is_unfinished, "409 load_unfinished"),
@@ -388,16 +386,16 @@ fn Game.check_pay_run(edit self, run: Reply, season: Int, is_final: Bool) {
 
 // Deals with each load that holds the season up, and then finalizes it.
 fn Game.settle(edit self, season: Int) {
-  if @model.trucks.any(truck => truck.season() == season and truck.is_unfinished()) {
+  if @model.loads.any(load => load.season() == season and load.is_unfinished()) {
     @finalize(season)
   }
 
-  for at in 0..@model.trucks.size {
-    while @model.trucks[at].season() == season and @model.trucks[at].is_unfinished() {
-      match (@model.trucks[at].stage, @rng.below(3)) {
+  for at in 0..@model.loads.size {
+    while @model.loads[at].season() == season and @model.loads[at].is_unfinished() {
+      match (@model.loads[at].stage, @rng.below(3)) {
         (_, 0) => @void_load(at)
         (:recorded, _) => @weigh(at)
-        (_, _) if @model.trucks[at].is_in_yard() => @weigh_out(at)
+        (_, _) if @model.loads[at].is_in_yard() => @weigh_out(at)
         (_, 1) => @waive(at)
         else => @measure(at, is_again: false)
       }
@@ -411,11 +409,11 @@ fn Game.settle(edit self, season: Int) {
 // ## The game
 
 // Usually picks a load at this stage, so that most requests are accepted.
-fn Game.pick(edit self, stage: Stage) -> Int { @pick_where(truck => truck.stage == stage) }
+fn Game.pick(edit self, stage: Stage) -> Int { @pick_where(load => load.stage == stage) }
 
-fn Game.pick_where(edit self, suits: fn(Truck) -> Bool) -> Int {
-  all = List.filled_by(@model.trucks.size, at => at)
-  suited = all.filter(at => suits(@model.trucks[at]) and not @model.trucks[at].is_void)
+fn Game.pick_where(edit self, suits: fn(Load) -> Bool) -> Int {
+  all = List.filled_by(@model.loads.size, at => at)
+  suited = all.filter(at => suits(@model.loads[at]) and not @model.loads[at].is_void)
   if suited.is_empty() or @rng.below(4) == 0 {
     @rng.below(all.size)
   } else {
@@ -424,8 +422,8 @@ fn Game.pick_where(edit self, suits: fn(Truck) -> Bool) -> Int {
 }
 
 fn Game.step(edit self) {
-  if @model.trucks.is_empty() { return @deliver() }
-  (at, season) = (@rng.below(@model.trucks.size), @rng.below(2))
+  if @model.loads.is_empty() { return @deliver() }
+  (at, season) = (@rng.below(@model.loads.size), @rng.below(2))
   match @rng.below(28) {
     0..=7 => @deliver()
     8..=9 => @weigh(@pick(:recorded))
@@ -433,11 +431,11 @@ fn Game.step(edit self) {
     13 => @measure(@pick(if @rng.below(2) == 0 { :measured } else { :waived }), is_again: true)
     14 => @waive(@pick(if @rng.below(2) == 0 { :measured } else { :awaiting }))
     15..=16 => @void_load(at)
-    17 => @withdraw(@model.trucks[at].pile, @model.trucks[at].group)
+    17 => @withdraw(@model.loads[at].pile, @model.loads[at].group)
     18 => @void_withdrawal()
     19..=20 => @open(season)
     21 => @weigh_in(@pick(:recorded))
-    22..=24 => @weigh_out(@pick_where(truck => truck.is_in_yard()))
+    22..=24 => @weigh_out(@pick_where(load => load.is_in_yard()))
     else => @run_pay(season)
   }
 }
@@ -462,6 +460,6 @@ test "stock, pay and refusals agree with a plain model, through two seasons" {
     game.play(50)
     game.settle(1 - first)
     for id, body in game.issued { expect admin().get("/statements/{id}").body == body }
-    expect game.model.trucks.all(truck => not truck.counts() or game.listed.has(truck.id))
+    expect game.model.loads.all(load => not load.counts() or game.listed.has(load.id))
   })
 }
