@@ -92,6 +92,33 @@ test "a statement has to agree with its lines, and come from a pay run" {
   })
 }
 
+test "the database refuses to change a statement, or to take one that doesn't add up" {
+  with_server(() => {
+    yard = open_yard()
+    _ = yard.deliver("T-1", yard.ann, 40_000)
+    _ = yard.run_pay()
+    expect is_refused("statement_never_changes", "update statement set issued_at = now()")
+    expect is_refused("line_never_changes", "update statement_line set species = 'fir'")
+    expect is_refused("_stays", "with gone as (delete from statement_line) delete from statement")
+    expect is_refused("load_is_paid_once", "update load set period = 2")
+
+    // This would pay for the same load again.
+    expect is_refused(
+      "statements_add_up_to_owed",
+      """
+        with again as (
+          insert into statement (
+            season_id, hauler_id, period, payment, sample_adjustment, void_adjustment, owed)
+          select season_id, hauler_id, 2, payment, 0, 0, owed from statement returning id)
+        insert into statement_line
+        select again.id, group_id, species, cutting_area, kg, new_kg, m3_per_tonne, provisional, m3,
+          dollars_per_m3, owed, payment, 0, 0
+        from again, statement_line
+        """,
+    )
+  })
+}
+
 test "nothing can be added to a pay run that's over" {
   with_server(() => {
     yard = yard_with_pay_due()

@@ -13,6 +13,7 @@ import ./accounts
 import ./database
 import ./earnings
 import ./statements
+import ./pay_runs
 import ./corrections
 import ./withdrawals
 import ./stock
@@ -56,6 +57,7 @@ fn add_routes(edit router: http.Router<Login>) {
   stock.add_routes(edit router)
   withdrawals.add_routes(edit router)
   corrections.add_routes(edit router)
+  pay_runs.add_routes(edit router)
   statements.add_routes(edit router)
   earnings.add_routes(edit router)
   router.health("/healthz", () => true)
