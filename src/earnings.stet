@@ -7,7 +7,7 @@ import server/db { Tx }
 import server/http
 import server/row
 import server/verbs { Verbs }
-import ./conversion { CubicMetres, Ratio }
+import ./conversion { Conversion, CubicMetres, Ratio }
 import ./groups { SampledGroup }
 import ./pay { Amounts, Dollars, Rate, Standing }
 import ./query
@@ -42,13 +42,12 @@ fn Line.new(standing: Standing, sampled: SampledGroup) -> Line {
   claim result.owed
     == pay.amount_owed(standing.kg, result.m3_per_tonne, sampled.group.dollars_per_m3)
 
-  // A payment is never negative, and samples only move the pay the way that they moved the ratio.
-  claim result.amounts.payment >= 0
-  claim if result.m3_per_tonne >= standing.stated_ratio { result.amounts.sample_adjustment >= 0 }
-  claim if result.m3_per_tonne <= standing.stated_ratio { result.amounts.sample_adjustment <= 0 }
-
   // The amounts under each heading are those of pay.settle, whose claims say what they mean.
   claim result.amounts == pay.settle(standing, result.m3_per_tonne, result.dollars_per_m3)
+
+  // The ratio and its mark are the group's own, and `ratio` says when that's the fallback.
+  claim sampled.ratio()
+    == Conversion { m3_per_tonne: result.m3_per_tonne, provisional: result.provisional }
 
   // A line that a pay run passes over holds no unpaid load, and no money either way.
   claim if not result.has_news() {
@@ -62,10 +61,6 @@ fn Line.new(standing: Standing, sampled: SampledGroup) -> Line {
     and result.cutting_area == sampled.group.cutting_area
   claim result.kg == standing.kg and result.new_kg == standing.kg - standing.stated_kg
   claim result.m3 == conversion.volume(standing.kg, result.m3_per_tonne)
-
-  claim result.provisional == (sampled.samples.count < sampled.group.min_samples)
-  claim if result.provisional { result.m3_per_tonne == sampled.group.fallback_m3_per_tonne }
-  claim result.m3_per_tonne == sampled.ratio().m3_per_tonne
 
   (group, ratio) = (sampled.group, sampled.ratio())
   Line {

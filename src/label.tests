@@ -182,7 +182,10 @@ test "a blank character doesn't get a ticket paid twice, or make a new name" {
       expect yard.record("Z-1{blank}", yard.ann).status() == 400
     }
 
-    expect yard.record("\u{2800}", yard.ann).status() == 400
+    for ticket in ["\u{2800}", "É 1\u{200b}", "\u{feff}É 1", "É\u{a0}1", "E\u{301} 1"] {
+      expect yard.record(ticket, yard.ann).status() == 400
+    }
+
     expect yard.run_pay().json_at("statements.0.total") == "960.00"
     for field in Field.all { expect add_named(yard, field, "K7\u{2800}").status() == 400 }
     for name in ["Épinette", "N° 4", "A&B #2", "Tŝilhqot’in", "Sḵwx̱wú7mesh", "ᐃᓄᒃ", "木材"] {

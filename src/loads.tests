@@ -51,19 +51,6 @@ test "a hauler sees only their own loads" {
   })
 }
 
-test "a ticket isn't paid again for an invisible difference" {
-  with_server(() => {
-    yard = open_yard()
-    _ = yard.deliver("É 1", yard.ann, 40_000)
-    for ticket in ["É 1\u{200b}", "\u{feff}É 1", "É\u{a0}1", "E\u{301} 1"] {
-      again = yard.record(ticket, yard.ann)
-      if again.status() == 201 { _ = yard.weigh(again.int_at("id"), 40_000) }
-    }
-
-    expect yard.run_pay().json_at("statements.0.total") == "960.00"
-  })
-}
-
 test "a ticket isn't accepted in the next season until its load is voided" {
   with_server(() => {
     Year { winter, summer, .. } = open_year()
