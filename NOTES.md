@@ -44,7 +44,6 @@ These are the ones that neither SPEC.md nor README.md gives.
 - A sampled load is paid by its group's ratio like any other, and not by its own measured volume.
 - The service moves no money. If a statement's total is negative, collecting it is the company's job.
 - A load that's voided after its pay run has no mark on that statement's list, and the statement that takes its pay back doesn't list it. If it's recorded again, that's a new load, so its ticket can be on two statements.
-- Changes take turns, so the scale and changes to accounts wait while a pay run is being saved.
 
 ### What a hauler can see
 - A hauler sees their load's `usual_tare_kg`, even while it's in the yard.
