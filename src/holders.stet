@@ -13,8 +13,9 @@ fn find(edit tx: Tx, name: Str, rows: sql.Rows<Holder>, suspects: sql.Rows<Holde
   same = tx.one<Int>("select id from {rows} holder where lower(name) = lower({name}) limit 1")
   if same is not none { return same }
 
+  new = label.fold(name)
   tx.all<Holder>("select * from {suspects} holder")
-    .first_where(holder => label.reads_as(holder.name, name))?.id
+    .first_where(holder => label.reads_as(holder.name, new))?.id
 }
 
 // Returns the id of a hauler who holds this name.

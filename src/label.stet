@@ -36,13 +36,18 @@ fn has_no_mark(c: Char) -> Bool {
     or empty_symbols.chars.any(empty => empty == c)
 }
 
+// A new label with its case set aside, ready to be compared with many saved ones.
+pub type Folded { key: Text }
+
+pub fn fold(new: Str) -> Folded { Folded { key: unicode.name_key(new) } }
+
 // Whether a saved label could be read as this new one, without regard to case. An older one may
 // have blanks, each of which shows as a space or as nothing, depending on the font.
-pub fn reads_as(saved: Str, new: Str) -> Bool {
-  (saved_key, new_key) = (unicode.name_key(saved), unicode.name_key(new))
-  if not can_be_misread(saved) { return saved_key == new_key }
+pub fn reads_as(saved: Str, new: Folded) -> Bool {
+  saved_key = unicode.name_key(saved)
+  if not can_be_misread(saved) { return saved_key == new.key }
 
-  var rest = new_key[..]
+  var rest = new.key[..]
   for c in saved_key.chars {
     rest = if c == ' ' or has_no_mark(c) {
       rest.trim_prefix(" ")
@@ -54,5 +59,7 @@ pub fn reads_as(saved: Str, new: Str) -> Bool {
   rest.is_empty()
 }
 
-expect reads_as("Z\u{2800}1", each("Z1", "z 1")) and reads_as("A\u{200b}B\u{a0}C", "AB C")
-expect not reads_as("Z1\u{2800}", each("Z", "Z 1", "Z12")) and not reads_as("Z 1", "Z1")
+expect reads_as("Z\u{2800}1", fold(each("Z1", "z 1")))
+  and reads_as("A\u{200b}B\u{a0}C", fold("AB C"))
+
+expect not reads_as("Z1\u{2800}", fold(each("Z", "Z 1", "Z12"))) and not reads_as("Z 1", fold("Z1"))
